@@ -1,0 +1,3 @@
+# mixture
+
+Interleaves shuffled datasets in chosen proportions, and divides the stream among workers.
