@@ -1,0 +1,46 @@
+import ./chance
+
+type Weight = Int where it > 0
+type Few = Int where 0 <= it <= 20
+type Shapes = List<(Weight, Few)> where it.size <= 6
+
+// Each shape is a source's weight and its number of turns.
+fn schedule_of(seed: u64, shapes: [(Int, Int)]) -> Schedule {
+  paces = List.filled_by(shapes.size, i => Pace.new(chance.bits(seed, i), shapes[i].0, shapes[i].1))
+  Schedule.new(paces) else panic("the test has too many turns")
+}
+
+// The plain version lists every turn, and sorts them.
+fn Schedule.sorted_turns(self) -> List<Turn> {
+  var turns = List<Turn>()
+  for source, pace in @paces {
+    for number in 0..pace.turns {
+      turns.push(Turn { source, number, time: pace.time_of(number) })
+    }
+  }
+
+  turns.sort_with((a, b) => a.time < b.time)
+  turns
+}
+
+test "any stretch agrees with sorting all the turns" (seed: u64, shapes: Shapes, length: Few) {
+  schedule = schedule_of(seed, shapes.map(shape => (Int(shape.0), Int(shape.1))))
+  all = schedule.sorted_turns()
+  expect schedule.size == all.size
+  for start in 0..=all.size {
+    end = min(start + length, all.size)
+    expect schedule.turns(start, end) == all[start..end]
+  }
+}
+
+test "a tie goes to the lower source" {
+  // The largest weight leaves one tick in a slot, so these sources always tie.
+  schedule = schedule_of(1, [(Int.max_value(), 2), (Int.max_value(), 3), (Int.max_value(), 2)])
+  expect schedule.turns(0, 7).map(turn => turn.source) == [0, 1, 2, 0, 1, 2, 1]
+}
+
+test "a stream's size has to fit in an Int" {
+  longest = Pace.new(0, 1, Int.max_value())
+  expect Schedule.new([longest]) is not none
+  expect Schedule.new([longest, Pace.new(0, 1, 1)]) is none
+}
