@@ -1,3 +1,76 @@
 // Interleaves shuffled datasets in chosen proportions, and divides the stream among workers.
+//
+// A mixture is one fixed stream of draws, whose positions are numbered from 0. The draw at a
+// position depends only on the sources and the seed.
 
 pub module
+
+import ./chance
+import ./pace { Pace }
+import ./schedule { Schedule, Turn }
+import ./shuffle { Deck }
+
+// A collection of `size` records, each of which is dealt `passes` times. Its share of the stream is
+// its weight divided by the weights of all the sources that haven't run out. A source with a 0 in
+// any field deals nothing.
+pub data Source { size: Int, weight: Int, passes: Int = 1 }
+
+// One record to read. All three numbers count from 0, and `source` is an index into the list that
+// the mixture was made from.
+pub data Draw { source: Int, record: Int, pass: Int }
+
+// Why some sources can't be mixed. The first three cases hold the source's number.
+pub type SourceError = negative_size(Int) | negative_weight(Int) | negative_passes(Int) | too_long
+
+SourceError is Shown {
+  fn text(self) -> Text {
+    match self {
+      :negative_size(source) => "source {source} has a negative size"
+      :negative_weight(source) => "source {source} has a negative weight"
+      :negative_passes(source) => "source {source} has a negative number of passes"
+      :too_long => "the sources' passes add up to more than {Int.max_value()} records"
+    }
+  }
+}
+
+pub type Mixture { schedule: Schedule, decks: List<Deck>, shuffle_key: u64 }
+
+pub fn Mixture.new(sources: [Source], seed: Int) -> Mixture fails SourceError {
+  pace_key = chance.bits(u64.wrap(seed), 0)
+  shuffle_key = chance.bits(u64.wrap(seed), 1)
+  var paces = List<Pace>(), decks = List<Deck>()
+  for number, source in sources {
+    turns = source.checked_turns(number)
+    paces.push(Pace.new(chance.bits(pace_key, number), source.weight, turns))
+    decks.push(Deck.new(source.size))
+  }
+
+  schedule = Schedule.new(paces) else fail SourceError.too_long
+  Mixture { schedule, decks, shuffle_key }
+}
+
+// Returns how many draws the source gives in all.
+fn Source.checked_turns(self, number: Int) -> Int fails SourceError {
+  if @size < 0 { fail :negative_size(number) }
+  if @weight < 0 { fail :negative_weight(number) }
+  if @passes < 0 { fail :negative_passes(number) }
+  if @weight == 0 { return 0 }
+  @size.checked_mul(@passes) else fail :too_long
+}
+
+// Returns how many draws the whole stream has.
+pub fn Mixture.size(self) -> Int { @schedule.size }
+
+// Returns the draws at the positions start..end.
+pub fn Mixture.draws(self, start: Int, end: Int) -> List<Draw> {
+  require 0 <= start <= end <= @size()
+
+  @schedule.turns(start, end).map(turn => @draw_for(turn))
+}
+
+fn Mixture.draw_for(self, turn: Turn) -> Draw {
+  deck = @decks[turn.source]
+  pass = turn.number / deck.size
+  key = chance.bits(chance.bits(@shuffle_key, turn.source), pass)
+  Draw { source: turn.source, record: deck.record_at(key, turn.number % deck.size), pass }
+}

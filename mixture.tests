@@ -1,0 +1,97 @@
+type Few = Int where 0 <= it <= 12
+type Passes = Int where 0 <= it <= 3
+type Weight = Int where it >= 0
+data SmallSource { size: Few, weight: Weight, passes: Passes }
+data Job { sources: List<SmallSource>, seed: Int } where sources.size <= 5
+
+fn Job.mixture(self) -> Mixture {
+  sources = @sources.map(s => Source { size: s.size, weight: s.weight, passes: s.passes })
+  Mixture.new(sources, @seed)
+}
+
+fn Mixture.everything(self) -> List<Draw> { @draws(0, @size()) }
+
+fn records_of(draws: [Draw], source: Int) -> List<Int> {
+  draws.filter(draw => draw.source == source).map(draw => draw.record)
+}
+
+const three_sources: List<Source> = [
+  Source { size: 1000, weight: 5 },
+  Source { size: 100, weight: 3, passes: 20 },
+  Source { size: 7, weight: 2, passes: 300 },
+]
+
+test "each source is dealt in whole passes, up to its limit" (job: Job) {
+  stream = job.mixture().everything()
+  expect stream.all(draw => 0 <= draw.source < job.sources.size)
+  for number, source in job.sources {
+    dealt = stream.filter(draw => draw.source == number)
+    passes = if source.weight == 0 { 0 } else { source.passes }
+    expect dealt.size == source.size * passes
+    for pass in 0..passes {
+      whole = dealt[pass * source.size..(pass + 1) * source.size]
+      expect whole.all(draw => draw.pass == pass)
+      expect whole.map(draw => draw.record).sorted() == List.filled_by(source.size, i => i)
+    }
+  }
+}
+
+test "no source gets ahead of another that still has records" (job: Job) {
+  var dealt = List.filled(job.sources.size, 0)
+  for draw in job.mixture().everything() {
+    for number, other in job.sources {
+      if dealt[number] < other.size * other.passes {
+        weight = job.sources[draw.source].weight
+        expect i128(dealt[draw.source]) * other.weight < i128(dealt[number] + 1) * weight
+      }
+    }
+
+    dealt[draw.source] += 1
+  }
+}
+
+test "a used-up source's share passes proportionally to the rest" {
+  mixture = Mixture.new(three_sources, 1)
+  shares = [(0, 2000), (2000, 3000), (5000, 5100)].map(((start, end)) => {
+    draws = mixture.draws(start, end)
+    [0, 1, 2].map(source => records_of(draws, source).size)
+  })
+
+  expect shares == [[1000, 600, 400], [0, 600, 400], [0, 0, 100]]
+}
+
+test "each pass, source and seed has its own shuffle" {
+  twins = [Source { size: 30, weight: 1, passes: 2 }; 2]
+  var orders = Set<List<Int>>()
+  for seed in [0, 1, -1] {
+    stream = Mixture.new(twins, seed).everything()
+    for source in 0..2 {
+      for pass in records_of(stream, source).chunks(30) { orders.add(copy pass) }
+    }
+  }
+
+  expect orders.size == 3 * 2 * 2
+}
+
+test "the sources don't just take turns" {
+  stream = Mixture.new([Source { size: 1000, weight: 1 }; 2], 1).everything()
+  leads = stream.chunks(2).list().count(pair => pair[0].source == 0)
+  expect 430 < leads < 570
+}
+
+test "a source's own order doesn't depend on the weights" {
+  reweighted = three_sources.map(source => Source { ..source, weight: 1 })
+  expect records_of(Mixture.new(reweighted, 1).everything(), 1)
+    == records_of(Mixture.new(three_sources, 1).everything(), 1)
+}
+
+test "no sources make an empty stream" { expect Mixture.new([], 1).everything().is_empty() }
+
+test "sources that make no sense are refused" {
+  good = Source { size: 1, weight: 1 }
+  expect Mixture.new([good, Source { ..good, size: -1 }], 1) fails :negative_size(1)
+  expect Mixture.new([good, Source { ..good, weight: -1 }], 1) fails :negative_weight(1)
+  expect Mixture.new([Source { ..good, passes: -1 }, good], 1) fails :negative_passes(0)
+  expect Mixture.new([Source { size: 1 << 32, weight: 1, passes: 1 << 31 }], 1) fails :too_long
+  expect Mixture.new([good, Source { ..good, size: Int.max_value() }], 1) fails :too_long
+}
