@@ -95,3 +95,14 @@ test "sources that make no sense are refused" {
   expect Mixture.new([Source { size: 1 << 32, weight: 1, passes: 1 << 31 }], 1) fails :too_long
   expect Mixture.new([good, Source { ..good, size: Int.max_value() }], 1) fails :too_long
 }
+
+test "the longest stream can be read at its end" {
+  sources = [
+    Source { size: Int.max_value() - 6, weight: 7 },
+    Source { size: 3, weight: 1, passes: 2 },
+  ]
+  mixture = Mixture.new(sources, 1)
+  expect mixture.size() == Int.max_value()
+  last = mixture.draws(Int.max_value() - 100, Int.max_value())
+  expect Set.of(records_of(last, 0)).size == 100
+}

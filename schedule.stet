@@ -1,6 +1,6 @@
 // Merges the sources' turns into one stream, in order of time. If two turns have the same time, the
 // source with the lower number goes first.
-import ./pace { Pace }
+import ./pace { Pace, cycle }
 
 // A source's turns are numbered from 0, straight through all its passes.
 pub data Turn { source: Int, number: Int, time: i128 }
@@ -18,18 +18,51 @@ pub fn Schedule.new(take paces: List<Pace>) -> Schedule? {
 pub fn Schedule.turns(self, start: Int, end: Int) -> List<Turn> {
   require 0 <= start <= end <= @size
 
-  // This holds the next turn of each source that has one.
-  var waiting = Heap<Turn>()
-  for source in 0..@paces.size { @enqueue(edit waiting, source, 0) }
+  // The heap holds the next turn of each source that has one.
+  time = @time_shortly_before(start)
+  var waiting = Heap<Turn>(), skipped = 0
+  for source, pace in @paces {
+    taken = pace.turns_before(time)
+    @enqueue(edit waiting, source, taken)
+    skipped += taken
+  }
 
   var turns = List<Turn>()
-  for position in 0..end {
+  for position in skipped..end {
     turn = waiting.pop(is_earlier) else panic("a stream has as many turns as its size says")
     @enqueue(edit waiting, turn.source, turn.number + 1)
     if position >= start { turns.push(turn) }
   }
 
   turns
+}
+
+// Returns a time by which no more than `position` turns have been taken, and at most three fewer
+// for each source.
+//
+// Each estimate supposes that the sources that are still running never stop. If some do, it falls
+// short, and the next one leaves them out. That's Newton's method, so it takes few rounds.
+fn Schedule.time_shortly_before(self, position: Int) -> i128 {
+  var time: i128 = 0
+  loop {
+    estimate = @estimate_time(position, time)
+    if estimate <= time { return time }
+    time = estimate
+  }
+}
+
+fn Schedule.estimate_time(self, position: Int, now: i128) -> i128 {
+  var spare = position, running_weight: i128 = 0
+  for pace in @paces {
+    if pace.end <= now {
+      spare -= pace.turns
+    } else {
+      spare -= 1  // It may already have had the turn of a slot that has only begun.
+      running_weight += pace.weight
+    }
+  }
+
+  if spare <= 0 or running_weight == 0 { 0 } else { cycle * spare / running_weight }
 }
 
 fn Schedule.enqueue(self, edit waiting: Heap<Turn>, source: Int, number: Int) {

@@ -44,3 +44,23 @@ test "a stream's size has to fit in an Int" {
   expect Schedule.new([longest]) is not none
   expect Schedule.new([longest, Pace.new(0, 1, 1)]) is none
 }
+
+type Many = Int where 0 <= it <= Int.max_value() / 6
+type LongShapes = List<(Weight, Many)> where it.size <= 6
+
+test "a seek lands close, however long the stream is" (seed: u64, shapes: LongShapes, pick: u64) {
+  schedule = schedule_of(seed, shapes.map(shape => (Int(shape.0), Int(shape.1))))
+  position = each(0, chance.below(pick, 0, schedule.size + 1), schedule.size)
+  time = schedule.time_shortly_before(position)
+  taken = schedule.paces.sum(pace => pace.turns_before(time))
+  expect position - 3 * shapes.size <= taken <= position
+}
+
+test "overlapping stretches of a long stream agree" (seed: u64, shapes: LongShapes, pick: u64) {
+  schedule = schedule_of(seed, shapes.map(shape => (Int(shape.0), Int(shape.1))))
+  end = each(chance.below(pick, 0, schedule.size + 1), schedule.size)
+  start = max(end - 40, 0)
+  for offset, turn in schedule.turns(start, end) {
+    expect schedule.turns(start + offset, start + offset + 1) == [turn]
+  }
+}
