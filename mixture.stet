@@ -74,3 +74,50 @@ fn Mixture.draw_for(self, turn: Turn) -> Draw {
   key = chance.bits(chance.bits(@shuffle_key, turn.source), pass)
   Draw { source: turn.source, record: deck.record_at(key, turn.number % deck.size), pass }
 }
+
+// One worker's place in a team. At each step, the team takes the next `global_batch_size` draws and
+// divides them as evenly as it can, in order of `worker`, which counts from 0.
+pub data Assignment { worker: Int, workers: Int, global_batch_size: Int }
+
+pub type AssignmentError = no_workers | no_such_worker | empty_batch
+
+AssignmentError is Shown {
+  fn text(self) -> Text {
+    match self {
+      :no_workers => "workers must be at least 1"
+      :no_such_worker => "worker must be from 0 to one less than workers"
+      :empty_batch => "global_batch_size must be at least 1"
+    }
+  }
+}
+
+// One worker's share of a step. `start` is the position of its first draw.
+pub data Batch { start: Int, draws: List<Draw> }
+
+// Gives one worker its batches. `position` is where the team's next step starts.
+pub type Reader { mixture: Mixture, assignment: Assignment, pub readonly position: Int }
+
+// Returns a reader that's at the start of the stream.
+pub fn Mixture.reader(self, assignment: Assignment) -> Reader fails AssignmentError {
+  if assignment.workers < 1 { fail :no_workers }
+  if not (0 <= assignment.worker < assignment.workers) { fail :no_such_worker }
+  if assignment.global_batch_size < 1 { fail :empty_batch }
+  Reader { mixture: self, assignment, position: 0 }
+}
+
+pub Reader is Iterator {
+  // Returns this worker's next batch, or none at the end of the stream. Every worker gets the same
+  // number of batches, so one may be empty if a step has fewer draws than there are workers.
+  fn next(edit self) -> Batch? {
+    step = min(@assignment.global_batch_size, @mixture.size() - @position)
+    if step == 0 { return none }
+    start = @position + share_start(step, @assignment.worker, @assignment.workers)
+    end = @position + share_start(step, @assignment.worker + 1, @assignment.workers)
+    draws = @mixture.draws(start, end)
+    @position += step
+    Batch { start, draws }
+  }
+}
+
+// Returns how many of a step's draws go to the workers before this one.
+fn share_start(step: Int, worker: Int, workers: Int) -> Int { Int(i128(step) * worker / workers) }

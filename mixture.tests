@@ -106,3 +106,54 @@ test "the longest stream can be read at its end" {
   last = mixture.draws(Int.max_value() - 100, Int.max_value())
   expect Set.of(records_of(last, 0)).size == 100
 }
+
+type Workers = Int where 1 <= it <= 7
+type BatchSize = Int where it >= 1
+data Team { workers: Workers, global_batch_size: BatchSize }
+
+fn Team.readers(self, mixture: Mixture) -> List<Reader> {
+  List.filled_by(@workers, worker => {
+    mixture.reader(Assignment { worker, workers: @workers, global_batch_size: @global_batch_size })
+  })
+}
+
+test "a team's batches join up into the stream, step by step" (job: Job, team: Team) {
+  mixture = job.mixture()
+  var readers = team.readers(mixture)
+  for whole_step in mixture.everything().chunks(min(team.global_batch_size, 1000)) {
+    start = readers[0].position
+    var joined = List<Draw>()
+    for edit reader in readers {
+      batch = reader.next() else panic("a worker stopped early")
+      expect batch.start == start + joined.size
+      expect (batch.draws.size * team.workers - whole_step.size).abs() < team.workers
+      joined.extend(batch.draws)
+    }
+
+    expect joined == whole_step
+  }
+
+  for edit reader in readers { expect reader.next() is none and reader.next() is none }
+}
+
+test "a worker with no share of the last step still gets a batch" {
+  mixture = Mixture.new([Source { size: 7, weight: 1 }], 1)
+  readers = Team { workers: 3, global_batch_size: 6 }.readers(mixture)
+  sizes = readers.map(reader => (copy reader).map(batch => batch.draws.size))
+  expect sizes == [[2, 0], [2, 0], [2, 1]]
+}
+
+test "the largest team can share the largest step" {
+  most = Int.max_value()
+  mixture = Mixture.new([Source { size: most, weight: 1 }], 1)
+  reader = mixture.reader(Assignment { worker: most - 1, workers: most, global_batch_size: most })
+  expect reader.map(batch => batch.draws) == [mixture.draws(most - 1, most)]
+}
+
+test "an assignment that makes no sense is refused" {
+  mixture = Mixture.new(three_sources, 1)
+  good = Assignment { worker: 0, workers: 2, global_batch_size: 8 }
+  expect mixture.reader(Assignment { ..good, workers: each(0, -1) }) fails :no_workers
+  expect mixture.reader(Assignment { ..good, worker: each(2, -1) }) fails :no_such_worker
+  expect mixture.reader(Assignment { ..good, global_batch_size: each(0, -1) }) fails :empty_batch
+}
