@@ -5,7 +5,9 @@
 
 pub module
 
+import xxh
 import ./chance
+import ./checkpoint
 import ./pace { Pace }
 import ./schedule { Schedule, Turn }
 import ./shuffle { Deck }
@@ -33,7 +35,7 @@ SourceError is Shown {
   }
 }
 
-pub type Mixture { schedule: Schedule, decks: List<Deck>, shuffle_key: u64 }
+pub type Mixture { schedule: Schedule, decks: List<Deck>, shuffle_key: u64, fingerprint: u64 }
 
 pub fn Mixture.new(sources: [Source], seed: Int) -> Mixture fails SourceError {
   pace_key = chance.bits(u64.wrap(seed), 0)
@@ -46,7 +48,20 @@ pub fn Mixture.new(sources: [Source], seed: Int) -> Mixture fails SourceError {
   }
 
   schedule = Schedule.new(paces) else fail SourceError.too_long
-  Mixture { schedule, decks, shuffle_key }
+  Mixture { schedule, decks, shuffle_key, fingerprint: fingerprint_of(sources, seed) }
+}
+
+// Hashes everything that a stream depends on, so that a checkpoint can say which one it's from.
+fn fingerprint_of(sources: [Source], seed: Int) -> u64 {
+  var settings = List<u8>()
+  settings.put_be64(u64.wrap(seed))
+  for source in sources {
+    for number in [source.size, source.weight, source.passes] {
+      settings.put_be64(u64.wrap(number))
+    }
+  }
+
+  xxh.xxh64(settings)
 }
 
 // Returns how many draws the source gives in all.
@@ -92,7 +107,10 @@ AssignmentError is Shown {
 }
 
 // One worker's share of a step. `start` is the position of its first draw.
-pub data Batch { start: Int, draws: List<Draw> }
+//
+// `checkpoint` resumes the job after this step, and is the same for every worker. Save it once all
+// of them have finished the step. It comes with the batch so that reading ahead can't skip work.
+pub data Batch { start: Int, draws: List<Draw>, checkpoint: List<u8> }
 
 // Gives one worker its batches. `position` is where the team's next step starts.
 pub type Reader { mixture: Mixture, assignment: Assignment, pub readonly position: Int }
@@ -115,8 +133,20 @@ pub Reader is Iterator {
     end = @position + share_start(step, @assignment.worker + 1, @assignment.workers)
     draws = @mixture.draws(start, end)
     @position += step
-    Batch { start, draws }
+    Batch { start, draws, checkpoint: @checkpoint() }
   }
+}
+
+// Returns 24 bytes that mark where the next step starts. Any reader of the same sources and seed
+// can resume from them, whatever its assignment.
+pub fn Reader.checkpoint(self) -> List<u8> { checkpoint.write(@mixture.fingerprint, @position) }
+
+// Why a checkpoint was refused: `:damaged`, `:other_version` or `:other_mixture`.
+pub type CheckpointError = checkpoint.Error
+
+// Moves to a checkpoint's position. If the checkpoint is refused, the reader stays where it was.
+pub fn Reader.restore(edit self, saved: [u8]) fails CheckpointError {
+  @position = checkpoint.read(saved, @mixture.fingerprint, @mixture.size())
 }
 
 // Returns how many of a step's draws go to the workers before this one.

@@ -157,3 +157,56 @@ test "an assignment that makes no sense is refused" {
   expect mixture.reader(Assignment { ..good, worker: each(2, -1) }) fails :no_such_worker
   expect mixture.reader(Assignment { ..good, global_batch_size: each(0, -1) }) fails :empty_batch
 }
+
+const alone = Assignment { worker: 0, workers: 1, global_batch_size: 10 }
+
+// A shift is a run of the job, by one team for some number of steps.
+data Shift { workers: Workers, global_batch_size: Workers, steps: Few }
+
+test "the order survives any restarts, with any teams" (job: Job, shifts: List<Shift>) {
+  var saved = job.mixture().reader(alone).checkpoint(), done = List<Draw>()
+  for shift in shifts {
+    team = Team { workers: shift.workers, global_batch_size: shift.global_batch_size }
+    var readers = team.readers(job.mixture())
+    for edit reader in readers { reader.restore(saved) }
+    for _ in 0..shift.steps {
+      for edit reader in readers {
+        batch = reader.next() else continue
+        done.extend(batch.draws)
+        saved = batch.checkpoint
+      }
+
+      expect readers.all(reader => reader.checkpoint() == saved)
+    }
+  }
+
+  var last = job.mixture().reader(alone)
+  last.restore(saved)
+  for batch in take last { done.extend(batch.draws) }
+  expect done == job.mixture().everything()
+}
+
+test "a batch's checkpoint isn't moved by reading ahead" {
+  var reader = Mixture.new(three_sources, 1).reader(alone)
+  ahead = (copy reader).list()
+  reader.restore(ahead[2].checkpoint)
+  expect reader.next() == ahead[3]
+}
+
+test "a checkpoint is refused if the sources or the seed have changed" {
+  [a, b, c] = three_sources else panic("there are three")
+  (sources, seed): (List<Source>, Int) = each(
+    ([a, b, c], 2),
+    ([a, c, b], 1),
+    ([a, b], 1),
+    ([a, b, Source { ..c, size: 8 }], 1),
+    ([a, b, Source { ..c, weight: 3 }], 1),
+    ([a, b, Source { ..c, passes: 301 }], 1),
+  )
+
+  var reader = Mixture.new(sources, seed).reader(alone)
+  _ = reader.next()
+  saved = Mixture.new(three_sources, 1).reader(alone).checkpoint()
+  expect reader.restore(saved) fails :other_mixture
+  expect reader.position == 10
+}

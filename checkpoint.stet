@@ -1,0 +1,40 @@
+// A checkpoint's 24 bytes: the tag, a mixture's fingerprint, a position and a CRC-32 of those
+// three. The numbers are big-endian.
+import crc
+
+// This is "MIX1". A version that deals any stream differently needs a new tag, or it would resume
+// an old job at the wrong records.
+const tag: u32 = 0x4d49_5831
+
+pub type Error = damaged | other_version | other_mixture
+
+Error is Shown {
+  fn text(self) -> Text {
+    match self {
+      :damaged => "the checkpoint is damaged, or isn't a checkpoint"
+      :other_version => "the checkpoint is from another version of the mixture package"
+      :other_mixture => "the checkpoint was made with other sources or another seed"
+    }
+  }
+}
+
+pub fn write(fingerprint: u64, position: Int) -> List<u8> {
+  require position >= 0
+
+  var saved = List<u8>()
+  saved.put_be32(tag)
+  saved.put_be64(fingerprint)
+  saved.put_be64(u64(position))
+  saved.put_be32(crc.crc32(0, saved))
+  saved
+}
+
+// Returns the saved position, if it's in the stream that has this fingerprint and size.
+pub fn read(saved: [u8], fingerprint: u64, stream_size: Int) -> Int fails Error {
+  if saved.size != 24 or saved.load_be32(20) != crc.crc32(0, saved[..20]) { fail :damaged }
+  if saved.load_be32(0) != tag { fail :other_version }
+  if saved.load_be64(4) != fingerprint { fail :other_mixture }
+  position = saved.load_be64(12)
+  if position > stream_size { fail :damaged }
+  Int(position)
+}

@@ -1,0 +1,28 @@
+import codec
+
+test "the layout never changes" {
+  saved = write(0x0102_0304_0506_0708, 1000)
+  expect codec.hex(saved) == "4d495831010203040506070800000000000003e834c4fc85"
+  expect read(saved, 0x0102_0304_0506_0708, 1000) == 1000
+}
+
+test "a changed byte is refused" (change: u8) {
+  var saved = write(7, 1000)
+  saved[each(0..24)] ^= max(change, 1)
+  expect read(saved, 7, Int.max_value()) fails :damaged
+}
+
+test "a checkpoint that's cut short or added to is refused" {
+  saved = write(7, 1000)
+  expect read(saved[..each(0..24)], 7, 1000) fails :damaged
+  expect read(saved + [0], 7, 1000) fails :damaged
+}
+
+test "a position past the end is refused" { expect read(write(7, 1001), 7, 1000) fails :damaged }
+
+test "another version's checkpoint is refused" {
+  var saved = copy write(7, 1000)[..20]
+  saved[3] = '2'
+  saved.put_be32(crc.crc32(0, saved))
+  expect read(saved, 7, 1000) fails :other_version
+}
