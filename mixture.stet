@@ -76,6 +76,8 @@ fn Source.checked_turns(self, number: Int) -> Int fails SourceError {
 // Returns how many draws the whole stream has.
 pub fn Mixture.size(self) -> Int { @schedule.size }
 
+pub fn Mixture.source_count(self) -> Size { @decks.size }
+
 // Returns the draws at the positions start..end.
 pub fn Mixture.draws(self, start: Int, end: Int) -> List<Draw> {
   require 0 <= start <= end <= @size()
@@ -88,6 +90,19 @@ fn Mixture.draw_for(self, turn: Turn) -> Draw {
   pass = turn.number / deck.size
   key = chance.bits(chance.bits(@shuffle_key, turn.source), pass)
   Draw { source: turn.source, record: deck.record_at(key, turn.number % deck.size), pass }
+}
+
+// Returns how many draws the stream will have given when this source runs out. So its last draw is
+// at the position before that, and a source that deals nothing runs out at 0.
+pub fn Mixture.runs_out_at(self, source: Int) -> Int {
+  require 0 <= source < @source_count()
+
+  @schedule.end_of(source)
+}
+
+// Returns `runs_out_at` for each source. Its time grows with the square of the number of sources.
+pub fn Mixture.forecast(self) -> List<Int> {
+  List.filled_by(@source_count(), source => @runs_out_at(source))
 }
 
 // One worker's place in a team. At each step, the team takes the next `global_batch_size` draws and
@@ -147,6 +162,12 @@ pub type CheckpointError = checkpoint.Error
 // Moves to a checkpoint's position. If the checkpoint is refused, the reader stays where it was.
 pub fn Reader.restore(edit self, saved: [u8]) fails CheckpointError {
   @position = checkpoint.read(saved, @mixture.fingerprint, @mixture.size())
+}
+
+// Returns, for each source, how many more steps the team will take before that source has run out.
+// It's 0 for one that already has.
+pub fn Reader.forecast(self) -> List<Int> {
+  @mixture.forecast().map(end => max(end - @position, 0).ceil_div(@assignment.global_batch_size))
 }
 
 // Returns how many of a step's draws go to the workers before this one.

@@ -210,3 +210,37 @@ test "a checkpoint is refused if the sources or the seed have changed" {
   expect reader.restore(saved) fails :other_mixture
   expect reader.position == 10
 }
+
+test "each source runs out where the forecast says" (job: Job) {
+  var ends = List.filled(job.sources.size, 0)
+  for position, draw in job.mixture().everything() { ends[draw.source] = position + 1 }
+  expect job.mixture().forecast() == ends
+}
+
+test "the forecast is exact for a stream that's too long to deal" (seed: Int) {
+  sources = [
+    Source { size: 3_000_000_000_000, weight: 700, passes: 2 },
+    Source { size: 40_000_000_001, weight: 299, passes: 5 },
+    Source { size: 977, weight: 1, passes: 1_000_000 },
+  ]
+
+  mixture = Mixture.new(sources, seed)
+  for number, end in mixture.forecast() {
+    [last] = mixture.draws(end - 1, end) else panic("one draw was asked for")
+    expect last.source == number and last.pass == sources[number].passes - 1
+    expect records_of(mixture.draws(end, min(end + 2000, mixture.size())), number).is_empty()
+  }
+}
+
+test "a reader's forecast counts down the steps" (job: Job, batch_size: Workers) {
+  var reader = job.mixture().reader(Assignment { ..alone, global_batch_size: batch_size })
+  loop {
+    var steps = List.filled(job.sources.size, 0)
+    for step, batch in (copy reader).list() {
+      for draw in batch.draws { steps[draw.source] = step + 1 }
+    }
+
+    expect reader.forecast() == steps
+    if reader.next() is none { break }
+  }
+}

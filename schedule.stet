@@ -37,6 +37,21 @@ pub fn Schedule.turns(self, start: Int, end: Int) -> List<Turn> {
   turns
 }
 
+// Returns the position just after a source's last turn, or 0 if it has no turns.
+pub fn Schedule.end_of(self, source: Int) -> Int {
+  require 0 <= source < @paces.size
+
+  own = @paces[source]
+  if own.turns == 0 { return 0 }
+  time = own.time_of(own.turns - 1)
+  var taken = 0
+  for other, pace in @paces {
+    taken += pace.turns_before(if other <= source { time + 1 } else { time })
+  }
+
+  taken
+}
+
 // Returns a time by which no more than `position` turns have been taken, and at most three fewer
 // for each source.
 //
