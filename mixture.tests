@@ -1,3 +1,6 @@
+import codec
+import crc
+
 type Few = Int where 0 <= it <= 12
 type Passes = Int where 0 <= it <= 3
 type Weight = Int where it >= 0
@@ -243,4 +246,25 @@ test "a reader's forecast counts down the steps" (job: Job, batch_size: Workers)
     expect reader.forecast() == steps
     if reader.next() is none { break }
   }
+}
+
+// If these fail, jobs that are under way would resume at the wrong records. To change the order on
+// purpose, change the tag in checkpoint.stet too.
+test "the order never changes" {
+  var listing = ""
+  for draw in Mixture.new(three_sources, 1).everything() {
+    listing.add("{draw.source} {draw.record} {draw.pass}\n")
+  }
+
+  expect listing.starts_with("2 4 0\n0 40 0\n1 64 0\n0 601 0\n")
+  expect crc.crc32(0, listing) == 0xaba6_ed11
+}
+
+test "a checkpoint from the first version still resumes" {
+  saved = codec.from_hex("4d4958316d3b274b15c665fa0000000000000bb434e0ce23") else panic("it's hex")
+  var reader = Mixture.new(three_sources, 1).reader(Assignment { ..alone, global_batch_size: 3 })
+  reader.restore(saved)
+  expect reader.position == 2996
+  expect reader.next() is some(batch)
+    and batch.draws.map(draw => (draw.source, draw.record)) == [(2, 5), (1, 68), (2, 0)]
 }
