@@ -1,3 +1,74 @@
 # mixture
+Interleaves shuffled datasets in chosen proportions, and divides the stream among workers. A job
+resumes exactly from a 24-byte checkpoint, even with a different number of workers.
 
-Interleaves shuffled datasets in chosen proportions, and divides the stream among workers.
+It deals only numbers, which say what record of what source to read next. It stores no shuffled
+lists, so a source of a trillion records takes no more memory than one of ten, and resuming replays
+nothing.
+
+## Using it
+Add it to your project with `stet add DIR data/mixture`, where DIR is this folder. Each worker runs
+the same code, with its own `worker` number:
+
+```stet
+import io
+import data/mixture { Assignment, Mixture, Source }
+
+fn main() {
+  sources = [
+    Source { size: 1000, weight: 7 },            // 70% of the stream, dealt once
+    Source { size: 50, weight: 3, passes: 4 },   // 30%, dealt four times
+  ]
+
+  blend = Mixture.new(sources, seed: 42)
+  Console.print("source 1 runs out after {blend.runs_out_at(1)} of {blend.size()} draws")
+
+  var reader = blend.reader(Assignment { worker: 0, workers: 4, global_batch_size: 64 })
+  if io.exists("job.checkpoint") { reader.restore(io.read("job.checkpoint")) }
+
+  while reader.next() is some(batch) {
+    for draw in batch.draws { Console.print("source {draw.source}, record {draw.record}") }
+
+    // Wait here until every worker has finished this step. Then one of them saves.
+    io.save("job.checkpoint", batch.checkpoint)
+  }
+}
+```
+
+The package itself needs no permissions. To let this example save its file, put
+`may edit job.checkpoint` under `limits` in your package.stet.
+
+At each step the team takes the next `global_batch_size` draws, and divides them in order of
+`worker`. The workers needn't talk to each other to agree on the order. But a checkpoint says that
+the whole team has finished a step, so **save it only once they all have**. If your workers drift
+apart, resume them all from the slowest one's checkpoint, and the others will repeat some work.
+
+| Call | What it does |
+|-|-|
+| `Mixture.new(sources, seed)` | Makes the stream. It fails on a negative size, weight or number of passes, or more than 2^63 - 1 draws. |
+| `blend.size()`, `blend.source_count()` | Return the number of draws, and of sources. |
+| `blend.draws(start, end)` | Returns any stretch of the stream. A draw has a `source`, a `record` and a `pass`, all counted from 0. |
+| `blend.runs_out_at(source)` | Returns the position just after that source's last draw. |
+| `blend.forecast()` | Returns that for every source. |
+| `blend.reader(assignment)` | Makes one worker's reader, at the start of the stream. |
+| `reader.next()` | Returns the worker's next batch, or none at the end. Every worker gets the same number of batches, so a batch may be empty. |
+| `reader.checkpoint()` | Returns the checkpoint for where the reader is. Each batch also has the one for just after it, which is the one to save if you read ahead. |
+| `reader.restore(saved)` | Resumes. The number of workers and the batch size may have changed. It fails if the checkpoint is damaged, or if the sources or the seed have changed. |
+| `reader.forecast()` | Returns how many more steps each source will last. |
+
+Weights are whole numbers, and only their proportions matter: for 0.875 and 0.125, write 875 and
+125. To keep a small source going until the others are done, give it more passes than it needs, and
+stop where the forecast says that they end.
+
+demo/main.stet is a whole job that changes its number of workers. To build it, run
+`stet build demo/main.stet -o tmp/demo`.
+
+## Speed
+These are bench/main.stet's times on one core, for sources of up to a trillion records.
+
+| Sources | A batch of 1,024, anywhere in the stream | A forecast of every source |
+|-:|-:|-:|
+| 3 | 0.16 ms | 0.001 ms |
+| 100 | 0.19 ms | 0.15 ms |
+| 1,000 | 0.23 ms | 13 ms |
+| 10,000 | 0.38 ms | 1.3 s |
