@@ -10,6 +10,7 @@ pub fn bits(key: u64, index: Int) -> u64 {
 // Returns a random number from 0 to limit - 1.
 pub fn below(key: u64, index: Int, limit: Int) -> Int {
   require limit > 0
+  claim never panics
   claim 0 <= result < limit
 
   Int((i128(bits(key, index)) * limit) >> 64)
