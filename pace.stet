@@ -15,9 +15,13 @@ pub type Pace {
   pub readonly turns: Int,
   pub readonly end: i128,
 }
+  claim @weight >= 0, @turns >= 0, @end >= 0
+  claim if @turns == 0 { @end == 0 } else { @weight > 0 }
+  claim if @turns > 0 { (@end - 1) * @weight < cycle * @turns <= @end * @weight }
 
 pub fn Pace.new(key: u64, weight: Int, turns: Int) -> Pace {
   require weight >= 0, turns >= 0, weight > 0 or turns == 0
+  claim result.weight == weight and result.turns == turns
 
   end = if turns == 0 { 0 } else { (cycle * turns + weight - 1) / weight }
   Pace { key, weight, turns, end }
@@ -25,6 +29,9 @@ pub fn Pace.new(key: u64, weight: Int, turns: Int) -> Pace {
 
 pub fn Pace.time_of(self, turn: Int) -> i128 {
   require 0 <= turn < @turns
+  claim never panics
+  claim 0 <= result < cycle * cycle
+  claim cycle * turn <= result * @weight < cycle * (turn + 1)
 
   // The offset stops short of a whole cycle, so that rounding up can't reach the next slot.
   offset = chance.below(@key, turn, Int(cycle - @weight))
@@ -34,8 +41,83 @@ pub fn Pace.time_of(self, turn: Int) -> i128 {
 // Returns how many turns have a time that's earlier than this one.
 pub fn Pace.turns_before(self, time: i128) -> Int {
   require time >= 0
+  claim never panics
+  claim 0 <= result <= @turns
+  claim result == 0 or @time_of(result - 1) < time
+  claim result == @turns or time <= @time_of(result)
 
   if time >= @end { return @turns }
   slot = Int(time * @weight / cycle)
   if @time_of(slot) < time { slot + 1 } else { slot }
+}
+
+// The rest of this file is only for proofs, whose numbers have no limits.
+
+pub spec fn Pace.time(self, turn: Int) -> Int {
+  opaque
+
+  claim 0 <= result < cycle * cycle
+  claim if 0 <= turn < @turns { result == @time_of(turn) }
+
+  if 0 <= turn < @turns { @time_of(turn) } else { 0 }
+}
+
+pub spec fn Pace.taken(self, time: Int) -> Int {
+  opaque
+
+  claim 0 <= result <= @turns
+  claim result == 0 or @time(result - 1) < time
+  claim result == @turns or time <= @time(result)
+
+  @turns_before(time.clamp(0, cycle * cycle))
+}
+
+pub proof fn times_rise(pace: Pace, a: Int, b: Int) {
+  require 0 <= a < b < pace.turns
+  claim pace.time(a) < pace.time(b)
+}
+
+pub proof fn is_taken(pace: Pace, turn: Int, time: Int) {
+  require 0 <= turn < pace.turns
+  claim (turn < pace.taken(time)) == (pace.time(turn) < time)
+
+  if turn < pace.taken(time) - 1 { times_rise(pace, turn, pace.taken(time) - 1) }
+  if turn > pace.taken(time) { times_rise(pace, pace.taken(time), turn) }
+}
+
+pub proof fn taken_never_falls(pace: Pace, early: Int, late: Int) {
+  require early <= late
+  claim pace.taken(early) <= pace.taken(late)
+
+  if pace.taken(early) > 0 { is_taken(pace, pace.taken(early) - 1, late) }
+}
+
+pub proof fn taken_is_turns_before(pace: Pace, time: i128) {
+  require time >= 0
+  claim pace.turns_before(time) == pace.taken(time)
+
+  spec count = pace.turns_before(time)
+  if count > 0 { is_taken(pace, count - 1, time) }
+  if count < pace.turns { is_taken(pace, count, time) }
+}
+
+// A source is never more than one turn ahead of its weight.
+pub proof fn taken_is_bounded(pace: Pace, time: Int) {
+  require time >= 0
+  claim cycle * (pace.taken(time) - 1) <= time * pace.weight
+}
+
+pub proof fn earlier_is_in_proportion(a: Pace, a_turn: Int, b: Pace, b_turn: Int) {
+  require 0 <= a_turn < a.turns, 0 <= b_turn < b.turns, a.time(a_turn) <= b.time(b_turn)
+  claim a_turn * b.weight < (b_turn + 1) * a.weight
+
+  spec time = a.time(a_turn)
+  prove cycle * a_turn <= time * a.weight
+  prove time * b.weight < cycle * (b_turn + 1)
+  cross_multiply(time, a.weight, b.weight, cycle * a_turn, cycle * (b_turn + 1))
+}
+
+proof fn cross_multiply(time: Int, a: Int, b: Int, low: Int, high: Int) {
+  require a > 0, b > 0, low <= time * a, time * b < high
+  claim low * b < high * a
 }
