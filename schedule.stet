@@ -1,14 +1,22 @@
 // Merges the sources' turns into one stream, in order of time. If two turns have the same time, the
 // source with the lower number goes first.
-import ./pace { Pace, cycle }
+import ./pace {
+  Pace, cycle, is_taken, taken_is_bounded, taken_is_turns_before, taken_never_falls, times_rise,
+}
+
+part proofs/schedule
 
 // A source's turns are numbered from 0, straight through all its passes.
 pub data Turn { source: Int, number: Int, time: i128 }
 
-pub type Schedule { paces: List<Pace>, pub readonly size: Int }
+pub type Schedule { pub readonly paces: List<Pace>, pub readonly size: Int }
+  claim @size == @paces.sum(pace => pace.turns)
 
 // Returns none if there are more turns than an Int can count.
 pub fn Schedule.new(take paces: List<Pace>) -> Schedule? {
+  claim (result is none) == ((old paces).sum(pace => pace.turns) > Int.max_value())
+  claim if result is some(schedule) { identical(schedule.paces, old paces) }
+
   var size = 0
   for pace in paces { size = try size.checked_add(pace.turns) }
   Schedule { paces, size }
@@ -17,20 +25,43 @@ pub fn Schedule.new(take paces: List<Pace>) -> Schedule? {
 // Returns the turns at the positions start..end of the stream.
 pub fn Schedule.turns(self, start: Int, end: Int) -> List<Turn> {
   require 0 <= start <= end <= @size
+  claim result.size == end - start
+  claim every i, turn in result {
+    @has(turn.source, turn.number) and @position_of(turn.source, turn.number) == start + i
+  }
 
   // The heap holds the next turn of each source that has one.
   time = @time_shortly_before(start)
   var waiting = Heap<Turn>(), skipped = 0
   for source, pace in @paces {
+    invariant skipped == range_list(0, source).sum(j => @taken(j, Cut { time, source: 0 }))
+    invariant is_heap(waiting.items(), is_earlier)
+    invariant @are_next(waiting.items(), Cut { time, source: 0 }, source)
+
+    proof taken_is_turns_before(pace, time)
     taken = pace.turns_before(time)
     @enqueue(edit waiting, source, taken)
     skipped += taken
   }
 
   var turns = List<Turn>()
+  spec var cut = Cut { time, source: 0 }
   for position in skipped..end {
+    invariant @total(cut) == position
+    invariant is_heap(waiting.items(), is_earlier)
+    invariant @are_next(waiting.items(), cut, @paces.size)
+    invariant turns.size == max(position - start, 0)
+    invariant every i, dealt in turns {
+      @has(dealt.source, dealt.number) and @position_of(dealt.source, dealt.number) == start + i
+    }
+
+    spec before = waiting.items()
     turn = waiting.pop(is_earlier) else panic("a stream has as many turns as its size says")
+    proof earliest_is_next(self, before, cut, turn)
+    spec rest = waiting.items()
     @enqueue(edit waiting, turn.source, turn.number + 1)
+    proof still_next(self, before, rest, waiting.items(), cut, turn)
+    spec cut = Cut { time: turn.time, source: turn.source + 1 }
     if position >= start { turns.push(turn) }
   }
 
@@ -40,15 +71,22 @@ pub fn Schedule.turns(self, start: Int, end: Int) -> List<Turn> {
 // Returns the position just after a source's last turn, or 0 if it has no turns.
 pub fn Schedule.end_of(self, source: Int) -> Int {
   require 0 <= source < @paces.size
+  claim result
+    == if @has(source, 0) { @position_of(source, @paces[source].turns - 1) + 1 } else { 0 }
 
   own = @paces[source]
   if own.turns == 0 { return 0 }
   time = own.time_of(own.turns - 1)
   var taken = 0
   for other, pace in @paces {
+    invariant taken == range_list(0, other).sum(j => @taken(j, Cut { time, source: source + 1 }))
+
+    proof taken_is_turns_before(pace, time)
+    proof taken_is_turns_before(pace, time + 1)
     taken += pace.turns_before(if other <= source { time + 1 } else { time })
   }
 
+  proof one_more_after(self, source, own.turns - 1)
   taken
 }
 
@@ -58,8 +96,16 @@ pub fn Schedule.end_of(self, source: Int) -> Int {
 // Each estimate supposes that the sources that are still running never stop. If some do, it falls
 // short, and the next one leaves them out. That's Newton's method, so it takes few rounds.
 fn Schedule.time_shortly_before(self, position: Int) -> i128 {
+  require position >= 0
+  claim terminates
+  claim result >= 0 and @total(Cut { time: result, source: 0 }) <= position
+
   var time: i128 = 0
+  proof none_at_first(self)
   loop {
+    invariant time >= 0 and @total(Cut { time, source: 0 }) <= position
+    decreases cycle * cycle - time
+
     estimate = @estimate_time(position, time)
     if estimate <= time { return time }
     time = estimate
@@ -67,8 +113,15 @@ fn Schedule.time_shortly_before(self, position: Int) -> i128 {
 }
 
 fn Schedule.estimate_time(self, position: Int, now: i128) -> i128 {
+  require position >= 0
+  claim result < cycle * cycle
+  claim result == 0 or @total(Cut { time: result, source: 0 }) <= position
+
   var spare = position, running_weight: i128 = 0
-  for pace in @paces {
+  for at, pace in @paces {
+    invariant spare == position - @reserved(now, at) and spare <= position
+    invariant running_weight == @running_weight(now, at) and running_weight >= 0
+
     if pace.end <= now {
       spare -= pace.turns
     } else {
@@ -77,10 +130,17 @@ fn Schedule.estimate_time(self, position: Int, now: i128) -> i128 {
     }
   }
 
-  if spare <= 0 or running_weight == 0 { 0 } else { cycle * spare / running_weight }
+  if spare <= 0 or running_weight == 0 { return 0 }
+  time = cycle * spare / running_weight
+  proof total_is_bounded(self, now, time, @paces.size)
+  time
 }
 
 fn Schedule.enqueue(self, edit waiting: Heap<Turn>, source: Int, number: Int) {
+  require 0 <= source < @paces.size, number >= 0
+  claim if is_heap(old waiting.items(), is_earlier) { is_heap(waiting.items(), is_earlier) }
+  claim is_permutation(waiting.items(), old waiting.items() + @turn_if_any(source, number))
+
   pace = @paces[source]
   if number < pace.turns {
     waiting.push(Turn { source, number, time: pace.time_of(number) }, is_earlier)
@@ -89,4 +149,17 @@ fn Schedule.enqueue(self, edit waiting: Heap<Turn>, source: Int, number: Int) {
 
 fn is_earlier(a: Turn, b: Turn) -> Bool {
   a.time < b.time or (a.time == b.time and a.source < b.source)
+}
+
+// The rest of this file is only for proofs.
+
+pub spec fn Schedule.has(self, source: Int, number: Int) -> Bool {
+  0 <= source < @paces.size and 0 <= number < @paces[source].turns
+}
+
+// A turn's position is the number of turns that come before it.
+pub spec fn Schedule.position_of(self, source: Int, number: Int) -> Int {
+  require @has(source, number)
+
+  @total(Cut { time: @paces[source].time(number), source })
 }

@@ -1,0 +1,165 @@
+part of schedule
+
+// A point in the stream. What's before it is every turn with an earlier time, and those at this
+// time whose sources have lower numbers.
+spec data Cut { time: Int, source: Int }
+
+// How many of a source's turns are before the cut.
+spec fn Schedule.taken(self, source: Int, cut: Cut) -> Int {
+  if not (0 <= source < @paces.size) { return 0 }
+  @paces[source].taken(if source < cut.source { cut.time + 1 } else { cut.time })
+}
+
+spec fn Schedule.total(self, cut: Cut) -> Int {
+  range_list(0, @paces.size).sum(j => @taken(j, cut))
+}
+
+spec fn Schedule.turn_if_any(self, source: Int, number: Int) -> List<Turn> {
+  if @has(source, number) {
+    [Turn { source, number, time: @paces[source].time(number) }]
+  } else {
+    []
+  }
+}
+
+// Whether `turns` has just the first turn after the cut, for each of the first `sources` sources.
+spec fn Schedule.are_next(self, turns: [Turn], cut: Cut, sources: Int) -> Bool {
+  (every turn in turns {
+    @has(turn.source, turn.number)
+      and turn.number == @taken(turn.source, cut)
+      and turn.time == @paces[turn.source].time(turn.number)
+  })
+    and every j in 0..@paces.size {
+      turns.count(turn => turn.source == j)
+        == if j < sources and @has(j, @taken(j, cut)) { 1 } else { 0 }
+    }
+}
+
+// The cut just after a turn has that turn before it, and no other new one.
+proof fn one_more_after(schedule: Schedule, source: Int, number: Int) {
+  require schedule.has(source, number)
+
+  spec time = schedule.paces[source].time(number)
+  spec at = Cut { time, source }
+  spec after = Cut { time, source: source + 1 }
+  claim schedule.taken(source, at) == number and schedule.taken(source, after) == number + 1
+  claim schedule.total(after) == schedule.position_of(source, number) + 1
+
+  spec pace = schedule.paces[source]
+  is_taken(pace, number, time)
+  is_taken(pace, number, time + 1)
+  if number > 0 {
+    times_rise(pace, number - 1, number)
+    is_taken(pace, number - 1, time)
+  }
+
+  if number + 1 < pace.turns {
+    times_rise(pace, number, number + 1)
+    is_taken(pace, number + 1, time + 1)
+  }
+
+  sum_differs_at(
+    range_list(0, schedule.paces.size),
+    source,
+    j => schedule.taken(j, at),
+    j => schedule.taken(j, after),
+  )
+}
+
+// No turn is between a cut and the earliest of the turns that are waiting there.
+proof fn earliest_is_next(schedule: Schedule, waiting: [Turn], cut: Cut, turn: Turn) {
+  require schedule.are_next(waiting, cut, schedule.paces.size)
+  require waiting.has(turn), every other in waiting { not is_earlier(other, turn) }
+
+  spec at = Cut { time: turn.time, source: turn.source }
+  spec after = Cut { time: turn.time, source: turn.source + 1 }
+  claim schedule.has(turn.source, turn.number)
+  claim schedule.position_of(turn.source, turn.number) == schedule.total(cut)
+  claim schedule.total(after) == schedule.total(cut) + 1
+  claim every j in 0..schedule.paces.size {
+    schedule.taken(j, after) == schedule.taken(j, cut) + if j == turn.source { 1 } else { 0 }
+  }
+
+  prove every j in 0..schedule.paces.size { schedule.taken(j, at) == schedule.taken(j, cut) } by {
+    nothing_between(schedule, waiting, cut, turn, j)
+  }
+
+  sum_same(
+    range_list(0, schedule.paces.size),
+    j => schedule.taken(j, at),
+    j => schedule.taken(j, cut),
+  )
+  one_more_after(schedule, turn.source, turn.number)
+}
+
+proof fn nothing_between(schedule: Schedule, waiting: [Turn], cut: Cut, turn: Turn, j: Int) {
+  require schedule.are_next(waiting, cut, schedule.paces.size), 0 <= j < schedule.paces.size
+  require waiting.has(turn), every other in waiting { not is_earlier(other, turn) }
+  claim schedule.taken(j, Cut { time: turn.time, source: turn.source }) == schedule.taken(j, cut)
+
+  spec pace = schedule.paces[j]
+  spec taken = schedule.taken(j, cut)
+  spec time = if j < turn.source { turn.time + 1 } else { turn.time }
+  if taken > 0 { is_taken(pace, taken - 1, time) }
+  if taken < pace.turns {
+    prove any other in waiting { other.source == j }
+    is_taken(pace, taken, time)
+  }
+}
+
+// Swapping the earliest turn for its source's next one moves the cut past it.
+proof fn still_next(
+  schedule: Schedule,
+  before: [Turn],
+  rest: [Turn],
+  now: [Turn],
+  cut: Cut,
+  turn: Turn,
+) {
+  require schedule.are_next(before, cut, schedule.paces.size)
+  require is_permutation(rest + [turn], before)
+  require is_permutation(now, rest + schedule.turn_if_any(turn.source, turn.number + 1))
+
+  spec after = Cut { time: turn.time, source: turn.source + 1 }
+
+  require every j in 0..schedule.paces.size {
+    schedule.taken(j, after) == schedule.taken(j, cut) + if j == turn.source { 1 } else { 0 }
+  }
+
+  claim schedule.are_next(now, after, schedule.paces.size)
+}
+
+proof fn none_at_first(schedule: Schedule) {
+  claim schedule.total(Cut { time: 0, source: 0 }) == 0
+
+  sum_bounds(
+    range_list(0, schedule.paces.size),
+    j => schedule.taken(j, Cut { time: 0, source: 0 }),
+    0,
+    0,
+  )
+}
+
+// These are the two sums that `estimate_time` makes, over the first `sources` sources.
+spec fn Schedule.reserved(self, now: Int, sources: Int) -> Int {
+  require 0 <= sources <= @paces.size
+
+  @paces[..sources].sum(pace => if pace.end <= now { pace.turns } else { 1 })
+}
+
+spec fn Schedule.running_weight(self, now: Int, sources: Int) -> Int {
+  require 0 <= sources <= @paces.size
+
+  @paces[..sources].sum(pace => if pace.end <= now { 0 } else { pace.weight })
+}
+
+proof fn total_is_bounded(schedule: Schedule, now: Int, time: Int, sources: Int) {
+  require time >= 0, 0 <= sources <= schedule.paces.size
+  claim cycle * range_list(0, sources).sum(j => schedule.taken(j, Cut { time, source: 0 }))
+    <= cycle * schedule.reserved(now, sources) + time * schedule.running_weight(now, sources)
+
+  if sources > 0 {
+    total_is_bounded(schedule, now, time, sources - 1)
+    taken_is_bounded(schedule.paces[sources - 1], time)
+  }
+}
