@@ -46,7 +46,7 @@ apart, resume them all from the slowest one's checkpoint, and the others will re
 | Call | What it does |
 |-|-|
 | `Mixture.new(sources, seed)` | Makes the stream. It fails on a negative size, weight or number of passes, or more than 2^63 - 1 draws. |
-| `blend.size()`, `blend.source_count()` | Return the number of draws, and of sources. |
+| `blend.size()`, `blend.sources` | The number of draws, and the sources that it was made from. |
 | `blend.draws(start, end)` | Returns any stretch of the stream. A draw has a `source`, a `record` and a `pass`, all counted from 0. |
 | `blend.runs_out_at(source)` | Returns the position just after that source's last draw. |
 | `blend.forecast()` | Returns that for every source. |

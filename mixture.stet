@@ -12,6 +12,8 @@ import ./pace { Pace }
 import ./schedule { Schedule, Turn }
 import ./shuffle { Deck }
 
+part proofs/mixture
+
 // A collection of `size` records, each of which is dealt `passes` times. Its share of the stream is
 // its weight divided by the weights of all the sources that haven't run out. A source with a 0 in
 // any field deals nothing.
@@ -35,20 +37,35 @@ SourceError is Shown {
   }
 }
 
-pub type Mixture { schedule: Schedule, decks: List<Deck>, shuffle_key: u64, fingerprint: u64 }
+pub type Mixture {
+  pub readonly sources: List<Source>,
+  schedule: Schedule,
+  decks: List<Deck>,
+  shuffle_key: u64,
+  fingerprint: u64,
+}
+  claim are_made_from(@sources, @schedule.paces, @decks)
 
 pub fn Mixture.new(sources: [Source], seed: Int) -> Mixture fails SourceError {
+  claim fails
+    == (sources.any(source => source.is_negative())
+      or sources.sum(source => source.turns()) > Int.max_value())
+  claim if succeeds { result.sources == sources }
+
   pace_key = chance.bits(u64.wrap(seed), 0)
   shuffle_key = chance.bits(u64.wrap(seed), 1)
   var paces = List<Pace>(), decks = List<Deck>()
   for number, source in sources {
+    invariant are_made_from(sources[..number], paces, decks)
+    invariant paces.sum(pace => pace.turns) == sources[..number].sum(source => source.turns())
+
     turns = source.checked_turns(number)
     paces.push(Pace.new(chance.bits(pace_key, number), source.weight, turns))
     decks.push(Deck.new(source.size))
   }
 
   schedule = Schedule.new(paces) else fail SourceError.too_long
-  Mixture { schedule, decks, shuffle_key, fingerprint: fingerprint_of(sources, seed) }
+  Mixture { sources, schedule, decks, shuffle_key, fingerprint: fingerprint_of(sources, seed) }
 }
 
 // Hashes everything that a stream depends on, so that a checkpoint can say which one it's from.
@@ -76,33 +93,42 @@ fn Source.checked_turns(self, number: Int) -> Int fails SourceError {
 // Returns how many draws the whole stream has.
 pub fn Mixture.size(self) -> Int { @schedule.size }
 
-pub fn Mixture.source_count(self) -> Size { @decks.size }
-
 // Returns the draws at the positions start..end.
 pub fn Mixture.draws(self, start: Int, end: Int) -> List<Draw> {
   require 0 <= start <= end <= @size()
+  claim result.size == end - start
+  claim every i, draw in result { @has(draw) and @position_of(draw) == start + i }
 
   @schedule.turns(start, end).map(turn => @draw_for(turn))
 }
 
 fn Mixture.draw_for(self, turn: Turn) -> Draw {
+  proved require @schedule.has(turn.source, turn.number)
+  claim result.source == turn.source and @has(result) and @turn_of(result) == turn.number
+
   deck = @decks[turn.source]
   pass = turn.number / deck.size
-  key = chance.bits(chance.bits(@shuffle_key, turn.source), pass)
-  Draw { source: turn.source, record: deck.record_at(key, turn.number % deck.size), pass }
+  place = turn.number % deck.size
+  key = @key_for(turn.source, pass)
+  proof place_is_found(deck, key, place)
+  Draw { source: turn.source, record: deck.record_at(key, place), pass }
+}
+
+fn Mixture.key_for(self, source: Int, pass: Int) -> u64 {
+  chance.bits(chance.bits(@shuffle_key, source), pass)
 }
 
 // Returns how many draws the stream will have given when this source runs out. So its last draw is
 // at the position before that, and a source that deals nothing runs out at 0.
 pub fn Mixture.runs_out_at(self, source: Int) -> Int {
-  require 0 <= source < @source_count()
+  require 0 <= source < @sources.size
 
   @schedule.end_of(source)
 }
 
 // Returns `runs_out_at` for each source. Its time grows with the square of the number of sources.
 pub fn Mixture.forecast(self) -> List<Int> {
-  List.filled_by(@source_count(), source => @runs_out_at(source))
+  List.filled_by(@sources.size, source => @runs_out_at(source))
 }
 
 // One worker's place in a team. At each step, the team takes the next `global_batch_size` draws and
@@ -172,3 +198,38 @@ pub fn Reader.forecast(self) -> List<Int> {
 
 // Returns how many of a step's draws go to the workers before this one.
 fn share_start(step: Int, worker: Int, workers: Int) -> Int { Int(i128(step) * worker / workers) }
+
+// The claims above are written in terms of these definitions.
+
+// Whether the sources call for this draw.
+pub spec fn Mixture.has(self, draw: Draw) -> Bool {
+  0 <= draw.source < @sources.size
+    and @sources[draw.source].weight > 0
+    and 0 <= draw.record < @sources[draw.source].size
+    and 0 <= draw.pass < @sources[draw.source].passes
+}
+
+// How many draws its source gives before this one.
+pub spec fn Mixture.turn_of(self, draw: Draw) -> Int {
+  require @has(draw)
+  claim draw.pass * @sources[draw.source].size
+    <= result
+    < (draw.pass + 1) * @sources[draw.source].size
+  claim @schedule.has(draw.source, result)
+
+  deck = @decks[draw.source]
+  draw.pass * deck.size + place_of(deck, @key_for(draw.source, draw.pass), draw.record)
+}
+
+// Where a draw is in the stream. No worker, batch or checkpoint has any say in it.
+pub spec fn Mixture.position_of(self, draw: Draw) -> Int {
+  require @has(draw)
+
+  @schedule.position_of(draw.source, @turn_of(draw))
+}
+
+spec fn Source.is_negative(self) -> Bool { @size < 0 or @weight < 0 or @passes < 0 }
+
+spec fn Source.turns(self) -> Int {
+  if @is_negative() or @weight == 0 { 0 } else { @size * @passes }
+}

@@ -1,7 +1,8 @@
 // Merges the sources' turns into one stream, in order of time. If two turns have the same time, the
 // source with the lower number goes first.
 import ./pace {
-  Pace, cycle, is_taken, taken_is_bounded, taken_is_turns_before, taken_never_falls, times_rise,
+  Pace, cycle, earlier_is_in_proportion, is_taken, taken_is_bounded, taken_is_turns_before,
+  taken_never_falls, times_rise,
 }
 
 part proofs/schedule

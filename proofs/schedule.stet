@@ -163,3 +163,74 @@ proof fn total_is_bounded(schedule: Schedule, now: Int, time: Int, sources: Int)
     taken_is_bounded(schedule.paces[sources - 1], time)
   }
 }
+
+// Positions are in order of time, and then of source.
+proof fn earlier_comes_first(schedule: Schedule, a: Int, a_number: Int, b: Int, b_number: Int) {
+  require schedule.has(a, a_number), schedule.has(b, b_number)
+
+  spec a_time = schedule.paces[a].time(a_number)
+  spec b_time = schedule.paces[b].time(b_number)
+  claim if a_time < b_time or (a_time == b_time and a < b) {
+    schedule.position_of(a, a_number) < schedule.position_of(b, b_number)
+  }
+
+  if a_time < b_time or (a_time == b_time and a < b) {
+    spec early = Cut { time: a_time, source: a + 1 }
+    spec late = Cut { time: b_time, source: b }
+    one_more_after(schedule, a, a_number)
+    prove every j in 0..schedule.paces.size {
+      schedule.taken(j, early) <= schedule.taken(j, late)
+    } by {
+      taken_never_falls(
+        schedule.paces[j],
+        if j <= a { a_time + 1 } else { a_time },
+        if j < b { b_time + 1 } else { b_time },
+      )
+    }
+
+    sum_le(
+      range_list(0, schedule.paces.size),
+      j => schedule.taken(j, early),
+      j => schedule.taken(j, late),
+    )
+  }
+}
+
+pub proof fn turns_are_ordered(schedule: Schedule, a: Int, a_number: Int, b: Int, b_number: Int) {
+  require schedule.has(a, a_number), schedule.has(b, b_number)
+
+  spec a_position = schedule.position_of(a, a_number)
+  spec b_position = schedule.position_of(b, b_number)
+  claim if a_position == b_position { a == b and a_number == b_number }
+  claim if a == b { (a_position < b_position) == (a_number < b_number) }
+  claim if a_position < b_position {
+    a_number * schedule.paces[b].weight < (b_number + 1) * schedule.paces[a].weight
+  }
+
+  earlier_comes_first(schedule, a, a_number, b, b_number)
+  earlier_comes_first(schedule, b, b_number, a, a_number)
+  if a == b and a_number < b_number { times_rise(schedule.paces[a], a_number, b_number) }
+  if a == b and b_number < a_number { times_rise(schedule.paces[a], b_number, a_number) }
+  if a_position < b_position {
+    earlier_is_in_proportion(schedule.paces[a], a_number, schedule.paces[b], b_number)
+  }
+}
+
+pub proof fn turn_is_in_stream(schedule: Schedule, source: Int, number: Int) {
+  require schedule.has(source, number)
+  claim 0 <= schedule.position_of(source, number) < schedule.size
+
+  spec time = schedule.paces[source].time(number)
+  one_more_after(schedule, source, number)
+  total_is_in_range(schedule, Cut { time, source }, schedule.paces.size)
+  total_is_in_range(schedule, Cut { time, source: source + 1 }, schedule.paces.size)
+}
+
+proof fn total_is_in_range(schedule: Schedule, cut: Cut, sources: Int) {
+  require 0 <= sources <= schedule.paces.size
+  claim 0
+    <= range_list(0, sources).sum(j => schedule.taken(j, cut))
+    <= schedule.paces[..sources].sum(pace => pace.turns)
+
+  if sources > 0 { total_is_in_range(schedule, cut, sources - 1) }
+}
