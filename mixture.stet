@@ -12,7 +12,7 @@ import ./pace { Pace }
 import ./schedule { Schedule, Turn }
 import ./shuffle { Deck }
 
-part proofs/mixture
+part laws, proofs/mixture
 
 // A collection of `size` records, each of which is dealt `passes` times. Its share of the stream is
 // its weight divided by the weights of all the sources that haven't run out. A source with a 0 in
@@ -128,6 +128,9 @@ pub fn Mixture.runs_out_at(self, source: Int) -> Int {
 
 // Returns `runs_out_at` for each source. Its time grows with the square of the number of sources.
 pub fn Mixture.forecast(self) -> List<Int> {
+  claim result.size == @sources.size
+  claim every source, end in result { end == @runs_out_at(source) }
+
   List.filled_by(@sources.size, source => @runs_out_at(source))
 }
 
@@ -199,7 +202,7 @@ pub fn Reader.forecast(self) -> List<Int> {
 // Returns how many of a step's draws go to the workers before this one.
 fn share_start(step: Int, worker: Int, workers: Int) -> Int { Int(i128(step) * worker / workers) }
 
-// The claims above are written in terms of these definitions.
+// The claims above are written in terms of these definitions, and laws.stet says what follows.
 
 // Whether the sources call for this draw.
 pub spec fn Mixture.has(self, draw: Draw) -> Bool {

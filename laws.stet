@@ -1,0 +1,103 @@
+// What follows from the claim on `Mixture.draws`, which says that a draw is only ever dealt at
+// `position_of(draw)`. This file is only for proofs.
+part of mixture
+
+// However two callers cut the stream up, they find the same draw at a position.
+pub proof fn there_is_one_order(mixture: Mixture, a: Draw, b: Draw) {
+  require mixture.has(a), mixture.has(b)
+  claim (mixture.position_of(a) == mixture.position_of(b)) == (a == b)
+
+  schedule.turns_are_ordered(
+    mixture.schedule,
+    a.source,
+    mixture.turn_of(a),
+    b.source,
+    mixture.turn_of(b),
+  )
+}
+
+// Every record of every pass is somewhere in the stream.
+pub proof fn nothing_is_left_out(mixture: Mixture, draw: Draw) {
+  require mixture.has(draw)
+  claim 0 <= mixture.position_of(draw) < mixture.size()
+
+  schedule.turn_is_in_stream(mixture.schedule, draw.source, mixture.turn_of(draw))
+}
+
+// Before a record comes again, all of its source's records have come in the earlier pass.
+pub proof fn no_early_repeat(mixture: Mixture, first: Draw, again: Draw, other_record: Int) {
+  require mixture.has(first), mixture.has(again)
+  require first.source == again.source, first.record == again.record
+  require mixture.position_of(first) < mixture.position_of(again)
+  require 0 <= other_record < mixture.sources[first.source].size
+
+  spec other = Draw { ..first, record: other_record }
+  claim first.pass < again.pass
+  claim mixture.position_of(other) < mixture.position_of(again)
+
+  turns_count_up(mixture, first, again)
+  turns_count_up(mixture, other, again)
+}
+
+pub proof fn turns_count_up(mixture: Mixture, a: Draw, b: Draw) {
+  require mixture.has(a), mixture.has(b), a.source == b.source
+  claim (mixture.position_of(a) < mixture.position_of(b))
+    == (mixture.turn_of(a) < mixture.turn_of(b))
+  claim if a.pass < b.pass { mixture.position_of(a) < mixture.position_of(b) }
+
+  schedule.turns_are_ordered(
+    mixture.schedule,
+    a.source,
+    mixture.turn_of(a),
+    b.source,
+    mixture.turn_of(b),
+  )
+}
+
+// A source is only dealt while its count, divided by its weight, is less than what any other source
+// would reach with its own next draw. That holds whichever other sources have run out.
+pub proof fn weights_are_kept(mixture: Mixture, early: Draw, late: Draw) {
+  require mixture.has(early), mixture.has(late)
+  require mixture.position_of(early) < mixture.position_of(late)
+  claim mixture.turn_of(early) * mixture.sources[late.source].weight
+    < (mixture.turn_of(late) + 1) * mixture.sources[early.source].weight
+
+  schedule.turns_are_ordered(
+    mixture.schedule,
+    early.source,
+    mixture.turn_of(early),
+    late.source,
+    mixture.turn_of(late),
+  )
+}
+
+// None of a source's draws is at or after the forecast.
+pub proof fn forecast_is_not_early(mixture: Mixture, draw: Draw) {
+  require mixture.has(draw)
+  claim mixture.position_of(draw) < mixture.runs_out_at(draw.source)
+
+  spec last = mixture.schedule.paces[draw.source].turns - 1
+  schedule.turns_are_ordered(
+    mixture.schedule,
+    draw.source,
+    last,
+    draw.source,
+    mixture.turn_of(draw),
+  )
+}
+
+// The draw just before the forecast is that source's, unless it has none.
+pub proof fn forecast_is_not_late(mixture: Mixture, source: Int, draw: Draw) {
+  require 0 <= source < mixture.sources.size
+
+  spec end = mixture.runs_out_at(source)
+  claim 0 <= end <= mixture.size()
+  claim if mixture.has(draw) and mixture.position_of(draw) == end - 1 { draw.source == source }
+
+  spec last = mixture.schedule.paces[source].turns - 1
+  if last >= 0 { schedule.turn_is_in_stream(mixture.schedule, source, last) }
+  if mixture.has(draw) { nothing_is_left_out(mixture, draw) }
+  if last >= 0 and mixture.has(draw) {
+    schedule.turns_are_ordered(mixture.schedule, source, last, draw.source, mixture.turn_of(draw))
+  }
+}
