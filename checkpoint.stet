@@ -20,6 +20,7 @@ Error is Shown {
 
 pub fn write(fingerprint: u64, position: Int) -> List<u8> {
   require position >= 0
+  claim holds(result, fingerprint, position)
 
   var saved = List<u8>()
   saved.put_be32(tag)
@@ -31,10 +32,44 @@ pub fn write(fingerprint: u64, position: Int) -> List<u8> {
 
 // Returns the saved position, if it's in the stream that has this fingerprint and size.
 pub fn read(saved: [u8], fingerprint: u64, stream_size: Int) -> Int fails Error {
+  claim if succeeds {
+    0 <= result <= stream_size and holds(saved, fingerprint, result)
+  }
+
+  claim every position in 0..=stream_size {
+    if holds(saved, fingerprint, position) { succeeds and result == position }
+  }
+
   if saved.size != 24 or saved.load_be32(20) != crc.crc32(0, saved[..20]) { fail :damaged }
   if saved.load_be32(0) != tag { fail :other_version }
   if saved.load_be64(4) != fingerprint { fail :other_mixture }
   position = saved.load_be64(12)
   if position > stream_size { fail :damaged }
   Int(position)
+}
+
+// The rest of this file is only for proofs.
+
+// Whether these bytes are the checkpoint for this position.
+pub spec fn holds(saved: [u8], fingerprint: u64, position: Int) -> Bool {
+  saved.size == 24
+    and saved.load_be32(0) == tag
+    and saved.load_be64(4) == fingerprint
+    and saved.load_be64(12) == position
+    and saved.load_be32(20) == crc.crc32_of(0, saved[..20])
+}
+
+// A checkpoint with one byte changed is no checkpoint at all.
+pub proof fn a_changed_byte_shows(saved: [u8], fingerprint: u64, position: Int, at: Int, byte: u8) {
+  require holds(saved, fingerprint, position), 0 <= at < 24, byte != saved[at]
+
+  spec changed = saved.with_item_at(at, byte)
+  claim every other: Int { not holds(changed, fingerprint, other) }
+
+  if at < 20 {
+    crc.crc32_shows_change(0, saved[..20], at, byte)
+    prove changed[..20] == saved[..20].with_item_at(at, byte)
+  } else {
+    prove changed[..20] == saved[..20]
+  }
 }

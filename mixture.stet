@@ -158,9 +158,15 @@ pub data Batch { start: Int, draws: List<Draw>, checkpoint: List<u8> }
 
 // Gives one worker its batches. `position` is where the team's next step starts.
 pub type Reader { mixture: Mixture, assignment: Assignment, pub readonly position: Int }
+  claim @assignment.is_valid(), 0 <= @position <= @mixture.size()
 
 // Returns a reader that's at the start of the stream.
 pub fn Mixture.reader(self, assignment: Assignment) -> Reader fails AssignmentError {
+  claim succeeds == assignment.is_valid()
+  claim if succeeds {
+    identical(result, Reader { mixture: self, assignment, position: 0 })
+  }
+
   if assignment.workers < 1 { fail :no_workers }
   if not (0 <= assignment.worker < assignment.workers) { fail :no_such_worker }
   if assignment.global_batch_size < 1 { fail :empty_batch }
@@ -171,6 +177,27 @@ pub Reader is Iterator {
   // Returns this worker's next batch, or none at the end of the stream. Every worker gets the same
   // number of batches, so one may be empty if a step has fewer draws than there are workers.
   fn next(edit self) -> Batch? {
+    spec first = old @position
+
+    claim identical(@mixture, old @mixture) and @assignment == old @assignment
+    claim @position == min(first + @assignment.global_batch_size, @mixture.size())
+    claim (result is none) == (first == @mixture.size())
+    claim if result is some(batch) {
+      every position in first..@position {
+        (batch.start <= position < batch.start + batch.draws.size)
+          == (owner_of(position - first, @position - first, @assignment.workers)
+            == @assignment.worker)
+      }
+    }
+
+    claim if result is some(batch) {
+      first <= batch.start <= @position - batch.draws.size
+        and @mixture.is_checkpoint(batch.checkpoint, @position)
+        and every i, draw in batch.draws {
+          @mixture.has(draw) and @mixture.position_of(draw) == batch.start + i
+        }
+    }
+
     step = min(@assignment.global_batch_size, @mixture.size() - @position)
     if step == 0 { return none }
     start = @position + share_start(step, @assignment.worker, @assignment.workers)
@@ -183,19 +210,37 @@ pub Reader is Iterator {
 
 // Returns 24 bytes that mark where the next step starts. Any reader of the same sources and seed
 // can resume from them, whatever its assignment.
-pub fn Reader.checkpoint(self) -> List<u8> { checkpoint.write(@mixture.fingerprint, @position) }
+pub fn Reader.checkpoint(self) -> List<u8> {
+  claim @mixture.is_checkpoint(result, @position)
+
+  checkpoint.write(@mixture.fingerprint, @position)
+}
 
 // Why a checkpoint was refused: `:damaged`, `:other_version` or `:other_mixture`.
 pub type CheckpointError = checkpoint.Error
 
 // Moves to a checkpoint's position. If the checkpoint is refused, the reader stays where it was.
 pub fn Reader.restore(edit self, saved: [u8]) fails CheckpointError {
+  claim identical(@mixture, old @mixture) and @assignment == old @assignment
+  claim if succeeds { @mixture.is_checkpoint(saved, @position) } else { @position == old @position }
+  claim every position in 0..=@mixture.size() {
+    if @mixture.is_checkpoint(saved, position) { succeeds and @position == position }
+  }
+
   @position = checkpoint.read(saved, @mixture.fingerprint, @mixture.size())
 }
 
 // Returns, for each source, how many more steps the team will take before that source has run out.
 // It's 0 for one that already has.
 pub fn Reader.forecast(self) -> List<Int> {
+  spec batch_size = @assignment.global_batch_size
+  claim result.size == @mixture.sources.size
+  claim every source, steps in result {
+    steps >= 0
+      and @position + steps * batch_size >= @mixture.runs_out_at(source)
+      and (steps == 0 or @position + (steps - 1) * batch_size < @mixture.runs_out_at(source))
+  }
+
   @mixture.forecast().map(end => max(end - @position, 0).ceil_div(@assignment.global_batch_size))
 }
 
@@ -230,6 +275,20 @@ pub spec fn Mixture.position_of(self, draw: Draw) -> Int {
 
   @schedule.position_of(draw.source, @turn_of(draw))
 }
+
+pub spec fn Mixture.is_checkpoint(self, saved: [u8], position: Int) -> Bool {
+  checkpoint.holds(saved, @fingerprint, position)
+}
+
+// The one worker that gets the draw at this offset in a step.
+pub spec fn owner_of(offset: Int, step: Int, workers: Int) -> Int {
+  require 0 <= offset < step, workers >= 1
+  claim 0 <= result < workers
+
+  ((offset + 1) * workers - 1) / step
+}
+
+spec fn Assignment.is_valid(self) -> Bool { 0 <= @worker < @workers and @global_batch_size >= 1 }
 
 spec fn Source.is_negative(self) -> Bool { @size < 0 or @weight < 0 or @passes < 0 }
 
