@@ -5,6 +5,8 @@
 
 pub module
 
+must not panic
+
 import xxh
 import ./chance
 import ./checkpoint
@@ -122,6 +124,8 @@ fn Mixture.key_for(self, source: Int, pass: Int) -> u64 {
 // at the position before that, and a source that deals nothing runs out at 0.
 pub fn Mixture.runs_out_at(self, source: Int) -> Int {
   require 0 <= source < @sources.size
+  claim never panics
+  claim terminates
 
   @schedule.end_of(source)
 }
@@ -245,7 +249,11 @@ pub fn Reader.forecast(self) -> List<Int> {
 }
 
 // Returns how many of a step's draws go to the workers before this one.
-fn share_start(step: Int, worker: Int, workers: Int) -> Int { Int(i128(step) * worker / workers) }
+fn share_start(step: Int, worker: Int, workers: Int) -> Int {
+  require step >= 0, workers >= 1, 0 <= worker <= workers
+
+  Int(i128(step) * worker / workers)
+}
 
 // The claims above are written in terms of these definitions, and laws.stet says what follows.
 

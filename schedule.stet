@@ -57,6 +57,7 @@ pub fn Schedule.turns(self, start: Int, end: Int) -> List<Turn> {
     }
 
     spec before = waiting.items()
+    proof some_turn_waits(self, before, cut)
     turn = waiting.pop(is_earlier) else panic("a stream has as many turns as its size says")
     proof earliest_is_next(self, before, cut, turn)
     spec rest = waiting.items()
@@ -84,6 +85,8 @@ pub fn Schedule.end_of(self, source: Int) -> Int {
 
     proof taken_is_turns_before(pace, time)
     proof taken_is_turns_before(pace, time + 1)
+    proof total_is_in_range(self, Cut { time, source: source + 1 }, other + 1)
+    proof turns_fit(self, other + 1)
     taken += pace.turns_before(if other <= source { time + 1 } else { time })
   }
 
@@ -114,7 +117,7 @@ fn Schedule.time_shortly_before(self, position: Int) -> i128 {
 }
 
 fn Schedule.estimate_time(self, position: Int, now: i128) -> i128 {
-  require position >= 0
+  require position >= 0, now >= 0
   claim result < cycle * cycle
   claim result == 0 or @total(Cut { time: result, source: 0 }) <= position
 
@@ -123,6 +126,7 @@ fn Schedule.estimate_time(self, position: Int, now: i128) -> i128 {
     invariant spare == position - @reserved(now, at) and spare <= position
     invariant running_weight == @running_weight(now, at) and running_weight >= 0
 
+    proof reserved_fits(self, now, at + 1)
     if pace.end <= now {
       spare -= pace.turns
     } else {

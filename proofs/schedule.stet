@@ -234,3 +234,39 @@ proof fn total_is_in_range(schedule: Schedule, cut: Cut, sources: Int) {
 
   if sources > 0 { total_is_in_range(schedule, cut, sources - 1) }
 }
+
+proof fn turns_fit(schedule: Schedule, sources: Int) {
+  require 0 <= sources <= schedule.paces.size
+  decreases schedule.paces.size - sources
+  claim schedule.paces[..sources].sum(pace => pace.turns) <= schedule.size
+
+  if sources < schedule.paces.size { turns_fit(schedule, sources + 1) }
+}
+
+proof fn reserved_fits(schedule: Schedule, now: Int, sources: Int) {
+  require now >= 0, 0 <= sources <= schedule.paces.size
+  claim schedule.reserved(now, sources) <= schedule.size
+
+  turns_fit(schedule, sources)
+  sum_le(
+    schedule.paces[..sources],
+    pace => if pace.end <= now { pace.turns } else { 1 },
+    pace => pace.turns,
+  )
+}
+
+proof fn some_turn_waits(schedule: Schedule, waiting: [Turn], cut: Cut) {
+  require schedule.are_next(waiting, cut, schedule.paces.size), schedule.total(cut) < schedule.size
+  claim waiting.size > 0
+
+  if waiting.size == 0 { all_are_taken(schedule, cut, schedule.paces.size) }
+}
+
+proof fn all_are_taken(schedule: Schedule, cut: Cut, sources: Int) {
+  require 0 <= sources <= schedule.paces.size
+  require every j in 0..sources { schedule.taken(j, cut) == schedule.paces[j].turns }
+  claim range_list(0, sources).sum(j => schedule.taken(j, cut))
+    == schedule.paces[..sources].sum(pace => pace.turns)
+
+  if sources > 0 { all_are_taken(schedule, cut, sources - 1) }
+}
