@@ -66,10 +66,5 @@ pub proof fn a_changed_byte_shows(saved: [u8], fingerprint: u64, position: Int, 
   spec changed = saved.with_item_at(at, byte)
   claim every other: Int { not holds(changed, fingerprint, other) }
 
-  if at < 20 {
-    crc.crc32_shows_change(0, saved[..20], at, byte)
-    prove changed[..20] == saved[..20].with_item_at(at, byte)
-  } else {
-    prove changed[..20] == saved[..20]
-  }
+  if at < 20 { crc.crc32_shows_change(0, saved[..20], at, byte) }
 }

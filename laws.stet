@@ -96,7 +96,6 @@ pub proof fn forecast_is_not_late(mixture: Mixture, source: Int, draw: Draw) {
 
   spec last = mixture.schedule.paces[source].turns - 1
   if last >= 0 { schedule.turn_is_in_stream(mixture.schedule, source, last) }
-  if mixture.has(draw) { nothing_is_left_out(mixture, draw) }
   if last >= 0 and mixture.has(draw) {
     schedule.turns_are_ordered(mixture.schedule, source, last, draw.source, mixture.turn_of(draw))
   }

@@ -80,25 +80,16 @@ pub proof fn times_rise(pace: Pace, a: Int, b: Int) {
 pub proof fn is_taken(pace: Pace, turn: Int, time: Int) {
   require 0 <= turn < pace.turns
   claim (turn < pace.taken(time)) == (pace.time(turn) < time)
-
-  if turn < pace.taken(time) - 1 { times_rise(pace, turn, pace.taken(time) - 1) }
-  if turn > pace.taken(time) { times_rise(pace, pace.taken(time), turn) }
 }
 
 pub proof fn taken_never_falls(pace: Pace, early: Int, late: Int) {
   require early <= late
   claim pace.taken(early) <= pace.taken(late)
-
-  if pace.taken(early) > 0 { is_taken(pace, pace.taken(early) - 1, late) }
 }
 
 pub proof fn taken_is_turns_before(pace: Pace, time: i128) {
   require time >= 0
   claim pace.turns_before(time) == pace.taken(time)
-
-  spec count = pace.turns_before(time)
-  if count > 0 { is_taken(pace, count - 1, time) }
-  if count < pace.turns { is_taken(pace, count, time) }
 }
 
 // A source is never more than one turn ahead of its weight.
@@ -114,10 +105,4 @@ pub proof fn earlier_is_in_proportion(a: Pace, a_turn: Int, b: Pace, b_turn: Int
   spec time = a.time(a_turn)
   prove cycle * a_turn <= time * a.weight
   prove time * b.weight < cycle * (b_turn + 1)
-  cross_multiply(time, a.weight, b.weight, cycle * a_turn, cycle * (b_turn + 1))
-}
-
-proof fn cross_multiply(time: Int, a: Int, b: Int, low: Int, high: Int) {
-  require a > 0, b > 0, low <= time * a, time * b < high
-  claim low * b < high * a
 }

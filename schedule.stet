@@ -105,9 +105,7 @@ fn Schedule.time_shortly_before(self, position: Int) -> i128 {
   claim result >= 0 and @total(Cut { time: result, source: 0 }) <= position
 
   var time: i128 = 0
-  proof none_at_first(self)
   loop {
-    invariant time >= 0 and @total(Cut { time, source: 0 }) <= position
     decreases cycle * cycle - time
 
     estimate = @estimate_time(position, time)

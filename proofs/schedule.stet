@@ -48,10 +48,7 @@ proof fn one_more_after(schedule: Schedule, source: Int, number: Int) {
   spec pace = schedule.paces[source]
   is_taken(pace, number, time)
   is_taken(pace, number, time + 1)
-  if number > 0 {
-    times_rise(pace, number - 1, number)
-    is_taken(pace, number - 1, time)
-  }
+  if number > 0 { is_taken(pace, number - 1, time) }
 
   if number + 1 < pace.turns {
     times_rise(pace, number, number + 1)
@@ -84,11 +81,6 @@ proof fn earliest_is_next(schedule: Schedule, waiting: [Turn], cut: Cut, turn: T
     nothing_between(schedule, waiting, cut, turn, j)
   }
 
-  sum_same(
-    range_list(0, schedule.paces.size),
-    j => schedule.taken(j, at),
-    j => schedule.taken(j, cut),
-  )
   one_more_after(schedule, turn.source, turn.number)
 }
 
@@ -101,10 +93,7 @@ proof fn nothing_between(schedule: Schedule, waiting: [Turn], cut: Cut, turn: Tu
   spec taken = schedule.taken(j, cut)
   spec time = if j < turn.source { turn.time + 1 } else { turn.time }
   if taken > 0 { is_taken(pace, taken - 1, time) }
-  if taken < pace.turns {
-    prove any other in waiting { other.source == j }
-    is_taken(pace, taken, time)
-  }
+  if taken < pace.turns { is_taken(pace, taken, time) }
 }
 
 // Swapping the earliest turn for its source's next one moves the cut past it.
@@ -127,17 +116,6 @@ proof fn still_next(
   }
 
   claim schedule.are_next(now, after, schedule.paces.size)
-}
-
-proof fn none_at_first(schedule: Schedule) {
-  claim schedule.total(Cut { time: 0, source: 0 }) == 0
-
-  sum_bounds(
-    range_list(0, schedule.paces.size),
-    j => schedule.taken(j, Cut { time: 0, source: 0 }),
-    0,
-    0,
-  )
 }
 
 // These are the two sums that `estimate_time` makes, over the first `sources` sources.
@@ -187,12 +165,6 @@ proof fn earlier_comes_first(schedule: Schedule, a: Int, a_number: Int, b: Int, 
         if j < b { b_time + 1 } else { b_time },
       )
     }
-
-    sum_le(
-      range_list(0, schedule.paces.size),
-      j => schedule.taken(j, early),
-      j => schedule.taken(j, late),
-    )
   }
 }
 
@@ -207,10 +179,9 @@ pub proof fn turns_are_ordered(schedule: Schedule, a: Int, a_number: Int, b: Int
     a_number * schedule.paces[b].weight < (b_number + 1) * schedule.paces[a].weight
   }
 
-  earlier_comes_first(schedule, a, a_number, b, b_number)
-  earlier_comes_first(schedule, b, b_number, a, a_number)
+  earlier_comes_first(schedule, a, a_number, b, b_number)  // Either turn may be the earlier one,
+  earlier_comes_first(schedule, b, b_number, a, a_number)  // so this is needed both ways round.
   if a == b and a_number < b_number { times_rise(schedule.paces[a], a_number, b_number) }
-  if a == b and b_number < a_number { times_rise(schedule.paces[a], b_number, a_number) }
   if a_position < b_position {
     earlier_is_in_proportion(schedule.paces[a], a_number, schedule.paces[b], b_number)
   }
@@ -223,7 +194,6 @@ pub proof fn turn_is_in_stream(schedule: Schedule, source: Int, number: Int) {
   spec time = schedule.paces[source].time(number)
   one_more_after(schedule, source, number)
   total_is_in_range(schedule, Cut { time, source }, schedule.paces.size)
-  total_is_in_range(schedule, Cut { time, source: source + 1 }, schedule.paces.size)
 }
 
 proof fn total_is_in_range(schedule: Schedule, cut: Cut, sources: Int) {
@@ -248,25 +218,9 @@ proof fn reserved_fits(schedule: Schedule, now: Int, sources: Int) {
   claim schedule.reserved(now, sources) <= schedule.size
 
   turns_fit(schedule, sources)
-  sum_le(
-    schedule.paces[..sources],
-    pace => if pace.end <= now { pace.turns } else { 1 },
-    pace => pace.turns,
-  )
 }
 
 proof fn some_turn_waits(schedule: Schedule, waiting: [Turn], cut: Cut) {
   require schedule.are_next(waiting, cut, schedule.paces.size), schedule.total(cut) < schedule.size
   claim waiting.size > 0
-
-  if waiting.size == 0 { all_are_taken(schedule, cut, schedule.paces.size) }
-}
-
-proof fn all_are_taken(schedule: Schedule, cut: Cut, sources: Int) {
-  require 0 <= sources <= schedule.paces.size
-  require every j in 0..sources { schedule.taken(j, cut) == schedule.paces[j].turns }
-  claim range_list(0, sources).sum(j => schedule.taken(j, cut))
-    == schedule.paces[..sources].sum(pace => pace.turns)
-
-  if sources > 0 { all_are_taken(schedule, cut, sources - 1) }
 }
