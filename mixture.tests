@@ -268,3 +268,16 @@ test "a checkpoint from the first version still resumes" {
   expect reader.next() is some(batch)
     and batch.draws.map(draw => (draw.source, draw.record)) == [(2, 5), (1, 68), (2, 0)]
 }
+
+test "a refusal says what's wrong" {
+  expect "{SourceError.negative_size(0)}" == "source 0 has a negative size"
+  expect "{SourceError.negative_weight(1)}" == "source 1 has a negative weight"
+  expect "{SourceError.negative_passes(2)}" == "source 2 has a negative number of passes"
+  expect "{SourceError.too_long}".contains("more than 9223372036854775807 records")
+  expect "{AssignmentError.no_workers}".starts_with("workers must")
+  expect "{AssignmentError.no_such_worker}".starts_with("worker must")
+  expect "{AssignmentError.empty_batch}".starts_with("global_batch_size must")
+  expect "{CheckpointError.damaged}".contains("damaged")
+  expect "{CheckpointError.other_version}".contains("another version")
+  expect "{CheckpointError.other_mixture}".contains("other sources or another seed")
+}
