@@ -3,7 +3,7 @@
 ## Open questions about the spec
 - **How random is "a steady random blend"?** Independent weighted picks would wander from the
   weights as a job goes on. We chose steadiness: the seed decides how the sources interleave, but
-  no source ever gets two records ahead of its share relative to another (rule 3).
+  their counts never stray from the weights by more than a record each (rule 3).
 - **What stays fixed when the number of workers changes?** We take a batch size to be the whole
   team's, so each step covers the same records with any number of workers. The spec doesn't say
   whether workers keep in step. We assume that they do, since one small checkpoint can only say
@@ -23,3 +23,16 @@
 6. A source runs out exactly where the forecast says.
 7. The same sources and seed give the same order on every machine and in every later version, since
    saved checkpoints depend on it.
+
+## Other rules
+- Each pass is shuffled on its own. So a record that ends one pass may begin the next, and a batch
+  that spans two passes may hold it twice.
+- A source's own order depends on the seed, its size and its place in the list, and not on any
+  weight or on the other sources.
+- The last step is as short as it has to be. Nothing is dropped or padded.
+- Where a step doesn't divide evenly, the shares differ by one draw, and the last worker has one of
+  the larger ones.
+- Any change to the list of sources makes a checkpoint invalid, even raising a limit on passes or
+  doubling every weight.
+- Weights above about 2^56 leave less room for chance in the blend, and ties go to the source that's
+  listed first. The proportions still hold.

@@ -56,12 +56,36 @@ apart, resume them all from the slowest one's checkpoint, and the others will re
 | `reader.restore(saved)` | Resumes. The number of workers and the batch size may have changed. It fails if the checkpoint is damaged, or if the sources or the seed have changed. |
 | `reader.forecast()` | Returns how many more steps each source will last. |
 
-Weights are whole numbers, and only their proportions matter: for 0.875 and 0.125, write 875 and
-125. To keep a small source going until the others are done, give it more passes than it needs, and
-stop where the forecast says that they end.
+Weights are whole numbers that needn't add up to anything, so for 0.875 and 0.125, write 875 and 125.
+A source whose size, weight or passes is 0 deals nothing. To keep a small source going until the
+others are done, give it more passes than it needs, and stop where the forecast says that they end.
 
 demo/main.stet is a whole job that changes its number of workers. To build it, run
 `stet build demo/main.stet -o tmp/demo`.
+
+## What's proved
+These hold for all sources, seeds and teams. The claims are in mixture.stet, laws.stet and
+checkpoint.stet.
+- A source deals each of its records once in each pass, for exactly its number of passes. No record
+  comes again until the whole pass has been dealt.
+- A mixture has one order. However it's cut into batches, each position has the same draw.
+- Each draw of a step goes to exactly one worker, and each step starts where the last one ended.
+- At every point, any two sources that haven't run out have been dealt in the ratio of their weights,
+  give or take one record each. That's still so after others run out.
+- A checkpoint takes any reader of that mixture to the position where it was made. One with a changed
+  byte or the wrong length is refused, and a refusal leaves the reader where it was.
+- Both forecasts are exact.
+- Nothing overflows or panics, short of running out of memory. The exception is a range for `draws`
+  or a source for `runs_out_at` that doesn't exist, which is checked on every call and panics.
+
+## What's only tested
+- That the shuffles and the blend look random, and differ with the pass, the source and the seed.
+  They aren't cryptographic.
+- That a mixture that's made again from the same sources and seed is the same one, in this version
+  and later ones. The tests pin one stream and one checkpoint.
+- That a checkpoint from other sources or another seed is refused. That rests on a 64-bit hash of
+  them, and catching damage to several bytes rests on a CRC-32.
+- That a step's shares differ in size by at most one, and that a jump to any position is quick.
 
 ## Speed
 These are bench/main.stet's times on one core, for sources of up to a trillion records.
