@@ -1,0 +1,101 @@
+// What the first version of the package dealt and saved, across the whole range of each input.
+//
+// If one of these fails, jobs that are under way would resume at the wrong records, so don't paste
+// in the new value. To change the order on purpose, change the tag in checkpoint.stet too.
+import codec
+import crc
+import mixture { Assignment, Mixture, Source }
+
+const most = Int.max_value()
+
+// Each power of 2 and of 10, with its neighbors, since that's where code tends to draw a line.
+fn landmarks() -> List<Int> {
+  powers = List.filled_by(62, n => 2 << n) + List.filled_by(18, n => 10 * Int(10).pow(n))
+  powers.flat_map(power => [power - 1, power, power + 1]) + [most]
+}
+
+// Lists a few draws from the start, the middle and the end of a stream, and from around each
+// position where one of the first three sources runs out.
+fn samples(sources: [Source], seed: Int) -> Text {
+  blend = Mixture.new(sources, seed)
+  ends = List.filled_by(min(sources.size, 3), source => blend.runs_out_at(source))
+  var listing = "{blend.size()} {ends}\n"
+  for middle in [0, blend.size() / 2, blend.size()] + ends {
+    listing.add(listed(blend, max(middle - 8, 0), middle + min(blend.size() - middle, 8)))
+  }
+
+  listing
+}
+
+fn listed(blend: Mixture, start: Int, end: Int) -> Text {
+  blend.draws(start, end).map(draw => "{draw.source} {draw.record} {draw.pass}\n").join("")
+}
+
+fn digest(listings: [Text]) -> u32 { crc.crc32(0, listings.join("")) }
+
+test "the order never changes for any small size" {
+  listings = List.filled_by(300, size => {
+    listed(Mixture.new([Source { size, weight: 1 }], 1), 0, size)
+  })
+
+  expect digest(listings) == 0xbf9d_0d30
+}
+
+test "the order never changes for large sizes, or in late passes" {
+  listings = landmarks().map(size => samples([Source { size, weight: 1, passes: most / size }], 1))
+  expect digest(listings) == 0xce3d_2a82
+}
+
+test "the order never changes for large or negative seeds" {
+  sources = [Source { size: 1000, weight: 2 }, Source { size: 70, weight: 1, passes: 5 }]
+  seeds = landmarks().flat_map(seed => [seed, ~seed]) + [0, -1]
+  expect digest(seeds.map(seed => samples(sources, seed))) == 0xb373_8ab5
+}
+
+test "the order never changes for large weights, or late in a long blend" {
+  listings = landmarks().map(weight => {
+    sources = [
+      Source { size: most / 4, weight },
+      Source { size: most / 1024, weight: weight - weight / 3, passes: 100 },
+      Source { size: 1000, weight, passes: 1 << 40 },
+    ]
+
+    samples(sources, 1)
+  })
+
+  expect digest(listings) == 0x1882_1f9a
+}
+
+// Some of these deal nothing, but they still take up a place in the list.
+fn many_sources() -> List<Source> {
+  List.filled_by(70_000, i => Source { size: (i + 1) * 7919, weight: i % 97, passes: i % 5 })
+}
+
+test "the order never changes for many sources" {
+  blend = Mixture.new(many_sources(), 1)
+  middle = blend.size() / 10
+  expect digest([listed(blend, middle, middle + 2000)]) == 0x5e7f_2a49
+}
+
+const alone = Assignment { worker: 0, workers: 1, global_batch_size: 3 }
+
+test "a checkpoint from deep in a huge job still resumes" {
+  sources = [
+    Source { size: 3_000_000_000_000, weight: 7_000_000_000_000, passes: 2 },
+    Source { size: 250_000, weight: 2_000_000_000_000, passes: 5_000_000_000 },
+    Source { size: 75, weight: 1_000_000_000_000, passes: 9_000_000_000_000 },
+  ]
+
+  var reader = Mixture.new(sources, -8_123_456_789_012_345_678).reader(alone)
+  saved = codec.from_hex("4d495831b0aa22f58b9d74cd0000048c27395000f3905eab") else panic("it's hex")
+  reader.restore(saved)
+  expect reader.position == 5_000_000_000_000 and reader.checkpoint() == saved
+  batch = reader.next() else panic("the job isn't over")
+  expect batch.draws.map(draw => (draw.source, draw.record, draw.pass))
+    == [(0, 32_900_596_356, 1), (1, 92_751, 4_000_000), (0, 90_640_589_876, 1)]
+}
+
+test "a checkpoint for many sources never changes" {
+  expect codec.hex(Mixture.new(many_sources(), 1).reader(alone).checkpoint())
+    == "4d495831a582403a6ad6b0720000000000000000fc351ec5"
+}
