@@ -1,5 +1,7 @@
 import codec
 
+type Position = Int where it >= 0
+
 test "the layout never changes" {
   saved = write(0x0102_0304_0506_0708, 1000)
   expect codec.hex(saved) == "4d495831010203040506070800000000000003e834c4fc85"
@@ -10,6 +12,20 @@ test "a changed byte is refused" (change: u8) {
   var saved = write(7, 1000)
   saved[each(0..24)] ^= max(change, 1)
   expect read(saved, 7, Int.max_value()) fails :damaged
+}
+
+test "any two flipped bits are refused" {
+  for first in 0..24 * 8 {
+    for second in 0..first {
+      var saved = write(7, 1000)
+      for bit in [first, second] { saved[bit / 8] ^= 1 << (bit % 8) }
+      expect read(saved, 7, Int.max_value()) fails :damaged
+    }
+  }
+}
+
+test "any position reads back" (fingerprint: u64, position: Position) {
+  expect read(write(fingerprint, position), fingerprint, position) == position
 }
 
 test "a checkpoint that's cut short or added to is refused" {

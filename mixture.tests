@@ -196,6 +196,15 @@ test "a batch's checkpoint isn't moved by reading ahead" {
   expect reader.next() == ahead[3]
 }
 
+test "a reader that has finished can go back to a checkpoint" {
+  var reader = Mixture.new([Source { size: 25, weight: 1 }], 1).reader(alone)
+  batches = (copy reader).list()
+  reader.restore(batches[2].checkpoint)
+  expect reader.next() is none
+  reader.restore(batches[0].checkpoint)
+  expect (take reader).list() == batches[1..]
+}
+
 test "a checkpoint is refused if the sources or the seed have changed" {
   [a, b, c] = three_sources else panic("there are three")
   (sources, seed): (List<Source>, Int) = each(
@@ -212,6 +221,56 @@ test "a checkpoint is refused if the sources or the seed have changed" {
   saved = Mixture.new(three_sources, 1).reader(alone).checkpoint()
   expect reader.restore(saved) fails :other_mixture
   expect reader.position == 10
+}
+
+fn expect_refusal(from: Mixture, to: Mixture) {
+  var reader = to.reader(alone)
+  expect reader.restore(from.reader(alone).checkpoint()) fails :other_mixture
+}
+
+type Field = size | weight | passes
+type Amount = Int where it >= 0
+
+fn source_with(field: Field, amount: Int) -> Source {
+  match field {
+    :size => Source { size: amount, weight: 1 }
+    :weight => Source { size: 1, weight: amount }
+    :passes => Source { size: 1, weight: 1, passes: amount }
+  }
+}
+
+test "a checkpoint is refused if any one bit of a source has changed" (amount: Amount) {
+  for field in Field.all {
+    original = Mixture.new([source_with(field, amount)], 1)
+    for bit in 0..63 {
+      expect_refusal(original, Mixture.new([source_with(field, amount ^ (1 << bit))], 1))
+    }
+  }
+}
+
+test "a checkpoint is refused if any one bit of the seed has changed" (seed: Int) {
+  original = Mixture.new(three_sources, seed)
+  for bit in 0..64 {
+    expect_refusal(original, Mixture.new(three_sources, seed ^ (1 <<% bit)))
+  }
+}
+
+test "a checkpoint is refused if one of many sources has changed" {
+  var sources = List.filled(5000, Source { size: 10, weight: 1 })
+  original = Mixture.new(sources, 1)
+  sources[each(0, 1, 2500, 4999)].size += 1
+  expect_refusal(original, Mixture.new(sources, 1))
+}
+
+test "a checkpoint is refused after a change that keeps the length and the proportions" {
+  (a, b) = (Source { size: 6, weight: 2, passes: 3 }, Source { size: 9, weight: 5 })
+  changed: List<Source> = each(
+    [Source { ..a, weight: 4 }, Source { ..b, weight: 10 }],
+    [Source { ..a, size: 3, passes: 6 }, b],
+    [a, b, Source { size: 0, weight: 0, passes: 0 }],
+  )
+
+  expect_refusal(Mixture.new([a, b], 1), Mixture.new(changed, 1))
 }
 
 test "each source runs out where the forecast says" (job: Job) {
