@@ -76,6 +76,47 @@ test "each pass, source and seed has its own shuffle" {
   expect orders.size == 3 * 2 * 2
 }
 
+// Thirty records have so many orders that two fair shuffles of them would never match.
+const thirty = Source { size: 30, weight: 1 }
+
+test "no pass has an earlier one's shuffle, however late it is" (seed: Int) {
+  mixture = Mixture.new([Source { ..thirty, passes: Int.max_value() / 30 }], seed)
+
+  // If passes repeated with any period up to 20, or one that divides a power of 2 or of 10, two of
+  // these would match.
+  passes = List.filled_by(21, pass => pass)
+    + List.filled_by(54, n => 32 << n)
+    + List.filled_by(16, n => 100 * Int(10).pow(n))
+  orders = passes.map(pass => records_of(mixture.draws(pass * 30, (pass + 1) * 30), 0))
+  expect Set.of(orders).size == passes.size
+}
+
+test "thousands of passes of many sources all have their own shuffles" {
+  (sources, passes) = each((1, 5000), (70, 70), (5000, 1))
+  var orders = Map<(Int, Int), List<Int>>()
+  for draw in Mixture.new(List.filled(sources, Source { ..thirty, passes }), 1).everything() {
+    orders.get_or_insert((draw.source, draw.pass), []).push(draw.record)
+  }
+
+  expect Set.of(orders.values()).size == sources * passes
+}
+
+test "each bit of the seed changes both the shuffles and the blend" {
+  seeds = [0] + List.filled_by(64, bit => Int(1) <<% bit)
+  streams = seeds.map(seed => Mixture.new([thirty; 4], seed).everything())
+  expect Set.of(streams.map(stream => records_of(stream, 0))).size == seeds.size
+  expect Set.of(streams.map(stream => stream.map(draw => draw.source))).size == seeds.size
+}
+
+test "a source's own order doesn't depend on the other sources" (job: Job) {
+  stream = job.mixture().everything()
+  for number, source in job.mixture().sources {
+    others = List.filled(number, thirty)
+    expect records_of(Mixture.new(others + [source], job.seed).everything(), number)
+      == records_of(stream, number)
+  }
+}
+
 test "the sources don't just take turns" {
   stream = Mixture.new([Source { size: 1000, weight: 1 }; 2], 1).everything()
   leads = stream.chunks(2).list().count(pair => pair[0].source == 0)
