@@ -5,6 +5,7 @@
 // and then every column by its own random amount. That's a Feistel network, except that a short
 // last row rotates within its own length, so no record can land outside the source.
 import ./chance
+import ./version_1
 
 // The last row has only `extra` cells, and may have none.
 type Grid { width: Int, full_rows: Int, extra: Int }
@@ -14,6 +15,8 @@ type Cell { row: Int, column: Int }
 
 pub type Deck { pub readonly size: Int, grid: Grid, rounds: u8 }
   claim @size == @grid.full_rows * @grid.width + @grid.extra
+  claim @size >= 0 and @grid.width == version_1.width_for(@size)
+  claim @rounds == version_1.rounds_for(@size)
 
 pub fn Deck.new(size: Int) -> Deck {
   require size >= 0
@@ -103,6 +106,13 @@ pub proof fn no_record_is_missed(deck: Deck, key: u64, record: Int) {
   pigeonhole_in_range(deck.order(key), each_record => each_record, 0, deck.size)
 }
 
+pub proof fn order_is_version_1(deck: Deck, key: u64, place: Int) {
+  require 0 <= place < deck.size
+  claim deck.order(key)[place] == version_1.record_at(deck.size, key, place)
+
+  rounds_are_version_1(deck.grid, key, place, deck.rounds)
+}
+
 spec fn Deck.shuffled(self, key: u64, place: Int) -> Int {
   claim if 0 <= place < @size { 0 <= result < @size }
 
@@ -127,4 +137,34 @@ proof fn rounds_keep_apart(grid: Grid, key: u64, a: Cell, b: Cell, rounds: Int) 
   claim grid.after_rounds(key, a, rounds) != grid.after_rounds(key, b, rounds)
 
   if rounds > 0 { rounds_keep_apart(grid, key, a, b, rounds - 1) }
+}
+
+spec fn Grid.size(self) -> Int { @full_rows * @width + @extra }
+
+spec fn Grid.index_of(self, cell: Cell) -> Int { cell.row * @width + cell.column }
+
+proof fn rounds_are_version_1(grid: Grid, key: u64, place: Int, rounds: Int) {
+  require 0 <= place < grid.size() <= Int.max_value(), 0 <= rounds <= 256
+  claim grid.index_of(grid.after_rounds(key, grid.cell_at(place), rounds))
+    == version_1.after_rounds(grid.size(), grid.width, key, place, rounds)
+
+  if rounds > 0 {
+    rounds_are_version_1(grid, key, place, rounds - 1)
+    spec cell = grid.after_rounds(key, grid.cell_at(place), rounds - 1)
+    spec row_key = chance.bits(key, 2 * rounds - 2)
+    rotations_are_version_1(grid, row_key, cell)
+    rotations_are_version_1(grid, chance.bits(key, 2 * rounds - 1), grid.rotate_row(row_key, cell))
+  }
+}
+
+proof fn rotations_are_version_1(grid: Grid, key: u64, cell: Cell) {
+  require grid.has(cell)
+  claim grid.index_of(grid.rotate_row(key, cell))
+    == version_1.along_row(grid.size(), grid.width, key, grid.index_of(cell))
+  claim grid.index_of(grid.rotate_column(key, cell))
+    == version_1.along_column(grid.size(), grid.width, key, grid.index_of(cell))
+
+  prove grid.index_of(cell) / grid.width == cell.row
+    and grid.index_of(cell) % grid.width == cell.column
+  prove grid.size() / grid.width == grid.full_rows and grid.size() % grid.width == grid.extra
 }

@@ -1,0 +1,63 @@
+// Defines what "MIX1" in a checkpoint stands for. This file is only for proofs.
+//
+// The code is proved to give these answers, so it can be rewritten freely without changing the
+// order. Saved checkpoints depend on every line here, so never edit one to get a proof to pass, and
+// don't call the code from here. Another order needs another tag in checkpoint.stet.
+import splitmix
+
+// SplitMix64's numbers, counted from 0, for a generator whose state starts as the key.
+pub spec fn bits(key: u64, index: Int) -> u64 {
+  splitmix.mix(key +% (u64.wrap(index) +% 1) *% 0x9e37_79b9_7f4a_7c15)
+}
+
+pub spec fn below(key: u64, index: Int, limit: Int) -> Int {
+  Int(bits(key, index)) * limit / (1 << 64)
+}
+
+// The record that a shuffle puts at this place.
+pub spec fn record_at(size: Int, key: u64, place: Int) -> Int {
+  require 0 <= place < size <= Int.max_value()
+
+  after_rounds(size, width_for(size), key, place, rounds_for(size))
+}
+
+pub spec fn rounds_for(size: Int) -> Int {
+  if size < 100 { 24 } else { 8 }
+}
+
+// Records are laid out in rows of this width, and the last row may be short.
+pub spec fn width_for(size: Int) -> Int {
+  require 0 <= size <= Int.max_value()
+  claim result > 0
+
+  max(size.isqrt() + size.isqrt() % 2, 2)
+}
+
+pub spec fn after_rounds(size: Int, width: Int, key: u64, place: Int, rounds: Int) -> Int {
+  require width > 0
+
+  if rounds <= 0 { return place }
+  before = after_rounds(size, width, key, place, rounds - 1)
+  between = along_row(size, width, bits(key, 2 * rounds - 2), before)
+  along_column(size, width, bits(key, 2 * rounds - 1), between)
+}
+
+pub spec fn along_row(size: Int, width: Int, key: u64, place: Int) -> Int {
+  require width > 0
+
+  row = place / width
+  length = min(width, size - row * width)
+  row * width + rotated(place % width, below(key, row, length), length)
+}
+
+pub spec fn along_column(size: Int, width: Int, key: u64, place: Int) -> Int {
+  require width > 0
+
+  column = place % width
+  length = size / width + if column < size % width { 1 } else { 0 }
+  rotated(place / width, below(key, column, length), length) * width + column
+}
+
+pub spec fn rotated(index: Int, amount: Int, length: Int) -> Int {
+  if index + amount < length { index + amount } else { index + amount - length }
+}
