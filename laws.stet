@@ -16,6 +16,50 @@ pub proof fn there_is_one_order(mixture: Mixture, a: Draw, b: Draw) {
   )
 }
 
+// The draw at each position is the one that version_1.stet defines.
+pub proof fn the_order_never_changes(mixture: Mixture, draw: Draw) {
+  require mixture.has(draw)
+
+  spec size = mixture.sources[draw.source].size
+  spec turn = mixture.turn_of(draw)
+  claim mixture.position_of(draw)
+    == version_1.position_of(mixture.sources, mixture.seed, draw.source, turn)
+  claim draw.pass == turn / size
+  claim draw.record == version_1.record_of(size, mixture.seed, draw.source, turn)
+
+  position_is_version_1(mixture, draw.source, turn)
+  spec place = turn - draw.pass * size
+  prove turn / size == draw.pass and turn % size == place
+  shuffle.order_is_version_1(
+    mixture.decks[draw.source],
+    mixture.key_for(draw.source, draw.pass),
+    place,
+  )
+}
+
+// A mixture that's made again from the same sources and seed has each draw in the same place.
+pub proof fn it_can_be_made_again(first: Mixture, again: Mixture, draw: Draw) {
+  require first.sources == again.sources, first.seed == again.seed, first.has(draw)
+  claim again.has(draw) and again.position_of(draw) == first.position_of(draw)
+
+  a_source_has_its_own_order(first, again, draw)
+  the_order_never_changes(first, draw)
+  the_order_never_changes(again, draw)
+}
+
+// No weight, limit on passes or other source changes the order of a source's own records.
+pub proof fn a_source_has_its_own_order(a: Mixture, b: Mixture, draw: Draw) {
+  require a.has(draw), b.has(draw)
+  require a.seed == b.seed, a.sources[draw.source].size == b.sources[draw.source].size
+  claim a.turn_of(draw) == b.turn_of(draw)
+
+  spec key = a.key_for(draw.source, draw.pass)
+  spec place = place_of(a.decks[draw.source], key, draw.record)
+  shuffle.order_is_version_1(a.decks[draw.source], key, place)
+  shuffle.order_is_version_1(b.decks[draw.source], key, place)
+  place_is_found(b.decks[draw.source], key, place)
+}
+
 // Every record of every pass is somewhere in the stream.
 pub proof fn nothing_is_left_out(mixture: Mixture, draw: Draw) {
   require mixture.has(draw)

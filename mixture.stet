@@ -13,6 +13,7 @@ import ./checkpoint
 import ./pace { Pace }
 import ./schedule { Schedule, Turn }
 import ./shuffle { Deck }
+import ./version_1
 
 part laws, proofs/mixture
 
@@ -41,24 +42,26 @@ SourceError is Shown {
 
 pub type Mixture {
   pub readonly sources: List<Source>,
+  seed: ProofOnly<Int>,
   schedule: Schedule,
   decks: List<Deck>,
   shuffle_key: u64,
   fingerprint: u64,
 }
-  claim are_made_from(@sources, @schedule.paces, @decks)
+  claim are_made_from(@sources, @seed, @schedule.paces, @decks)
+  claim @shuffle_key == version_1.bits(u64.wrap(@seed), 1)
 
 pub fn Mixture.new(sources: [Source], seed: Int) -> Mixture fails SourceError {
   claim fails
     == (sources.any(source => source.is_negative())
       or sources.sum(source => source.turns()) > Int.max_value())
-  claim if succeeds { result.sources == sources }
+  claim if succeeds { result.sources == sources and result.seed == seed }
 
   pace_key = chance.bits(u64.wrap(seed), 0)
   shuffle_key = chance.bits(u64.wrap(seed), 1)
   var paces = List<Pace>(), decks = List<Deck>()
   for number, source in sources {
-    invariant are_made_from(sources[..number], paces, decks)
+    invariant are_made_from(sources[..number], seed, paces, decks)
     invariant paces.sum(pace => pace.turns) == sources[..number].sum(source => source.turns())
 
     turns = source.checked_turns(number)
@@ -67,7 +70,8 @@ pub fn Mixture.new(sources: [Source], seed: Int) -> Mixture fails SourceError {
   }
 
   schedule = Schedule.new(paces) else fail SourceError.too_long
-  Mixture { sources, schedule, decks, shuffle_key, fingerprint: fingerprint_of(sources, seed) }
+  fingerprint = fingerprint_of(sources, seed)
+  Mixture { sources, seed: proof_only(seed), schedule, decks, shuffle_key, fingerprint }
 }
 
 // Hashes everything that a stream depends on, so that a checkpoint can say which one it's from.
@@ -117,6 +121,8 @@ fn Mixture.draw_for(self, turn: Turn) -> Draw {
 }
 
 fn Mixture.key_for(self, source: Int, pass: Int) -> u64 {
+  claim result == version_1.pass_key(@seed, source, pass)
+
   chance.bits(chance.bits(@shuffle_key, source), pass)
 }
 

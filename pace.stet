@@ -4,13 +4,14 @@
 // time in each slot until it has no turns left. Its times don't depend on any other source. So when
 // one source stops, the rest keep their proportions, and nothing has to be shared out again.
 import ./chance
+import ./version_1
 
 // The ticks in a cycle. It's more than any weight, so that every slot has a tick in it.
 pub const cycle: i128 = 1 << 63
 
 // `end` is the first tick after the last slot.
 pub type Pace {
-  key: u64,
+  pub readonly key: u64,
   pub readonly weight: Int,
   pub readonly turns: Int,
   pub readonly end: i128,
@@ -21,7 +22,7 @@ pub type Pace {
 
 pub fn Pace.new(key: u64, weight: Int, turns: Int) -> Pace {
   require weight >= 0, turns >= 0, weight > 0 or turns == 0
-  claim result.weight == weight and result.turns == turns
+  claim result.key == key and result.weight == weight and result.turns == turns
 
   end = if turns == 0 { 0 } else { (cycle * turns + weight - 1) / weight }
   Pace { key, weight, turns, end }
@@ -32,6 +33,7 @@ pub fn Pace.time_of(self, turn: Int) -> i128 {
   claim never panics
   claim 0 <= result < cycle * cycle
   claim cycle * turn <= result * @weight < cycle * (turn + 1)
+  claim result == version_1.time_of(@key, @weight, turn)
 
   // The offset stops short of a whole cycle, so that rounding up can't reach the next slot.
   offset = chance.below(@key, turn, Int(cycle - @weight))
@@ -105,4 +107,20 @@ pub proof fn earlier_is_in_proportion(a: Pace, a_turn: Int, b: Pace, b_turn: Int
   spec time = a.time(a_turn)
   prove cycle * a_turn <= time * a.weight
   prove time * b.weight < cycle * (b_turn + 1)
+}
+
+pub proof fn time_is_version_1(pace: Pace, turn: Int) {
+  require 0 <= turn < pace.turns
+  claim pace.time(turn) == version_1.time_of(pace.key, pace.weight, turn)
+}
+
+pub proof fn taken_is_version_1(pace: Pace, turns: Int, time: Int) {
+  require 0 <= turns <= pace.turns
+  claim min(pace.taken(time), turns) == version_1.count_before(pace.key, pace.weight, turns, time)
+
+  if turns > 0 {
+    taken_is_version_1(pace, turns - 1, time)
+    is_taken(pace, turns - 1, time)
+    time_is_version_1(pace, turns - 1)
+  }
 }

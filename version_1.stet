@@ -4,6 +4,48 @@
 // order. Saved checkpoints depend on every line here, so never edit one to get a proof to pass, and
 // don't call the code from here. Another order needs another tag in checkpoint.stet.
 import splitmix
+import ./mixture { Source }
+
+// The record that a source deals at this turn. Its turns count from 0, through all of its passes.
+pub spec fn record_of(size: Int, seed: Int, source: Int, turn: Int) -> Int {
+  require 0 < size <= Int.max_value(), turn >= 0
+
+  record_at(size, pass_key(seed, source, turn / size), turn % size)
+}
+
+// Where that turn is in the stream, which has all the sources' turns in order of time. A tie goes
+// to the source that's listed first.
+pub spec fn position_of(sources: [Source], seed: Int, source: Int, turn: Int) -> Int {
+  require 0 <= source < sources.size
+
+  time = time_of(pace_key(seed, source), sources[source].weight, turn)
+  range_list(0, sources.size).sum(other => {
+    turns_before(sources, seed, other, if other < source { time + 1 } else { time })
+  })
+}
+
+pub spec fn turns_before(sources: [Source], seed: Int, source: Int, time: Int) -> Int {
+  own = sources.get(source) else return 0
+  turns = if own.weight > 0 and own.size > 0 and own.passes > 0 { own.size * own.passes } else { 0 }
+  count_before(pace_key(seed, source), own.weight, turns, time)
+}
+
+pub spec fn count_before(key: u64, weight: Int, turns: Int, time: Int) -> Int {
+  if turns <= 0 { return 0 }
+  count_before(key, weight, turns - 1, time)
+    + if time_of(key, weight, turns - 1) < time { 1 } else { 0 }
+}
+
+pub spec fn time_of(key: u64, weight: Int, turn: Int) -> Int {
+  if weight <= 0 { return 0 }
+  ((1 << 63) * turn + below(key, turn, (1 << 63) - weight) + weight - 1) / weight
+}
+
+pub spec fn pace_key(seed: Int, source: Int) -> u64 { bits(bits(u64.wrap(seed), 0), source) }
+
+pub spec fn pass_key(seed: Int, source: Int, pass: Int) -> u64 {
+  bits(bits(bits(u64.wrap(seed), 1), source), pass)
+}
 
 // SplitMix64's numbers, counted from 0, for a generator whose state starts as the key.
 pub spec fn bits(key: u64, index: Int) -> u64 {

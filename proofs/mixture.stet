@@ -1,9 +1,10 @@
 part of mixture
 
-spec fn are_made_from(sources: [Source], paces: [Pace], decks: [Deck]) -> Bool {
+spec fn are_made_from(sources: [Source], seed: Int, paces: [Pace], decks: [Deck]) -> Bool {
   paces.size == sources.size and decks.size == sources.size and every i, source in sources {
     not source.is_negative()
       and decks[i].size == source.size
+      and paces[i].key == version_1.pace_key(seed, i)
       and paces[i].weight == source.weight
       and paces[i].turns == source.turns()
   }
@@ -29,4 +30,24 @@ proof fn place_is_found(deck: Deck, key: u64, place: Int) {
 
   spec found = place_of(deck, key, record)
   if found != place { shuffle.no_record_is_repeated(deck, key, found, place) }
+}
+
+proof fn position_is_version_1(mixture: Mixture, source: Int, turn: Int) {
+  require mixture.schedule.has(source, turn)
+  claim mixture.schedule.position_of(source, turn)
+    == version_1.position_of(mixture.sources, mixture.seed, source, turn)
+
+  pace.time_is_version_1(mixture.schedule.paces[source], turn)
+  spec time = mixture.schedule.paces[source].time(turn)
+  counts_are_version_1(mixture, time)
+  counts_are_version_1(mixture, time + 1)
+}
+
+proof fn counts_are_version_1(mixture: Mixture, time: Int) {
+  spec paces = mixture.schedule.paces
+  claim every source in 0..paces.size {
+    paces[source].taken(time) == version_1.turns_before(mixture.sources, mixture.seed, source, time)
+  } by {
+    pace.taken_is_version_1(paces[source], paces[source].turns, time)
+  }
 }
