@@ -144,3 +144,42 @@ pub proof fn forecast_is_not_late(mixture: Mixture, source: Int, draw: Draw) {
     schedule.turns_are_ordered(mixture.schedule, source, last, draw.source, mixture.turn_of(draw))
   }
 }
+
+// A checkpoint's bytes are the ones that version_1.stet defines.
+pub proof fn checkpoints_never_change(mixture: Mixture, saved: [u8], position: Int) {
+  claim mixture.is_checkpoint(saved, position)
+    == version_1.is_checkpoint(saved, mixture.sources, mixture.seed, position)
+}
+
+// A mixture that's made again from the same sources and seed has the first one's checkpoints.
+pub proof fn a_checkpoint_outlives_its_mixture(
+  first: Mixture,
+  again: Mixture,
+  saved: [u8],
+  position: Int,
+) {
+  require first.sources == again.sources, first.seed == again.seed
+  claim again.size() == first.size()
+  claim again.is_checkpoint(saved, position) == first.is_checkpoint(saved, position)
+}
+
+// Every bit of the sources and the seed is hashed. So if two mixtures that differ at all were to
+// share a checkpoint, the hash would have given one answer for two different inputs.
+pub proof fn only_a_collision_fools_a_reader(
+  a: Mixture,
+  b: Mixture,
+  saved: [u8],
+  a_position: Int,
+  b_position: Int,
+) {
+  require a.sources != b.sources or a.seed != b.seed
+  require a.is_checkpoint(saved, a_position), b.is_checkpoint(saved, b_position)
+
+  spec a_input = version_1.settings(a.sources, a.seed)
+  spec b_input = version_1.settings(b.sources, b.seed)
+  claim a_input != b_input and xxh.xxh64_spec(a_input, 0) == xxh.xxh64_spec(b_input, 0)
+
+  if a_input == b_input {
+    settings_say_everything(a.sources, a.seed, b.sources, b.seed)
+  }
+}

@@ -50,6 +50,7 @@ pub type Mixture {
 }
   claim are_made_from(@sources, @seed, @schedule.paces, @decks)
   claim @shuffle_key == version_1.bits(u64.wrap(@seed), 1)
+  claim @fingerprint == version_1.hash(version_1.settings(@sources, @seed))
 
 pub fn Mixture.new(sources: [Source], seed: Int) -> Mixture fails SourceError {
   claim fails
@@ -76,9 +77,13 @@ pub fn Mixture.new(sources: [Source], seed: Int) -> Mixture fails SourceError {
 
 // Hashes everything that a stream depends on, so that a checkpoint can say which one it's from.
 fn fingerprint_of(sources: [Source], seed: Int) -> u64 {
+  claim result == version_1.hash(version_1.settings(sources, seed))
+
   var settings = List<u8>()
   settings.put_be64(u64.wrap(seed))
-  for source in sources {
+  for at, source in sources {
+    invariant settings == version_1.settings(sources[..at], seed)
+
     for number in [source.size, source.weight, source.passes] {
       settings.put_be64(u64.wrap(number))
     }
@@ -97,7 +102,11 @@ fn Source.checked_turns(self, number: Int) -> Int fails SourceError {
 }
 
 // Returns how many draws the whole stream has.
-pub fn Mixture.size(self) -> Int { @schedule.size }
+pub fn Mixture.size(self) -> Int {
+  claim result == @sources.sum(source => source.turns())
+
+  @schedule.size
+}
 
 // Returns the draws at the positions start..end.
 pub fn Mixture.draws(self, start: Int, end: Int) -> List<Draw> {

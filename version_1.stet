@@ -3,8 +3,33 @@
 // The code is proved to give these answers, so it can be rewritten freely without changing the
 // order. Saved checkpoints depend on every line here, so never edit one to get a proof to pass, and
 // don't call the code from here. Another order needs another tag in checkpoint.stet.
+import crc
 import splitmix
+import xxh
 import ./mixture { Source }
+
+// Whether these bytes are the checkpoint for this position.
+pub spec fn is_checkpoint(saved: [u8], sources: [Source], seed: Int, position: Int) -> Bool {
+  saved.size == 24
+    and saved.load_be32(0) == 0x4d49_5831
+    and saved.load_be64(4) == hash(settings(sources, seed))
+    and saved.load_be64(12) == position
+    and saved.load_be32(20) == crc.crc32_of(0, saved[..20])
+}
+
+pub spec fn hash(bytes: [u8]) -> u64 { xxh.xxh64_spec(bytes, 0) }
+
+pub spec fn settings(sources: [Source], seed: Int) -> [u8] {
+  claim result.size == 8 + 24 * sources.size
+
+  last = sources.last() else return word(seed)
+  settings(sources[..sources.size - 1], seed)
+    + word(last.size)
+    + word(last.weight)
+    + word(last.passes)
+}
+
+pub spec fn word(number: Int) -> [u8] { big_endian_bytes(Int(u64.wrap(number)), 8) }
 
 // The record that a source deals at this turn. Its turns count from 0, through all of its passes.
 pub spec fn record_of(size: Int, seed: Int, source: Int, turn: Int) -> Int {

@@ -51,3 +51,34 @@ proof fn counts_are_version_1(mixture: Mixture, time: Int) {
     pace.taken_is_version_1(paces[source], paces[source].turns, time)
   }
 }
+
+proof fn settings_say_everything(a: [Source], a_seed: Int, b: [Source], b_seed: Int) {
+  require Int.min_value() <= a_seed <= Int.max_value(), Int.min_value() <= b_seed <= Int.max_value()
+  require version_1.settings(a, a_seed) == version_1.settings(b, b_seed)
+  claim a == b and a_seed == b_seed
+
+  if a.size == 0 {
+    words_differ(a_seed, b_seed)
+  } else {
+    spec last = a.size - 1
+    spec bytes = version_1.settings(a, a_seed)
+    spec at = 8 + 24 * last
+    prove version_1.settings(a[..last], a_seed) == bytes[..at]
+    prove version_1.settings(b[..last], b_seed) == bytes[..at]
+    settings_say_everything(a[..last], a_seed, b[..last], b_seed)
+    prove version_1.word(a[last].size) == bytes[at..at + 8]
+    prove version_1.word(b[last].size) == bytes[at..at + 8]
+    prove version_1.word(a[last].weight) == bytes[at + 8..at + 16]
+    prove version_1.word(b[last].weight) == bytes[at + 8..at + 16]
+    prove version_1.word(a[last].passes) == bytes[at + 16..]
+    prove version_1.word(b[last].passes) == bytes[at + 16..]
+    words_differ(a[last].size, b[last].size)
+    words_differ(a[last].weight, b[last].weight)
+    words_differ(a[last].passes, b[last].passes)
+  }
+}
+
+proof fn words_differ(a: Int, b: Int) {
+  require Int.min_value() <= a <= Int.max_value(), Int.min_value() <= b <= Int.max_value()
+  claim if a != b { version_1.word(a) != version_1.word(b) }
+}
