@@ -183,3 +183,38 @@ pub proof fn only_a_collision_fools_a_reader(
     settings_say_everything(a.sources, a.seed, b.sources, b.seed)
   }
 }
+
+// No two passes of a source are shuffled by the same key, however many there are.
+pub proof fn each_pass_has_its_own_key(mixture: Mixture, source: Int, early: Int, late: Int) {
+  require 0 <= source < mixture.sources.size, 0 <= early < late < mixture.sources[source].passes
+  claim mixture.key_for(source, early) != mixture.key_for(source, late)
+
+  chance.indexes_differ(version_1.bits(mixture.shuffle_key, source), early, late)
+}
+
+// Nor do two sources have the same key for a pass.
+pub proof fn each_source_has_its_own_key(mixture: Mixture, a: Int, b: Int, pass: Int) {
+  require 0 <= a < b < mixture.sources.size, 0 <= pass < mixture.sources[a].passes
+  claim mixture.key_for(a, pass) != mixture.key_for(b, pass)
+
+  chance.indexes_differ(mixture.shuffle_key, a, b)
+  chance.keys_differ(
+    version_1.bits(mixture.shuffle_key, a),
+    version_1.bits(mixture.shuffle_key, b),
+    pass,
+  )
+}
+
+// Any change of seed changes the key of every pass.
+pub proof fn each_seed_has_its_own_keys(a: Mixture, b: Mixture, source: Int, pass: Int) {
+  require a.seed != b.seed, 0 <= source < a.sources.size, 0 <= pass < a.sources[source].passes
+  claim a.key_for(source, pass) != b.key_for(source, pass)
+
+  chance.keys_differ(u64.wrap(a.seed), u64.wrap(b.seed), 1)
+  chance.keys_differ(a.shuffle_key, b.shuffle_key, source)
+  chance.keys_differ(
+    version_1.bits(a.shuffle_key, source),
+    version_1.bits(b.shuffle_key, source),
+    pass,
+  )
+}
