@@ -141,6 +141,7 @@ pub fn Mixture.runs_out_at(self, source: Int) -> Int {
   require 0 <= source < @sources.size
   claim never panics
   claim terminates
+  claim if @sources[source].turns() == 0 { result == 0 }
 
   @schedule.end_of(source)
 }
@@ -208,6 +209,8 @@ pub Reader is Iterator {
             == @assignment.worker)
       }
     }
+
+    claim if result is some(batch) { @assignment.is_fair(batch.draws.size, @position - first) }
 
     claim if result is some(batch) {
       first <= batch.start <= @position - batch.draws.size
@@ -312,6 +315,12 @@ pub spec fn owner_of(offset: Int, step: Int, workers: Int) -> Int {
 }
 
 spec fn Assignment.is_valid(self) -> Bool { 0 <= @worker < @workers and @global_batch_size >= 1 }
+
+// A share is the step divided by the workers, rounded down or up. The last worker's is rounded up.
+spec fn Assignment.is_fair(self, share: Int, step: Int) -> Bool {
+  step - @workers < share * @workers < step + @workers
+    and (@worker < @workers - 1 or share * @workers >= step)
+}
 
 spec fn Source.is_negative(self) -> Bool { @size < 0 or @weight < 0 or @passes < 0 }
 
