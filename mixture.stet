@@ -53,6 +53,7 @@ pub type Mixture {
   claim @fingerprint == version_1.hash(version_1.settings(@sources, @seed))
 
 pub fn Mixture.new(sources: [Source], seed: Int) -> Mixture fails SourceError {
+  claim terminates
   claim fails
     == (sources.any(source => source.is_negative())
       or sources.sum(source => source.turns()) > Int.max_value())
@@ -111,6 +112,7 @@ pub fn Mixture.size(self) -> Int {
 // Returns the draws at the positions start..end.
 pub fn Mixture.draws(self, start: Int, end: Int) -> List<Draw> {
   require 0 <= start <= end <= @size()
+  claim terminates
   claim result.size == end - start
   claim every i, draw in result { @has(draw) and @position_of(draw) == start + i }
 
@@ -148,6 +150,7 @@ pub fn Mixture.runs_out_at(self, source: Int) -> Int {
 
 // Returns `runs_out_at` for each source. Its time grows with the square of the number of sources.
 pub fn Mixture.forecast(self) -> List<Int> {
+  claim terminates
   claim result.size == @sources.size
   claim every source, end in result { end == @runs_out_at(source) }
 
@@ -182,6 +185,7 @@ pub type Reader { mixture: Mixture, assignment: Assignment, pub readonly positio
 
 // Returns a reader that's at the start of the stream.
 pub fn Mixture.reader(self, assignment: Assignment) -> Reader fails AssignmentError {
+  claim terminates
   claim succeeds == assignment.is_valid()
   claim if succeeds {
     identical(result, Reader { mixture: self, assignment, position: 0 })
@@ -199,6 +203,7 @@ pub Reader is Iterator {
   fn next(edit self) -> Batch? {
     spec first = old @position
 
+    claim terminates
     claim identical(@mixture, old @mixture) and @assignment == old @assignment
     claim @position == min(first + @assignment.global_batch_size, @mixture.size())
     claim (result is none) == (first == @mixture.size())
@@ -233,6 +238,7 @@ pub Reader is Iterator {
 // Returns 24 bytes that mark where the next step starts. Any reader of the same sources and seed
 // can resume from them, whatever its assignment.
 pub fn Reader.checkpoint(self) -> List<u8> {
+  claim terminates
   claim @mixture.is_checkpoint(result, @position)
 
   checkpoint.write(@mixture.fingerprint, @position)
@@ -243,6 +249,7 @@ pub type CheckpointError = checkpoint.Error
 
 // Moves to a checkpoint's position. If the checkpoint is refused, the reader stays where it was.
 pub fn Reader.restore(edit self, saved: [u8]) fails CheckpointError {
+  claim terminates
   claim identical(@mixture, old @mixture) and @assignment == old @assignment
   claim if succeeds { @mixture.is_checkpoint(saved, @position) } else { @position == old @position }
   claim every position in 0..=@mixture.size() {
@@ -256,6 +263,7 @@ pub fn Reader.restore(edit self, saved: [u8]) fails CheckpointError {
 // It's 0 for one that already has.
 pub fn Reader.forecast(self) -> List<Int> {
   spec batch_size = @assignment.global_batch_size
+  claim terminates
   claim result.size == @mixture.sources.size
   claim every source, steps in result {
     steps >= 0

@@ -100,6 +100,13 @@ pub proof fn taken_is_bounded(pace: Pace, time: Int) {
   claim cycle * (pace.taken(time) - 1) <= time * pace.weight
 }
 
+// Nor does it fall behind, until it ends.
+pub proof fn taken_keeps_up(pace: Pace, time: Int) {
+  require time >= 0
+  claim if time < pace.end { (time + 1) * pace.weight <= cycle * (pace.taken(time) + 2) }
+  claim if time >= pace.end { pace.taken(time) == pace.turns }
+}
+
 pub proof fn earlier_is_in_proportion(a: Pace, a_turn: Int, b: Pace, b_turn: Int) {
   require 0 <= a_turn < a.turns, 0 <= b_turn < b.turns, a.time(a_turn) <= b.time(b_turn)
   claim a_turn * b.weight < (b_turn + 1) * a.weight

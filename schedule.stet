@@ -2,7 +2,7 @@
 // source with the lower number goes first.
 import ./pace {
   Pace, cycle, earlier_is_in_proportion, is_taken, taken_is_bounded, taken_is_turns_before,
-  taken_never_falls, times_rise,
+  taken_keeps_up, taken_never_falls, times_rise,
 }
 
 part proofs/schedule
@@ -44,6 +44,9 @@ pub fn Schedule.turns(self, start: Int, end: Int) -> List<Turn> {
     @enqueue(edit waiting, source, taken)
     skipped += taken
   }
+
+  // However far in the stretch starts, few turns are dealt just to be thrown away.
+  prove start - skipped <= 3 * @paces.size
 
   var turns = List<Turn>()
   spec var cut = Cut { time, source: 0 }
@@ -103,6 +106,7 @@ fn Schedule.time_shortly_before(self, position: Int) -> i128 {
   require position >= 0
   claim terminates
   claim result >= 0 and @total(Cut { time: result, source: 0 }) <= position
+  claim @is_close(result, position)
 
   var time: i128 = 0
   loop {
@@ -118,6 +122,7 @@ fn Schedule.estimate_time(self, position: Int, now: i128) -> i128 {
   require position >= 0, now >= 0
   claim result < cycle * cycle
   claim result == 0 or @total(Cut { time: result, source: 0 }) <= position
+  claim if result <= now { @is_close(now, position) }
 
   var spare = position, running_weight: i128 = 0
   for at, pace in @paces {
@@ -133,6 +138,7 @@ fn Schedule.estimate_time(self, position: Int, now: i128) -> i128 {
     }
   }
 
+  proof total_keeps_up(self, now, @paces.size)
   if spare <= 0 or running_weight == 0 { return 0 }
   time = cycle * spare / running_weight
   proof total_is_bounded(self, now, time, @paces.size)

@@ -142,6 +142,27 @@ proof fn total_is_bounded(schedule: Schedule, now: Int, time: Int, sources: Int)
   }
 }
 
+// Whether this time leaves at most three turns for each source to be skipped before the position.
+spec fn Schedule.is_close(self, time: Int, position: Int) -> Bool {
+  @total(Cut { time, source: 0 }) >= min(position, @size) - 3 * @paces.size
+}
+
+proof fn total_keeps_up(schedule: Schedule, now: Int, sources: Int) {
+  require now >= 0, 0 <= sources <= schedule.paces.size
+
+  spec taken = range_list(0, sources).sum(j => schedule.taken(j, Cut { time: now, source: 0 }))
+  spec weight = schedule.running_weight(now, sources)
+  claim cycle * schedule.reserved(now, sources) + (now + 1) * weight
+    <= cycle * (taken + 3 * sources)
+  claim weight >= 0
+  claim if weight == 0 { taken == schedule.paces[..sources].sum(pace => pace.turns) }
+
+  if sources > 0 {
+    total_keeps_up(schedule, now, sources - 1)
+    taken_keeps_up(schedule.paces[sources - 1], now)
+  }
+}
+
 // Positions are in order of time, and then of source.
 proof fn earlier_comes_first(schedule: Schedule, a: Int, a_number: Int, b: Int, b_number: Int) {
   require schedule.has(a, a_number), schedule.has(b, b_number)
