@@ -29,7 +29,6 @@ pub proof fn the_order_never_changes(mixture: Mixture, draw: Draw) {
 
   position_is_version_1(mixture, draw.source, turn)
   spec place = turn - draw.pass * size
-  prove turn / size == draw.pass and turn % size == place
   shuffle.order_is_version_1(
     mixture.decks[draw.source],
     mixture.key_for(draw.source, draw.pass),
@@ -43,8 +42,8 @@ pub proof fn it_can_be_made_again(first: Mixture, again: Mixture, draw: Draw) {
   claim again.has(draw) and again.position_of(draw) == first.position_of(draw)
 
   a_source_has_its_own_order(first, again, draw)
-  the_order_never_changes(first, draw)
-  the_order_never_changes(again, draw)
+  the_order_never_changes(first, draw)  // Both mixtures put this turn
+  the_order_never_changes(again, draw)  // where version 1 does.
 }
 
 // No weight, limit on passes or other source changes the order of a source's own records.

@@ -128,6 +128,5 @@ pub proof fn taken_is_version_1(pace: Pace, turns: Int, time: Int) {
   if turns > 0 {
     taken_is_version_1(pace, turns - 1, time)
     is_taken(pace, turns - 1, time)
-    time_is_version_1(pace, turns - 1)
   }
 }

@@ -19,6 +19,7 @@ pub spec fn is_checkpoint(saved: [u8], sources: [Source], seed: Int, position: I
 
 pub spec fn hash(bytes: [u8]) -> u64 { xxh.xxh64_spec(bytes, 0) }
 
+// What a checkpoint hashes: the seed, and then each source's three numbers, in 8 bytes each.
 pub spec fn settings(sources: [Source], seed: Int) -> [u8] {
   claim result.size == 8 + 24 * sources.size
 
@@ -49,6 +50,7 @@ pub spec fn position_of(sources: [Source], seed: Int, source: Int, turn: Int) ->
   })
 }
 
+// How many of a source's turns are earlier than this time.
 pub spec fn turns_before(sources: [Source], seed: Int, source: Int, time: Int) -> Int {
   own = sources.get(source) else return 0
   turns = if own.weight > 0 and own.size > 0 and own.passes > 0 { own.size * own.passes } else { 0 }
@@ -61,6 +63,7 @@ pub spec fn count_before(key: u64, weight: Int, turns: Int, time: Int) -> Int {
     + if time_of(key, weight, turns - 1) < time { 1 } else { 0 }
 }
 
+// Each 2^63 ticks have `weight` equal slots, and a turn is at a random time in its own slot.
 pub spec fn time_of(key: u64, weight: Int, turn: Int) -> Int {
   if weight <= 0 { return 0 }
   ((1 << 63) * turn + below(key, turn, (1 << 63) - weight) + weight - 1) / weight
@@ -100,6 +103,7 @@ pub spec fn width_for(size: Int) -> Int {
   max(size.isqrt() + size.isqrt() % 2, 2)
 }
 
+// Each round rotates every row and then every column, by a random amount of its own.
 pub spec fn after_rounds(size: Int, width: Int, key: u64, place: Int, rounds: Int) -> Int {
   require width > 0
 

@@ -27,7 +27,7 @@ proof fn mix_is_undone(n: u64) {
 
   spec first = (n ^ (n >> 30)) *% 0xbf58_476d_1ce4_e5b9
   spec second = (first ^ (first >> 27)) *% 0x94d0_49bb_1331_11eb
-  fold_is_undone(n)
+  fold_is_undone(n)  // There are five steps, which fold and multiply in turn.
   product_is_undone(n ^ (n >> 30), 0xbf58_476d_1ce4_e5b9, 0x96de_1b17_3f11_9089)
   fold_is_undone(first)
   product_is_undone(first ^ (first >> 27), 0x94d0_49bb_1331_11eb, 0x3196_42b2_d24d_8ec3)
@@ -44,18 +44,11 @@ proof fn products_differ(a: u64, b: u64, factor: u64, inverse: u64) {
   require a != b, Int(factor) * Int(inverse) % (1 << 64) == 1
   claim a *% factor != b *% factor
 
-  product_is_undone(a, factor, inverse)
+  product_is_undone(a, factor, inverse)  // Equal products would be undone to equal numbers.
   product_is_undone(b, factor, inverse)
 }
 
 proof fn product_is_undone(n: u64, factor: u64, inverse: u64) {
   require Int(factor) * Int(inverse) % (1 << 64) == 1
   claim (n *% factor) *% inverse == n
-
-  spec lost = Int(n) * Int(factor) / (1 << 64)
-  spec whole = Int(factor) * Int(inverse) / (1 << 64)
-  prove Int(n *% factor) == Int(n) * Int(factor) - lost * (1 << 64)
-  prove Int(n) * Int(factor) * Int(inverse) == Int(n) + Int(n) * whole * (1 << 64)
-  prove Int(n *% factor) * Int(inverse)
-    == Int(n) + (Int(n) * whole - lost * Int(inverse)) * (1 << 64)
 }

@@ -57,21 +57,9 @@ proof fn settings_say_everything(a: [Source], a_seed: Int, b: [Source], b_seed: 
   require version_1.settings(a, a_seed) == version_1.settings(b, b_seed)
   claim a == b and a_seed == b_seed
 
-  if a.size == 0 {
-    words_differ(a_seed, b_seed)
-  } else {
+  if a.size > 0 {
     spec last = a.size - 1
-    spec bytes = version_1.settings(a, a_seed)
-    spec at = 8 + 24 * last
-    prove version_1.settings(a[..last], a_seed) == bytes[..at]
-    prove version_1.settings(b[..last], b_seed) == bytes[..at]
     settings_say_everything(a[..last], a_seed, b[..last], b_seed)
-    prove version_1.word(a[last].size) == bytes[at..at + 8]
-    prove version_1.word(b[last].size) == bytes[at..at + 8]
-    prove version_1.word(a[last].weight) == bytes[at + 8..at + 16]
-    prove version_1.word(b[last].weight) == bytes[at + 8..at + 16]
-    prove version_1.word(a[last].passes) == bytes[at + 16..]
-    prove version_1.word(b[last].passes) == bytes[at + 16..]
     words_differ(a[last].size, b[last].size)
     words_differ(a[last].weight, b[last].weight)
     words_differ(a[last].passes, b[last].passes)
