@@ -22,7 +22,7 @@
 5. A checkpoint that's damaged, or that came from other sources or another seed, is refused.
 6. A source runs out exactly where the forecast says.
 7. The same sources and seed give the same order on every machine and in every later version, since
-   saved checkpoints depend on it.
+   saved checkpoints depend on it. version_1.stet defines that order, and must never change.
 
 ## Other rules
 - Each pass is shuffled on its own. So a record that ends one pass may begin the next, and a batch

@@ -64,28 +64,49 @@ demo/main.stet is a whole job that changes its number of workers. To build it, r
 `stet build demo/main.stet -o tmp/demo`.
 
 ## What's proved
-These hold for all sources, seeds and teams. The claims are in mixture.stet, laws.stet and
-checkpoint.stet.
-- A source deals each of its records once in each pass, for exactly its number of passes. No record
-  comes again until the whole pass has been dealt.
-- A mixture has one order. However it's cut into batches, each position has the same draw.
-- Each draw of a step goes to exactly one worker, and each step starts where the last one ended.
+These hold for all sources, seeds and teams. The claims are in mixture.stet, laws.stet,
+checkpoint.stet and schedule.stet, and the numbers are those of the rules in NOTES.md.
+- A source that has any weight deals each of its records once in each pass, for exactly its number
+  of passes. No record comes again until the whole pass has been dealt. (1)
+- A mixture has one order. However it's cut into batches, each position has the same draw. (2)
+- Each draw of a step goes to exactly one worker, and each step starts where the last one ended. The
+  shares differ by at most one draw, and the last worker has one of the larger ones. (2)
 - At every point, any two sources that haven't run out have been dealt in the ratio of their weights,
-  give or take one record each. That's still so after others run out.
-- A checkpoint takes any reader of that mixture to the position where it was made. One with a changed
-  byte or the wrong length is refused, and a refusal leaves the reader where it was.
-- Both forecasts are exact.
-- Nothing overflows or panics, short of running out of memory. The exception is a range for `draws`
-  or a source for `runs_out_at` that doesn't exist, which is checked on every call and panics.
+  give or take one record each. That's still so after others run out. (3)
+- A checkpoint takes any reader to the position where it was made, even if the mixture was made
+  again from the same sources and seed. (4)
+- A checkpoint with a changed byte or the wrong length is refused, and a refusal leaves the reader
+  where it was. (5)
+- A checkpoint holds a hash of every bit of the seed and the sources. Another mixture refuses it,
+  unless the two have the same 64-bit hash. (5)
+- Both forecasts are exact. (6)
+- The order and a checkpoint's bytes are exactly those that version_1.stet defines, from just the
+  sources and the seed. That file calls none of the package's code, so a change to the code that
+  moves even one draw of one mixture fails the proof. (7)
+- A source's own order doesn't depend on the weights or on the other sources.
+- No two passes of a source are shuffled by the same key, and the key for a pass differs with the
+  source and with the seed. Two keys can still give one order, as they must for a tiny source.
+- A jump to any position works through at most three earlier draws for each source.
+- Every call that makes or reads a mixture ends, and nothing overflows or panics, short of running
+  out of memory. The exception is a range for `draws` or a source for `runs_out_at` that doesn't
+  exist, which is checked on every call and panics.
+
+The proofs trust the compiler, and the claims of Stet's own libraries. They stop at the package's
+edge, so saving a checkpoint safely, and only once the whole team has finished a step, is up to you.
 
 ## What's only tested
-- That the shuffles and the blend look random, and differ with the pass, the source and the seed.
-  They aren't cryptographic.
-- That a mixture that's made again from the same sources and seed is the same one, in this version
-  and later ones. The tests pin one stream and one checkpoint.
-- That a checkpoint from other sources or another seed is refused. That rests on a 64-bit hash of
-  them, and catching damage to several bytes rests on a CRC-32.
-- That a step's shares differ in size by at most one, and that a jump to any position is quick.
+- That version_1.stet itself stays the same, and so do the SplitMix64, XXH64 and CRC-32 that both it
+  and the code take from Stet. tests/pinned.tests has the first version's draws for every size below
+  300, for sizes, seeds and weights around each power of 2 and of 10, for late passes and for 70,000
+  sources. It also has saved checkpoints.
+- That different mixtures get different hashes. The tests flip each bit of a seed, a size, a weight
+  and a number of passes. By chance, about one pair of mixtures in 2^64 has the same hash.
+- That damage to several bytes is caught, which rests on a CRC-32. The tests flip every pair of bits
+  in one checkpoint. Neither the CRC nor the hash stops a deliberate forgery.
+- That the shuffles and the blend look random, and that different keys give different shuffles. They
+  aren't cryptographic.
+- Which reason a refusal gives, and its wording.
+- That finding where to jump is quick. The tests only show that it's done within their time limit.
 
 ## Speed
 These are bench/main.stet's times on one core, for sources of up to a trillion records.

@@ -2,8 +2,8 @@
 // three. The numbers are big-endian.
 import crc
 
-// This is "MIX1". A version that deals any stream differently needs a new tag, or it would resume
-// an old job at the wrong records.
+// This is "MIX1", whose order version_1.stet defines. A version that deals any stream differently
+// needs a new tag, or it would resume an old job at the wrong records.
 const tag: u32 = 0x4d49_5831
 
 pub type Error = damaged | other_version | other_mixture
