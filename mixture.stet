@@ -141,9 +141,11 @@ fn Mixture.key_for(self, source: Int, pass: Int) -> u64 {
 // at the position before that, and a source that deals nothing runs out at 0.
 pub fn Mixture.runs_out_at(self, source: Int) -> Int {
   require 0 <= source < @sources.size
+
+  spec turns = @sources[source].turns()
   claim never panics
   claim terminates
-  claim if @sources[source].turns() == 0 { result == 0 }
+  claim result == if turns == 0 { 0 } else { @schedule.position_of(source, turns - 1) + 1 }
 
   @schedule.end_of(source)
 }
