@@ -11,7 +11,7 @@ import xxh
 import ./chance
 import ./checkpoint
 import ./pace { Pace }
-import ./schedule { Schedule, Turn }
+import ./schedule { Cursor, Schedule, Turn }
 import ./shuffle { Deck }
 import ./version_1
 
@@ -109,14 +109,26 @@ pub fn Mixture.size(self) -> Int {
   @schedule.size
 }
 
-// Returns the draws at the positions start..end.
+// Returns the draws at the positions start..end. Each call has to look at every source, so to go
+// through the stream in small pieces, use a reader.
 pub fn Mixture.draws(self, start: Int, end: Int) -> List<Draw> {
   require 0 <= start <= end <= @size()
   claim terminates
   claim result.size == end - start
   claim every i, draw in result { @has(draw) and @position_of(draw) == start + i }
 
-  @schedule.turns(start, end).map(turn => @draw_for(turn))
+  var cursor = @schedule.cursor_near(start)
+  @deal(edit cursor, start, end)
+}
+
+fn Mixture.deal(self, edit cursor: Cursor, start: Int, end: Int) -> List<Draw> {
+  require 0 <= start <= end <= @size()
+  proved require @schedule.has_cursor(cursor) and @schedule.is_near(cursor, start)
+  claim @schedule.has_cursor(cursor) and cursor.position == end
+  claim result.size == end - start
+  claim every i, draw in result { @has(draw) and @position_of(draw) == start + i }
+
+  @schedule.deal(edit cursor, start, end).map(turn => @draw_for(turn))
 }
 
 fn Mixture.draw_for(self, turn: Turn) -> Draw {
@@ -182,21 +194,30 @@ AssignmentError is Shown {
 pub data Batch { start: Int, draws: List<Draw>, checkpoint: List<u8> }
 
 // Gives one worker its batches. `position` is where the team's next step starts.
-pub type Reader { mixture: Mixture, assignment: Assignment, pub readonly position: Int }
+//
+// `cursor` is where this worker's last batch ended. It only saves work, and may be anywhere in the
+// stream without changing what's dealt.
+pub type Reader {
+  mixture: Mixture,
+  assignment: Assignment,
+  pub readonly position: Int,
+  cursor: Cursor,
+}
   claim @assignment.is_valid(), 0 <= @position <= @mixture.size()
+  claim @mixture.schedule.has_cursor(@cursor)
 
 // Returns a reader that's at the start of the stream.
 pub fn Mixture.reader(self, assignment: Assignment) -> Reader fails AssignmentError {
   claim terminates
   claim succeeds == assignment.is_valid()
   claim if succeeds {
-    identical(result, Reader { mixture: self, assignment, position: 0 })
+    identical(result.mixture, self) and result.assignment == assignment and result.position == 0
   }
 
   if assignment.workers < 1 { fail :no_workers }
   if not (0 <= assignment.worker < assignment.workers) { fail :no_such_worker }
   if assignment.global_batch_size < 1 { fail :empty_batch }
-  Reader { mixture: self, assignment, position: 0 }
+  Reader { mixture: self, assignment, position: 0, cursor: @schedule.cursor_near(0) }
 }
 
 pub Reader is Iterator {
@@ -231,7 +252,8 @@ pub Reader is Iterator {
     if step == 0 { return none }
     start = @position + share_start(step, @assignment.worker, @assignment.workers)
     end = @position + share_start(step, @assignment.worker + 1, @assignment.workers)
-    draws = @mixture.draws(start, end)
+    @mixture.schedule.bring_near(edit @cursor, start)
+    draws = @mixture.deal(edit @cursor, start, end)
     @position += step
     Batch { start, draws, checkpoint: @checkpoint() }
   }

@@ -246,6 +246,23 @@ test "a reader that has finished can go back to a checkpoint" {
   expect (take reader).list() == batches[1..]
 }
 
+test "a restored reader gives the same batch wherever it had got to" (
+  job: Job,
+  team: Team,
+  picks: List<u8>,
+) {
+  for reader in team.readers(job.mixture()) {
+    batches = (copy reader).list()
+    saved = [reader.checkpoint()] + batches.map(batch => batch.checkpoint)
+    var wanderer = copy reader
+    for pick in picks {
+      step = Int(pick) % saved.size
+      wanderer.restore(saved[step])
+      expect wanderer.next() == batches.get(step)
+    }
+  }
+}
+
 test "a checkpoint is refused if the sources or the seed have changed" {
   [a, b, c] = three_sources else panic("there are three")
   (sources, seed): (List<Source>, Int) = each(

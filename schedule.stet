@@ -11,7 +11,7 @@ part proofs/schedule
 pub data Turn { source: Int, number: Int, time: i128 }
 
 pub type Schedule { pub readonly paces: List<Pace>, pub readonly size: Int }
-  claim @size == @paces.sum(pace => pace.turns)
+  claim @size == @paces.sum(pace => pace.turns), @size >= 0
 
 // Returns none if there are more turns than an Int can count.
 pub fn Schedule.new(take paces: List<Pace>) -> Schedule? {
@@ -23,54 +23,84 @@ pub fn Schedule.new(take paces: List<Pace>) -> Schedule? {
   Schedule { paces, size }
 }
 
-// Returns the turns at the positions start..end of the stream.
-pub fn Schedule.turns(self, start: Int, end: Int) -> List<Turn> {
-  require 0 <= start <= end <= @size
-  claim result.size == end - start
-  claim every i, turn in result {
-    @has(turn.source, turn.number) and @position_of(turn.source, turn.number) == start + i
-  }
+// A place in the stream, from which turns can be dealt without looking at every source. The heap
+// holds the next turn of each source that has one.
+pub type Cursor { pub readonly position: Int, waiting: Heap<Turn>, cut: ProofOnly<Cut> }
 
-  // The heap holds the next turn of each source that has one.
-  time = @time_shortly_before(start)
-  var waiting = Heap<Turn>(), skipped = 0
+// Jumps to a place that's at or shortly before this position. It has to look at every source.
+pub fn Schedule.cursor_near(self, position: Int) -> Cursor {
+  require 0 <= position <= @size
+  claim @has_cursor(result) and @is_near(result, position)
+
+  time = @time_shortly_before(position)
+  var waiting = Heap<Turn>(), passed = 0
   for source, pace in @paces {
-    invariant skipped == range_list(0, source).sum(j => @taken(j, Cut { time, source: 0 }))
+    invariant passed == range_list(0, source).sum(j => @taken(j, Cut { time, source: 0 }))
     invariant is_heap(waiting.items(), is_earlier)
     invariant @are_next(waiting.items(), Cut { time, source: 0 }, source)
 
     proof taken_is_turns_before(pace, time)
     taken = pace.turns_before(time)
     @enqueue(edit waiting, source, taken)
-    skipped += taken
+    passed += taken
   }
 
-  // However far in the stretch starts, few turns are dealt just to be thrown away.
-  prove start - skipped <= 3 * @paces.size
+  Cursor { position: passed, waiting, cut: proof_only(Cut { time, source: 0 }) }
+}
+
+// Gets a cursor ready to deal from this position. A jump costs about as much as dealing one turn
+// for each source, so a cursor that's no further behind than that stays where it is.
+pub fn Schedule.bring_near(self, edit cursor: Cursor, position: Int) {
+  require 0 <= position <= @size
+  proved require @has_cursor(cursor)
+  claim @has_cursor(cursor) and @is_near(cursor, position)
+
+  if not (position - @paces.size <= cursor.position <= position) { cursor = @cursor_near(position) }
+}
+
+// Returns the turns at the positions start..end of the stream, and leaves the cursor at `end`.
+pub fn Schedule.deal(self, edit cursor: Cursor, start: Int, end: Int) -> List<Turn> {
+  require 0 <= start <= end <= @size
+  proved require @has_cursor(cursor) and @is_near(cursor, start)
+  claim @has_cursor(cursor) and cursor.position == end
+  claim result.size == end - start
+  claim every i, turn in result {
+    @has(turn.source, turn.number) and @position_of(turn.source, turn.number) == start + i
+  }
 
   var turns = List<Turn>()
-  spec var cut = Cut { time, source: 0 }
-  for position in skipped..end {
-    invariant @total(cut) == position
-    invariant is_heap(waiting.items(), is_earlier)
-    invariant @are_next(waiting.items(), cut, @paces.size)
-    invariant turns.size == max(position - start, 0)
+  while cursor.position < end {
+    invariant @has_cursor(cursor) and cursor.position <= end
+    invariant turns.size == max(cursor.position - start, 0)
     invariant every i, dealt in turns {
       @has(dealt.source, dealt.number) and @position_of(dealt.source, dealt.number) == start + i
     }
 
-    spec before = waiting.items()
-    proof some_turn_waits(self, before, cut)
-    turn = waiting.pop(is_earlier) else panic("a stream has as many turns as its size says")
-    proof earliest_is_next(self, before, cut, turn)
-    spec rest = waiting.items()
-    @enqueue(edit waiting, turn.source, turn.number + 1)
-    proof still_next(self, before, rest, waiting.items(), cut, turn)
-    spec cut = Cut { time: turn.time, source: turn.source + 1 }
-    if position >= start { turns.push(turn) }
+    decreases end - cursor.position
+
+    turn = @next_turn(edit cursor)
+    if cursor.position > start { turns.push(turn) }
   }
 
   turns
+}
+
+fn Schedule.next_turn(self, edit cursor: Cursor) -> Turn {
+  proved require @has_cursor(cursor) and cursor.position < @size
+  claim @has_cursor(cursor) and cursor.position == old cursor.position + 1
+  claim @has(result.source, result.number)
+    and @position_of(result.source, result.number) == old cursor.position
+
+  spec before = cursor.waiting.items()
+  proof some_turn_waits(self, before, cursor.cut)
+  turn = cursor.waiting.pop(is_earlier) else panic("a stream has as many turns as its size says")
+  proof earliest_is_next(self, before, cursor.cut, turn)
+  spec rest = cursor.waiting.items()
+  @enqueue(edit cursor.waiting, turn.source, turn.number + 1)
+  proof still_next(self, before, rest, cursor.waiting.items(), cursor.cut, turn)
+  cursor.cut = proof_only(Cut { time: turn.time, source: turn.source + 1 })
+  cursor.position += 1
+  turn
 }
 
 // Returns the position just after a source's last turn, or 0 if it has no turns.
@@ -164,6 +194,18 @@ fn is_earlier(a: Turn, b: Turn) -> Bool {
 
 pub spec fn Schedule.has(self, source: Int, number: Int) -> Bool {
   0 <= source < @paces.size and 0 <= number < @paces[source].turns
+}
+
+// Whether this is a true place in this schedule's stream.
+pub spec fn Schedule.has_cursor(self, cursor: Cursor) -> Bool {
+  cursor.position == @total(cursor.cut)
+    and is_heap(cursor.waiting.items(), is_earlier)
+    and @are_next(cursor.waiting.items(), cursor.cut, @paces.size)
+}
+
+// Whether few turns would be dealt just to be thrown away, on the way to this position.
+pub spec fn Schedule.is_near(self, cursor: Cursor, position: Int) -> Bool {
+  0 <= position - cursor.position <= 3 * @paces.size
 }
 
 // A turn's position is the number of turns that come before it.

@@ -10,6 +10,11 @@ fn schedule_of(seed: u64, shapes: [(Int, Int)]) -> Schedule {
   Schedule.new(paces) else panic("the test has too many turns")
 }
 
+fn Schedule.turns(self, start: Int, end: Int) -> List<Turn> {
+  var cursor = @cursor_near(start)
+  @deal(edit cursor, start, end)
+}
+
 // The plain version lists every turn, and sorts them.
 fn Schedule.sorted_turns(self) -> List<Turn> {
   var turns = List<Turn>()
@@ -30,6 +35,22 @@ test "any stretch agrees with sorting all the turns" (seed: u64, shapes: Shapes,
   for start in 0..=all.size {
     end = min(start + length, all.size)
     expect schedule.turns(start, end) == all[start..end]
+  }
+}
+
+test "a cursor deals the right turns wherever it was left" (
+  seed: u64,
+  shapes: Shapes,
+  moves: List<(u8, Few)>,
+) {
+  schedule = schedule_of(seed, shapes.map(shape => (Int(shape.0), Int(shape.1))))
+  all = schedule.sorted_turns()
+  var cursor = schedule.cursor_near(0)
+  for (pick, length) in moves {
+    start = Int(pick) % (all.size + 1)
+    end = min(start + length, all.size)
+    schedule.bring_near(edit cursor, start)
+    expect schedule.deal(edit cursor, start, end) == all[start..end]
   }
 }
 
