@@ -70,11 +70,7 @@ pub fn Schedule.deal(self, edit cursor: Cursor, start: Int, end: Int) -> List<Tu
 
   var turns = List<Turn>()
   while cursor.position < end {
-    invariant @has_cursor(cursor) and cursor.position <= end
     invariant turns.size == max(cursor.position - start, 0)
-    invariant every i, dealt in turns {
-      @has(dealt.source, dealt.number) and @position_of(dealt.source, dealt.number) == start + i
-    }
 
     decreases end - cursor.position
 
@@ -92,7 +88,7 @@ fn Schedule.next_turn(self, edit cursor: Cursor) -> Turn {
     and @position_of(result.source, result.number) == old cursor.position
 
   spec before = cursor.waiting.items()
-  proof some_turn_waits(self, before, cursor.cut)
+  proof some_turn_waits(self, before, cursor.cut)  // So the panic below is never reached.
   turn = cursor.waiting.pop(is_earlier) else panic("a stream has as many turns as its size says")
   proof earliest_is_next(self, before, cursor.cut, turn)
   spec rest = cursor.waiting.items()

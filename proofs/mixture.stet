@@ -62,7 +62,7 @@ proof fn settings_say_everything(a: [Source], a_seed: Int, b: [Source], b_seed: 
     settings_say_everything(a[..last], a_seed, b[..last], b_seed)
     words_differ(a[last].size, b[last].size)
     words_differ(a[last].weight, b[last].weight)
-    words_differ(a[last].passes, b[last].passes)
+    words_differ(a[last].passes, b[last].passes)  // Each of the three numbers has its own word.
   }
 }
 
