@@ -106,14 +106,23 @@ edge, so saving a checkpoint safely, and only once the whole team has finished a
 - That the shuffles and the blend look random, and that different keys give different shuffles. They
   aren't cryptographic.
 - Which reason a refusal gives, and its wording.
-- That finding where to jump is quick. The tests only show that it's done within their time limit.
+- That finding where to jump is quick, and that many sources or many workers don't slow a reader's
+  steps. The tests only show that these are done within their time limit.
 
 ## Speed
-These are bench/main.stet's times on one core, for sources of up to a trillion records.
+These are bench/main.stet's times on one core, for sources of up to a trillion records, none of
+which has run out.
 
-| Sources | A batch of 1,024, anywhere in the stream | A forecast of every source |
-|-:|-:|-:|
-| 3 | 0.16 ms | 0.001 ms |
-| 100 | 0.19 ms | 0.15 ms |
-| 1,000 | 0.23 ms | 13 ms |
-| 10,000 | 0.38 ms | 1.3 s |
+| Sources | A reader's next 1,024 draws | A jump to 1,024 draws | A forecast of every source |
+|-:|-:|-:|-:|
+| 3 | 0.18 ms | 0.16 ms | 0.002 ms |
+| 100 | 0.19 ms | 0.23 ms | 0.28 ms |
+| 1,000 | 0.21 ms | 0.40 ms | 25 ms |
+| 10,000 | 0.25 ms | 2.8 ms | 2.9 s |
+
+Each call of `draws` is a jump. A reader only jumps after a restore, or when the rest of its team
+takes more draws in a step than there are sources.
+
+Both forecasts are worked out afresh on each call, in a time that grows with the square of the
+number of sources. So with thousands of sources, call `blend.forecast()` once, and compare its
+answers with `reader.position`.
