@@ -59,6 +59,10 @@ apart, resume them all from the slowest one's checkpoint, and the others will re
 Weights are whole numbers that needn't add up to anything, so for 0.875 and 0.125, write 875 and 125.
 A source whose size, weight or passes is 0 deals nothing. To keep a small source going until the
 others are done, give it more passes than it needs, and stop where the forecast says that they end.
+The whole stream still has to fit in 2^63 - 1 draws, so don't use `Int.max_value()` for that.
+
+The package knows a dataset only by its place in the list and its three numbers. So **list your
+datasets in a fixed order**. If two with the same numbers swap places, a checkpoint can't tell.
 
 demo/main.stet is a whole job that changes its number of workers. To build it, run
 `stet build demo/main.stet -o tmp/demo`.
@@ -72,13 +76,14 @@ checkpoint.stet and schedule.stet, and the numbers are those of the rules in NOT
 - Each draw of a step goes to exactly one worker, and each step starts where the last one ended. The
   shares differ by at most one draw, and the last worker has one of the larger ones. (2)
 - At every point, any two sources that haven't run out have been dealt in the ratio of their weights,
-  give or take one record each. That's still so after others run out. (3)
+  give or take one record each. That's still so after others run out. It's true of the team's whole
+  stream, and not of one worker's part. (3)
 - A checkpoint takes any reader to the position where it was made, even if the mixture was made
   again from the same sources and seed. (4)
 - A checkpoint with a changed byte or the wrong length is refused, and a refusal leaves the reader
   where it was. (5)
-- A checkpoint holds a hash of every bit of the seed and the sources. Another mixture refuses it,
-  unless the two have the same 64-bit hash. (5)
+- A checkpoint holds a hash of every bit of the seed and the sources' numbers. A mixture with other
+  numbers refuses it, unless the two have the same 64-bit hash. (5)
 - Both forecasts are exact. (6)
 - The order and a checkpoint's bytes are exactly those that version_1.stet defines, from just the
   sources and the seed. That file calls none of the package's code, so a change to the code that
@@ -100,7 +105,7 @@ edge, so saving a checkpoint safely, and only once the whole team has finished a
   300, for sizes, seeds and weights around each power of 2 and of 10, for late passes and for 70,000
   sources. It also has saved checkpoints.
 - That different mixtures get different hashes. The tests flip each bit of a seed, a size, a weight
-  and a number of passes. By chance, about one pair of mixtures in 2^64 has the same hash.
+  and a number of passes. A match by chance is very unlikely, but one is easy to make on purpose.
 - That damage to several bytes is caught, which rests on a CRC-32. The tests flip every pair of bits
   in one checkpoint. Neither the CRC nor the hash stops a deliberate forgery.
 - That the shuffles and the blend look random, and that different keys give different shuffles. They
@@ -120,8 +125,8 @@ which has run out.
 | 1,000 | 0.21 ms | 0.40 ms | 25 ms |
 | 10,000 | 0.25 ms | 2.8 ms | 2.9 s |
 
-Each call of `draws` is a jump. A reader only jumps after a restore, or when the rest of its team
-takes more draws in a step than there are sources.
+Each call of `draws` is a jump. A reader only jumps when it's made, after a restore, or when the
+rest of its team takes more draws in a step than there are sources.
 
 Both forecasts are worked out afresh on each call, in a time that grows with the square of the
 number of sources. So with thousands of sources, call `blend.forecast()` once, and compare its
