@@ -1,32 +1,7 @@
 # Notes
 
 ## Open questions about the spec
-- **How random is "a steady random blend"?** Independent weighted picks would wander from the
-  weights as a job goes on. We chose steadiness: the seed decides how the sources interleave, but
-  any two of them stay in the ratio of their weights, give or take a record each (rule 3). Those
-  add up, so a source with half the weight, among 1,000 others, may be some 30 records off its half.
-- **Should each worker get the blend, or only the team?** Only the team does. A worker always takes
-  the same part of a step, which shows if its share is tiny and the step lines up with the weights.
-  With weights of 1 and 9 and ten workers who take one draw each, the first and last workers get 5%
-  from the small source, and the rest 11%. Rotating the shares at each step would even that out, but
-  a step's batches would no longer join up in order of `worker`.
-- **Should a checkpoint know which dataset a source stands for?** It only knows each one's size,
-  weight and passes. If two datasets that match in all three swap places, or one is replaced, the
-  checkpoint is accepted, and records are repeated and missed without warning. Naming the sources
-  would catch a swap, but would need a second version of the checkpoint.
-- **May a record come twice in a row?** It may where one pass ends and the next begins, since each
-  is shuffled on its own, and so a batch may hold it twice. That happens at one in n boundaries,
-  for a source of n records. Keeping them apart would change the order (rule 7).
-- **Will anyone forecast tens of thousands of sources?** The spec says "several". An exact forecast
-  compares every pair, which takes 3 s for 10,000 and would take minutes for 100,000. An estimate
-  could be quick, but would give up rule 6.
-- **What stays fixed when the number of workers changes?** We take a batch size to be the whole
-  team's, so each step covers the same records with any number of workers. The spec doesn't say
-  whether workers keep in step. We assume that they do, since one small checkpoint can only say
-  "everything before here is done".
-- **Can a source have no limit on passes?** The spec gives each one a limit, so we require one. A
-  large limit costs nothing, but the whole stream has to fit in 2^63 - 1 draws, so
-  `passes: Int.max_value()` is usually refused as too long.
+None.
 
 ## Rules that must always hold
 1. No record comes again until its whole source has been dealt, and a source deals each of its
@@ -36,12 +11,35 @@
 3. Sources that still have records are dealt in proportion to their weights, at every point in the
    stream. So when one runs out, its share passes proportionally to the rest.
 4. A job that resumes from a checkpoint goes on with exactly the next record.
-5. A checkpoint that's damaged, or that came from other sources or another seed, is refused.
+5. A checkpoint that's damaged, or that came from another seed or from sources with other numbers, is
+   refused.
 6. A source runs out exactly where the forecast says.
 7. The same sources and seed give the same order on every machine and in every later version, since
    saved checkpoints depend on it. version_1.stet defines that order, and must never change.
+8. A checkpoint made with names is refused if any name has changed, moved, come or gone.
+9. Names never change what's dealt.
+10. Every checkpoint saved before sources had names still resumes with exactly the next record. A
+    mixture with no names writes those same bytes, and any mixture with the same seed and numbers
+    accepts them, named or not.
 
 ## Other rules
+- Two sources can't share a name, even if one deals nothing. That's only the reason for a refusal if
+  nothing else is wrong, so a negative number in any source, or too long a stream, comes first.
+- The blend is steady, and isn't made of independent picks. The seed decides how the sources
+  interleave, but any two stay in the ratio of their weights, give or take a record each. Those add
+  up, so a source with half the weight, among 1,000 others, may be some 30 records off its half.
+- The proportions are the team's, and shares don't rotate. A worker always takes the same part of a
+  step, which shows if its share is tiny and the step lines up with the weights. With weights of 1
+  and 9 and ten workers who take one draw each, the first and last workers get 5% from the small
+  source, and the rest 11%.
+- A record may come twice in a row where passes meet, since each is shuffled on its own, and so a
+  batch may hold it twice. That happens at one in n boundaries, for a source of n records.
+- The forecast is exact, and so it compares every pair of sources. That takes 3 s for 10,000, and
+  would take minutes for 100,000.
+- The batch size is the team's, so each step covers the same records with any number of workers. A
+  checkpoint means that every worker has finished the step.
+- Every source has a finite limit on passes. A large one costs nothing, but the whole stream has to
+  fit in 2^63 - 1 draws, so `passes: Int.max_value()` is usually refused as too long.
 - A source's own order depends on the seed, its size and its place in the list, and not on any
   weight or on the other sources.
 - The last step is as short as it has to be. Nothing is dropped or padded.
