@@ -20,7 +20,9 @@ part laws, proofs/mixture
 // A collection of `size` records, each of which is dealt `passes` times. Its share of the stream is
 // its weight divided by the weights of all the sources that haven't run out. A source with a 0 in
 // any field deals nothing.
-pub data Source { size: Int, weight: Int, passes: Int = 1 }
+//
+// `name` says which dataset this is, and is empty if it has none. It changes nothing that's dealt.
+pub data Source { size: Int, weight: Int, passes: Int = 1, name: Text = "" }
 
 // One record to read. All three numbers count from 0, and `source` is an index into the list that
 // the mixture was made from.
