@@ -29,7 +29,13 @@ pub data Source { size: Int, weight: Int, passes: Int = 1, name: Text = "" }
 pub data Draw { source: Int, record: Int, pass: Int }
 
 // Why some sources can't be mixed. The first three cases hold the source's number.
-pub type SourceError = negative_size(Int) | negative_weight(Int) | negative_passes(Int) | too_long
+// `repeated_name` holds that of the first source to repeat a name, and then of the one it repeats.
+pub type SourceError =
+  | negative_size(Int)
+  | negative_weight(Int)
+  | negative_passes(Int)
+  | too_long
+  | repeated_name(source: Int, earlier: Int)
 
 SourceError is Shown {
   fn text(self) -> Text {
@@ -38,6 +44,7 @@ SourceError is Shown {
       :negative_weight(source) => "source {source} has a negative weight"
       :negative_passes(source) => "source {source} has a negative number of passes"
       :too_long => "the sources' passes add up to more than {Int.max_value()} records"
+      :repeated_name(source, earlier) => "source {source} has the same name as source {earlier}"
     }
   }
 }
@@ -55,10 +62,15 @@ pub type Mixture {
   claim @fingerprint == version_1.hash(version_1.settings(@sources, @seed))
 
 pub fn Mixture.new(sources: [Source], seed: Int) -> Mixture fails SourceError {
+  spec has_bad_numbers = sources.any(source => source.is_negative())
+    or sources.sum(source => source.turns()) > Int.max_value()
+
   claim terminates
-  claim fails
-    == (sources.any(source => source.is_negative())
-      or sources.sum(source => source.turns()) > Int.max_value())
+  claim fails == (has_bad_numbers or not have_own_names(sources))
+  claim if fails :repeated_name(source, earlier) {
+    not has_bad_numbers and is_first_repeat(sources, source, earlier)
+  }
+
   claim if succeeds { result.sources == sources and result.seed == seed }
 
   pace_key = chance.bits(u64.wrap(seed), 0)
@@ -74,8 +86,23 @@ pub fn Mixture.new(sources: [Source], seed: Int) -> Mixture fails SourceError {
   }
 
   schedule = Schedule.new(paces) else fail SourceError.too_long
+  check_names(sources)  // This comes last, since any other reason for a refusal is given first.
   fingerprint = fingerprint_of(sources, seed)
   Mixture { sources, seed: proof_only(seed), schedule, decks, shuffle_key, fingerprint }
+}
+
+fn check_names(sources: [Source]) fails SourceError {
+  claim succeeds == have_own_names(sources)
+  claim if fails {
+    fails :repeated_name(source, earlier) and is_first_repeat(sources, source, earlier)
+  }
+
+  var numbers = Map<Text, Int>()
+  for number, source in sources {
+    if source.name.is_empty() { continue }
+    if numbers.get(source.name) is some(earlier) { fail :repeated_name(number, earlier) }
+    numbers[source.name] = number
+  }
 }
 
 // Hashes everything that a stream depends on, so that a checkpoint can say which one it's from.
@@ -361,3 +388,18 @@ spec fn Source.is_negative(self) -> Bool { @size < 0 or @weight < 0 or @passes <
 spec fn Source.turns(self) -> Int {
   if @is_negative() or @weight == 0 { 0 } else { @size * @passes }
 }
+
+// Whether no two sources share a name. Any number of them may have none.
+spec fn have_own_names(sources: [Source]) -> Bool {
+  every late in 0..sources.size {
+    every early in 0..late { not sources[late].shares_name_with(sources[early]) }
+  }
+}
+
+spec fn is_first_repeat(sources: [Source], source: Int, earlier: Int) -> Bool {
+  0 <= earlier < source < sources.size
+    and sources[source].shares_name_with(sources[earlier])
+    and have_own_names(sources[..source])
+}
+
+spec fn Source.shares_name_with(self, other: Source) -> Bool { @name != "" and @name == other.name }

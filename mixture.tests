@@ -391,6 +391,7 @@ test "a refusal says what's wrong" {
   expect "{SourceError.negative_weight(1)}" == "source 1 has a negative weight"
   expect "{SourceError.negative_passes(2)}" == "source 2 has a negative number of passes"
   expect "{SourceError.too_long}".contains("more than 9223372036854775807 records")
+  expect "{SourceError.repeated_name(2, 1)}" == "source 2 has the same name as source 1"
   expect "{AssignmentError.no_workers}".starts_with("workers must")
   expect "{AssignmentError.no_such_worker}".starts_with("worker must")
   expect "{AssignmentError.empty_batch}".starts_with("global_batch_size must")

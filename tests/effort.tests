@@ -41,3 +41,12 @@ test "no worker's step costs more for there being many workers" {
   blend = Mixture.new([endless; 3], 1)
   expect_many_steps(blend, Assignment { worker, workers, global_batch_size: 4 * workers })
 }
+
+fn many_named() -> List<Source> {
+  List.filled_by(100_000, number => Source { ..endless, name: "shard {number}" })
+}
+
+test "finding a repeated name doesn't compare every pair" {
+  sources = many_named() + [Source { ..endless, name: "shard 99999" }]
+  expect Mixture.new(sources, 1) fails :repeated_name(100_000, 99_999)
+}

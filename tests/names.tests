@@ -63,3 +63,29 @@ test "a mixture with no names writes the checkpoints that it always has" {
   blend = each(Mixture.new([Source { size: 1000, weight: 1 }; 2], 42), blend_of(["", ""]))
   expect codec.hex(reader_after(10, blend).checkpoint()) == unnamed_checkpoint
 }
+
+test "the first source to repeat a name is refused, even if it deals nothing" {
+  var sources = shards(["a", "b", "b", "a"])
+  sources[each(1, 2)].weight = each(1, 0)
+  expect Mixture.new(sources, 42) fails :repeated_name(2, 1)
+  expect blend_of(["", "a", "", "b", "a", "a"]) fails :repeated_name(4, 1)
+}
+
+test "any other reason for a refusal comes before a repeated name" {
+  first = shards(["a", "b", "b"])
+  last = Source { name: "a", size: 1000, weight: 1 }
+  expect Mixture.new(first + [Source { ..last, size: -1 }], 42) fails :negative_size(3)
+  expect Mixture.new(first + [Source { ..last, weight: -1 }], 42) fails :negative_weight(3)
+  expect Mixture.new(first + [Source { ..last, passes: -1 }], 42) fails :negative_passes(3)
+  expect Mixture.new(first + [Source { ..last, passes: Int.max_value() }], 42) fails :too_long
+  expect Mixture.new(first + [Source { ..last, size: Int.max_value() }], 42) fails :too_long
+}
+
+test "several sources may have no name" { expect blend_of(["", "a", ""]).size() == 3000 }
+
+// Any trimming, folding of case or Unicode normalization would make two of these the same.
+const lookalikes: List<Text> = ["", " ", "\0", "web", "Web", "web ", "web\0", "\u{e9}", "e\u{301}"]
+
+test "names that differ by any byte aren't repeats" {
+  expect blend_of(lookalikes).sources.map(source => source.name) == lookalikes
+}
