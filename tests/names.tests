@@ -89,3 +89,14 @@ const lookalikes: List<Text> = ["", " ", "\0", "web", "Web", "web ", "web\0", "\
 test "names that differ by any byte aren't repeats" {
   expect blend_of(lookalikes).sources.map(source => source.name) == lookalikes
 }
+
+fn expect_refusal(from: Mixture, to: Mixture) {
+  var reader = reader_after(2, to)
+  expect reader.restore(reader_after(10, from).checkpoint()) fails :other_mixture
+  expect reader.position == 200
+  expect reader.next()?.draws == to.draws(200, 300)
+}
+
+test "a checkpoint is refused when named datasets have swapped places" {
+  expect_refusal(blend_of(["web", "books"]), blend_of(["books", "web"]))
+}
