@@ -1,6 +1,7 @@
 // What naming the sources does, and what it leaves alone.
 import codec
 import mixture { Assignment, Mixture, Reader, Source }
+import random
 
 const alone = Assignment { worker: 0, workers: 1, global_batch_size: 100 }
 
@@ -99,4 +100,81 @@ fn expect_refusal(from: Mixture, to: Mixture) {
 
 test "a checkpoint is refused when named datasets have swapped places" {
   expect_refusal(blend_of(["web", "books"]), blend_of(["books", "web"]))
+}
+
+test "a checkpoint is refused when a name has changed, moved, come or gone" {
+  long = "a".repeat(9999)
+  (from, to): (List<Text>, List<Text>) = each(
+    (["web", "books"], ["Web", "books"]),
+    (["web", "books"], ["web ", "books"]),
+    (["web", "books"], ["web", ""]),
+    (["web", "books"], ["", ""]),
+    (["ab", "c"], ["a", "bc"]),
+    (["web", ""], ["", "web"]),
+    (["web", ""], ["web", "books"]),
+    (["{long}a", ""], ["{long}b", ""]),
+  )
+
+  expect_refusal(blend_of(from), blend_of(to))
+}
+
+// Every way to give these names, or none, to three sources.
+fn namings(names: [Text]) -> List<List<Text>> {
+  names
+    .flat_map(a => names.flat_map(b => names.map(c => List<Text>() + [a, b, c])))
+    .filter(naming => naming.all(name => name == "" or naming.count(other => other == name) == 1))
+}
+
+test "a checkpoint is accepted only if it was made with the same names, or with none" {
+  names: List<Text> = each(["", "a", "b", "ab", "\0"], ["", "a", "A", "a ", "a\0"])
+  readers = namings(names).map(naming => (naming, blend_of(naming).reader(alone)))
+  for from in namings(names) {
+    saved = reader_after(1, blend_of(from)).checkpoint()
+    for (to, fresh) in readers {
+      var reader = copy fresh
+      if from == to or from == ["", "", ""] {
+        reader.restore(saved)
+        expect reader.position == 100
+      } else {
+        expect reader.restore(saved) fails :other_mixture
+        expect reader.position == 0
+      }
+    }
+  }
+}
+
+test "a checkpoint tells apart names that only look alike" {
+  (from, to) = (each(lookalikes), each(lookalikes))
+  if from != to {
+    expect_refusal(blend_of(["books", from]), blend_of(["books", to]))
+  }
+}
+
+test "however a folder lists named shards, a resumed job reads each record once" (
+  seed: Int,
+  count: Count,
+  steps: Few,
+  listing_seed: Int,
+) {
+  var sources = List.filled_by(count, i => Source { name: "shard {i}", size: 100, weight: 1 })
+  before = Mixture.new(sources, seed)
+  var first = before.reader(alone), done = List<(Text, Int)>()
+  for _ in 0..steps {
+    batch = first.next() else break
+    done.extend(batch.draws.map(draw => (sources[draw.source].name, draw.record)))
+  }
+
+  var rng = random.new(listing_seed)
+  rng.shuffle(edit sources)
+  var second = Mixture.new(sources, seed).reader(alone)
+  second.restore(first.checkpoint()) catch :other_mixture {
+    expect sources != before.sources
+    return
+  }
+
+  for batch in take second {
+    done.extend(batch.draws.map(draw => (sources[draw.source].name, draw.record)))
+  }
+
+  expect done.size == 100 * count and Set.of(done).size == done.size
 }
