@@ -14,6 +14,7 @@ import ./pace { Pace }
 import ./schedule { Cursor, Schedule, Turn }
 import ./shuffle { Deck }
 import ./version_1
+import ./version_1_names
 
 part laws, proofs/mixture
 
@@ -21,7 +22,8 @@ part laws, proofs/mixture
 // its weight divided by the weights of all the sources that haven't run out. A source with a 0 in
 // any field deals nothing.
 //
-// `name` says which dataset this is, and is empty if it has none. It changes nothing that's dealt.
+// `name` says which dataset this is, and is empty if it has none. It changes nothing that's dealt,
+// but lets a checkpoint tell apart two datasets that have the same numbers.
 pub data Source { size: Int, weight: Int, passes: Int = 1, name: Text = "" }
 
 // One record to read. All three numbers count from 0, and `source` is an index into the list that
@@ -56,10 +58,12 @@ pub type Mixture {
   decks: List<Deck>,
   shuffle_key: u64,
   fingerprint: u64,
+  unnamed_fingerprint: u64,  // What `fingerprint` would be if no source had a name.
 }
   claim are_made_from(@sources, @seed, @schedule.paces, @decks)
   claim @shuffle_key == version_1.bits(u64.wrap(@seed), 1)
-  claim @fingerprint == version_1.hash(version_1.settings(@sources, @seed))
+  claim @fingerprint == version_1.hash(version_1_names.settings(@sources, @seed))
+  claim @unnamed_fingerprint == version_1.hash(version_1.settings(@sources, @seed))
 
 pub fn Mixture.new(sources: [Source], seed: Int) -> Mixture fails SourceError {
   spec has_bad_numbers = sources.any(source => source.is_negative())
@@ -87,8 +91,18 @@ pub fn Mixture.new(sources: [Source], seed: Int) -> Mixture fails SourceError {
 
   schedule = Schedule.new(paces) else fail SourceError.too_long
   check_names(sources)  // This comes last, since any other reason for a refusal is given first.
-  fingerprint = fingerprint_of(sources, seed)
-  Mixture { sources, seed: proof_only(seed), schedule, decks, shuffle_key, fingerprint }
+  var settings = encode_numbers(sources, seed)
+  unnamed_fingerprint = xxh.xxh64(settings)
+  settings.extend(encode_names(sources))
+  Mixture {
+    sources,
+    seed: proof_only(seed),
+    schedule,
+    decks,
+    shuffle_key,
+    fingerprint: xxh.xxh64(settings),
+    unnamed_fingerprint,
+  }
 }
 
 fn check_names(sources: [Source]) fails SourceError {
@@ -105,9 +119,9 @@ fn check_names(sources: [Source]) fails SourceError {
   }
 }
 
-// Hashes everything that a stream depends on, so that a checkpoint can say which one it's from.
-fn fingerprint_of(sources: [Source], seed: Int) -> u64 {
-  claim result == version_1.hash(version_1.settings(sources, seed))
+// Lists everything that a stream depends on, so that a checkpoint can say which one it's from.
+fn encode_numbers(sources: [Source], seed: Int) -> List<u8> {
+  claim result == version_1.settings(sources, seed)
 
   var settings = List<u8>()
   settings.put_be64(u64.wrap(seed))
@@ -119,7 +133,25 @@ fn fingerprint_of(sources: [Source], seed: Int) -> u64 {
     }
   }
 
-  xxh.xxh64(settings)
+  settings
+}
+
+// Lists the name at each place, or nothing if no source has one. version_1_names.stet explains the
+// layout.
+fn encode_names(sources: [Source]) -> List<u8> {
+  claim result == version_1_names.suffix(sources)
+
+  if sources.all(source => source.name.is_empty()) { return [] }
+  var names = List<u8>()
+  for at, source in sources {
+    invariant names == version_1_names.names(sources[..at])
+
+    names.extend(source.name)
+    names.put_be64(u64(source.name.size))
+  }
+
+  names.put_be64(u64.wrap(-sources.size))
+  names
 }
 
 // Returns how many draws the source gives in all.
@@ -300,16 +332,19 @@ pub fn Reader.checkpoint(self) -> List<u8> {
 // Why a checkpoint was refused: `:damaged`, `:other_version` or `:other_mixture`.
 pub type CheckpointError = checkpoint.Error
 
-// Moves to a checkpoint's position. If the checkpoint is refused, the reader stays where it was.
+// Moves to a checkpoint's position. It has to come from the same seed and numbers, and either the
+// same names or none at all. If it's refused, the reader stays where it was.
 pub fn Reader.restore(edit self, saved: [u8]) fails CheckpointError {
   claim terminates
   claim identical(@mixture, old @mixture) and @assignment == old @assignment
-  claim if succeeds { @mixture.is_checkpoint(saved, @position) } else { @position == old @position }
+  claim if succeeds { @mixture.accepts(saved, @position) } else { @position == old @position }
   claim every position in 0..=@mixture.size() {
-    if @mixture.is_checkpoint(saved, position) { succeeds and @position == position }
+    if @mixture.accepts(saved, position) { succeeds and @position == position }
   }
 
-  @position = checkpoint.read(saved, @mixture.fingerprint, @mixture.size())
+  @position = checkpoint.read(saved, @mixture.fingerprint, @mixture.size()) catch :other_mixture {
+    checkpoint.read(saved, @mixture.unnamed_fingerprint, @mixture.size())
+  }
 }
 
 // Returns, for each source, how many more steps the team will take before that source has run out.
@@ -363,8 +398,14 @@ pub spec fn Mixture.position_of(self, draw: Draw) -> Int {
   @schedule.position_of(draw.source, @turn_of(draw))
 }
 
+// Whether these bytes are the checkpoint that this mixture writes at this position.
 pub spec fn Mixture.is_checkpoint(self, saved: [u8], position: Int) -> Bool {
   checkpoint.holds(saved, @fingerprint, position)
+}
+
+// It also resumes from the one that it would write with no names, so a job can take them up.
+pub spec fn Mixture.accepts(self, saved: [u8], position: Int) -> Bool {
+  @is_checkpoint(saved, position) or checkpoint.holds(saved, @unnamed_fingerprint, position)
 }
 
 // The one worker that gets the draw at this offset in a step.

@@ -50,3 +50,8 @@ test "finding a repeated name doesn't compare every pair" {
   sources = many_named() + [Source { ..endless, name: "shard 99999" }]
   expect Mixture.new(sources, 1) fails :repeated_name(100_000, 99_999)
 }
+
+test "no worker's step costs more for there being many names" {
+  blend = Mixture.new(many_named(), 1)
+  expect_many_steps(blend, Assignment { worker: 0, workers: 1, global_batch_size: 4 })
+}

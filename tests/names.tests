@@ -178,3 +178,79 @@ test "however a folder lists named shards, a resumed job reads each record once"
 
   expect done.size == 100 * count and Set.of(done).size == done.size
 }
+
+test "a named mixture that's made again resumes with another team" {
+  saved = reader_after(10, blend_of(["web", "books"])).checkpoint()
+  team = Assignment { worker: 0, workers: 3, global_batch_size: 30 }
+  var reader = blend_of(["web", "books"]).reader(team)
+  reader.restore(saved)
+  expect reader.position == 1000
+  batch = reader.next() else panic("the job isn't over")
+  expect batch.draws[..4].map(draw => (draw.source, draw.record))
+    == [(0, 206), (1, 140), (1, 687), (0, 595)]
+}
+
+// The checkpoint of "web" and "books" after ten steps. Saved ones depend on it, so don't change it.
+const named_checkpoint = "4d495831c89738643d563ed700000000000003e87d8027e9"
+
+test "a checkpoint made with names never changes" {
+  expect codec.hex(reader_after(10, blend_of(["web", "books"])).checkpoint()) == named_checkpoint
+  expect codec.hex(reader_after(10, blend_of(["", "\u{e9}".repeat(200), ""])).checkpoint())
+    == "4d495831afd71c0330584f8a00000000000003e882c460cc"
+}
+
+test "a running job can take up names, and its checkpoints then have them" {
+  var reader = blend_of(["web", "books"]).reader(alone)
+  reader.restore(codec.from_hex(unnamed_checkpoint) else panic("it's hex"))
+  expect reader.position == 1000
+  expect codec.hex(reader.checkpoint()) == named_checkpoint
+
+  var swapped = blend_of(["books", "web"]).reader(alone)
+  expect swapped.restore(reader.checkpoint()) fails :other_mixture
+}
+
+test "a named job resumes at any step, from its own checkpoint or one with no names" (job: Job) {
+  assignment = job.team()[0]
+  var reader = job.named().reader(assignment)
+  batches = (copy reader).list()
+  for step, batch in each(job.named(), job.unnamed()).reader(assignment).list() {
+    reader.restore(batch.checkpoint)
+    expect reader.checkpoint() == batches[step].checkpoint
+    expect reader.next() == batches.get(step + 1)
+    _ = reader.next()  // This leaves it somewhere other than the next checkpoint.
+  }
+}
+
+test "a named mixture refuses another seed or other numbers, with its names or with none" {
+  [a, b] = shards(["web", "books"]) else panic("there are two")
+  (sources, seed): (List<Source>, Int) = each(
+    ([a, b], 43),
+    ([a, Source { ..b, size: 1001 }], 42),
+    ([a, Source { ..b, weight: 2 }], 42),
+    ([a, Source { ..b, passes: 2 }], 42),
+    ([a, b, Source { size: 0, weight: 0 }], 42),
+  )
+
+  expect_refusal(blend_of(each(["web", "books"], ["", ""])), Mixture.new(sources, seed))
+}
+
+test "a checkpoint knows the name of a source that deals nothing" {
+  idle = Source { name: "old", size: 1000, weight: 0 }
+  expect_refusal(
+    Mixture.new(shards([""]) + [idle], 42),
+    Mixture.new(shards([""]) + [Source { ..idle, name: each("new", "") }], 42),
+  )
+}
+
+test "a named checkpoint that's changed or cut short is refused as damaged" {
+  var reader = reader_after(10, blend_of(["web", "books"]))
+  saved = reader.checkpoint()
+  expect reader.restore(saved[..23]) fails :damaged
+  for at in 0..24 {
+    for change in 1..=255 {
+      var changed = copy saved
+      changed[at] ^= u8(change)
+      expect reader.restore(changed) fails :damaged
+    }
+  }
+}
