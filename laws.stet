@@ -36,14 +36,24 @@ pub proof fn the_order_never_changes(mixture: Mixture, draw: Draw) {
   )
 }
 
-// A mixture that's made again from the same sources and seed has each draw in the same place.
+// A mixture that's made again from the same numbers and seed has each draw in the same place,
+// whatever its names are.
 pub proof fn it_can_be_made_again(first: Mixture, again: Mixture, draw: Draw) {
-  require first.sources == again.sources, first.seed == again.seed, first.has(draw)
+  require have_same_numbers(first.sources, again.sources), first.seed == again.seed, first.has(draw)
   claim again.has(draw) and again.position_of(draw) == first.position_of(draw)
 
   a_source_has_its_own_order(first, again, draw)
   the_order_never_changes(first, draw)  // Both mixtures put this turn
   the_order_never_changes(again, draw)  // where version 1 does.
+}
+
+// Nor do names change the stream's length, which decides the workers' shares, or any forecast.
+pub proof fn names_change_no_forecast(a: Mixture, b: Mixture) {
+  require have_same_numbers(a.sources, b.sources), a.seed == b.seed
+  claim a.size() == b.size()
+  claim every source in 0..a.sources.size { a.runs_out_at(source) == b.runs_out_at(source) }
+
+  prove a.schedule.paces == b.schedule.paces
 }
 
 // No weight, limit on passes or other source changes the order of a source's own records.
@@ -144,10 +154,25 @@ pub proof fn forecast_is_not_late(mixture: Mixture, source: Int, draw: Draw) {
   }
 }
 
-// A checkpoint's bytes are the ones that version_1.stet defines.
+// A checkpoint's bytes are the ones that version_1_names.stet defines. With no names, they're the
+// ones that version_1.stet defines.
 pub proof fn checkpoints_never_change(mixture: Mixture, saved: [u8], position: Int) {
   claim mixture.is_checkpoint(saved, position)
-    == version_1.is_checkpoint(saved, mixture.sources, mixture.seed, position)
+    == version_1_names.is_checkpoint(saved, mixture.sources, mixture.seed, position)
+  claim if version_1_names.are_unnamed(mixture.sources) {
+    mixture.is_checkpoint(saved, position)
+      == version_1.is_checkpoint(saved, mixture.sources, mixture.seed, position)
+  }
+}
+
+// A checkpoint that was made with no names, as all of the first version's were, is accepted by any
+// mixture with the same numbers and seed.
+pub proof fn a_job_can_take_up_names(before: [Source], now: Mixture, saved: [u8], position: Int) {
+  require version_1.is_checkpoint(saved, before, now.seed, position)
+  require have_same_numbers(before, now.sources)
+  claim now.accepts(saved, position)
+
+  settings_ignore_names(before, now.sources, now.seed)
 }
 
 // A mixture that's made again from the same sources and seed has the first one's checkpoints.
@@ -162,8 +187,9 @@ pub proof fn a_checkpoint_outlives_its_mixture(
   claim again.is_checkpoint(saved, position) == first.is_checkpoint(saved, position)
 }
 
-// Every bit of the sources and the seed is hashed. So if two mixtures that differ at all were to
-// share a checkpoint, the hash would have given one answer for two different inputs.
+// Every bit of the seed, the numbers and the names is hashed. Say that `b` accepts a checkpoint of
+// `a`'s, though they differ in more than `b` having taken up names where `a` had none at all. Then
+// the hash has given one answer for two different inputs.
 pub proof fn only_a_collision_fools_a_reader(
   a: Mixture,
   b: Mixture,
@@ -171,15 +197,33 @@ pub proof fn only_a_collision_fools_a_reader(
   a_position: Int,
   b_position: Int,
 ) {
-  require a.sources != b.sources or a.seed != b.seed
-  require a.is_checkpoint(saved, a_position), b.is_checkpoint(saved, b_position)
+  require a.seed != b.seed
+    or not have_same_numbers(a.sources, b.sources)
+    or (a.sources != b.sources and any source in a.sources { source.name != "" })
+  require a.is_checkpoint(saved, a_position), b.accepts(saved, b_position)
 
-  spec a_input = version_1.settings(a.sources, a.seed)
-  spec b_input = version_1.settings(b.sources, b.seed)
+  spec a_input = version_1_names.settings(a.sources, a.seed)
+  spec b_input = if b.is_checkpoint(saved, b_position) {
+    version_1_names.settings(b.sources, b.seed)
+  } else {
+    version_1.settings(b.sources, b.seed)
+  }
+
   claim a_input != b_input and xxh.xxh64_spec(a_input, 0) == xxh.xxh64_spec(b_input, 0)
 
+  spec a_has_names = not version_1_names.are_unnamed(a.sources)
+  spec b_has_names =
+    not version_1_names.are_unnamed(b.sources) and b.is_checkpoint(saved, b_position)
   if a_input == b_input {
-    settings_say_everything(a.sources, a.seed, b.sources, b.seed)
+    if a_has_names and b_has_names {
+      named_settings_say_everything(a.sources, a.seed, b.sources, b.seed)
+    } else if a_has_names {
+      names_always_show(a, b)
+    } else if b_has_names {
+      names_always_show(b, a)
+    } else {
+      settings_say_every_number(a.sources, a.seed, b.sources, b.seed)
+    }
   }
 }
 

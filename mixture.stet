@@ -113,6 +113,8 @@ fn check_names(sources: [Source]) fails SourceError {
 
   var numbers = Map<Text, Int>()
   for number, source in sources {
+    invariant every name, at in numbers { 0 <= at < number and sources[at].name == name }
+
     if source.name.is_empty() { continue }
     if numbers.get(source.name) is some(earlier) { fail :repeated_name(number, earlier) }
     numbers[source.name] = number
@@ -428,6 +430,13 @@ spec fn Source.is_negative(self) -> Bool { @size < 0 or @weight < 0 or @passes <
 
 spec fn Source.turns(self) -> Int {
   if @is_negative() or @weight == 0 { 0 } else { @size * @passes }
+}
+
+// Whether these differ in nothing but their names.
+pub spec fn have_same_numbers(a: [Source], b: [Source]) -> Bool {
+  a.size == b.size and every i in 0..a.size {
+    a[i].size == b[i].size and a[i].weight == b[i].weight and a[i].passes == b[i].passes
+  }
 }
 
 // Whether no two sources share a name. Any number of them may have none.

@@ -52,14 +52,14 @@ proof fn counts_are_version_1(mixture: Mixture, time: Int) {
   }
 }
 
-proof fn settings_say_everything(a: [Source], a_seed: Int, b: [Source], b_seed: Int) {
+proof fn settings_say_every_number(a: [Source], a_seed: Int, b: [Source], b_seed: Int) {
   require Int.min_value() <= a_seed <= Int.max_value(), Int.min_value() <= b_seed <= Int.max_value()
   require version_1.settings(a, a_seed) == version_1.settings(b, b_seed)
-  claim a == b and a_seed == b_seed
+  claim have_same_numbers(a, b) and a_seed == b_seed
 
   if a.size > 0 {
     spec last = a.size - 1
-    settings_say_everything(a[..last], a_seed, b[..last], b_seed)
+    settings_say_every_number(a[..last], a_seed, b[..last], b_seed)
     words_differ(a[last].size, b[last].size)
     words_differ(a[last].weight, b[last].weight)
     words_differ(a[last].passes, b[last].passes)  // Each of the three numbers has its own word.
@@ -69,4 +69,49 @@ proof fn settings_say_everything(a: [Source], a_seed: Int, b: [Source], b_seed: 
 proof fn words_differ(a: Int, b: Int) {
   require Int.min_value() <= a <= Int.max_value(), Int.min_value() <= b <= Int.max_value()
   claim if a != b { version_1.word(a) != version_1.word(b) }
+}
+
+proof fn settings_ignore_names(a: [Source], b: [Source], seed: Int) {
+  require have_same_numbers(a, b)
+  claim version_1.settings(a, seed) == version_1.settings(b, seed)
+
+  if a.size > 0 {
+    settings_ignore_names(a[..a.size - 1], b[..a.size - 1], seed)
+  }
+}
+
+// What's hashed with names is never what any mixture would hash without them.
+proof fn names_always_show(named: Mixture, other: Mixture) {
+  require not version_1_names.are_unnamed(named.sources)
+  claim version_1_names.settings(named.sources, named.seed)
+    != version_1.settings(other.sources, other.seed)
+
+  // One ends in a negative number, and the other in a number of passes.
+  if other.sources.last() is some(last) { words_differ(-named.sources.size, last.passes) }
+}
+
+proof fn named_settings_say_everything(a: [Source], a_seed: Int, b: [Source], b_seed: Int) {
+  require Int.min_value() <= a_seed <= Int.max_value(), Int.min_value() <= b_seed <= Int.max_value()
+  require a.size <= Int.max_value(), b.size <= Int.max_value()
+  require not version_1_names.are_unnamed(a), not version_1_names.are_unnamed(b)
+  require version_1_names.settings(a, a_seed) == version_1_names.settings(b, b_seed)
+  claim a == b and a_seed == b_seed
+
+  words_differ(-a.size, -b.size)
+  prove a.size == b.size
+  settings_say_every_number(a, a_seed, b, b_seed)
+  names_say_every_name(a, b)
+}
+
+proof fn names_say_every_name(a: [Source], b: [Source]) {
+  require a.size == b.size, version_1_names.names(a) == version_1_names.names(b)
+  claim every i in 0..a.size { a[i].name == b[i].name }
+
+  if a.size > 0 {
+    spec last = a.size - 1
+    words_differ(a[last].name.size, b[last].name.size)
+    prove a[last].name.size == b[last].name.size
+    prove a[last].name == b[last].name
+    names_say_every_name(a[..last], b[..last])
+  }
 }
