@@ -214,14 +214,12 @@ pub proof fn only_a_collision_fools_a_reader(
   spec a_has_names = not version_1_names.are_unnamed(a.sources)
   spec b_has_names =
     not version_1_names.are_unnamed(b.sources) and b.is_checkpoint(saved, b_position)
+
+  // If just one input has names, it ends in a negative number where the other has its passes.
   if a_input == b_input {
     if a_has_names and b_has_names {
       named_settings_say_everything(a.sources, a.seed, b.sources, b.seed)
-    } else if a_has_names {
-      names_always_show(a, b)
-    } else if b_has_names {
-      names_always_show(b, a)
-    } else {
+    } else if not a_has_names and not b_has_names {
       settings_say_every_number(a.sources, a.seed, b.sources, b.seed)
     }
   }

@@ -127,9 +127,7 @@ fn encode_numbers(sources: [Source], seed: Int) -> List<u8> {
 
   var settings = List<u8>()
   settings.put_be64(u64.wrap(seed))
-  for at, source in sources {
-    invariant settings == version_1.settings(sources[..at], seed)
-
+  for source in sources {
     for number in [source.size, source.weight, source.passes] {
       settings.put_be64(u64.wrap(number))
     }

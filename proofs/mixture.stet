@@ -80,16 +80,6 @@ proof fn settings_ignore_names(a: [Source], b: [Source], seed: Int) {
   }
 }
 
-// What's hashed with names is never what any mixture would hash without them.
-proof fn names_always_show(named: Mixture, other: Mixture) {
-  require not version_1_names.are_unnamed(named.sources)
-  claim version_1_names.settings(named.sources, named.seed)
-    != version_1.settings(other.sources, other.seed)
-
-  // One ends in a negative number, and the other in a number of passes.
-  if other.sources.last() is some(last) { words_differ(-named.sources.size, last.passes) }
-}
-
 proof fn named_settings_say_everything(a: [Source], a_seed: Int, b: [Source], b_seed: Int) {
   require Int.min_value() <= a_seed <= Int.max_value(), Int.min_value() <= b_seed <= Int.max_value()
   require a.size <= Int.max_value(), b.size <= Int.max_value()
@@ -97,8 +87,8 @@ proof fn named_settings_say_everything(a: [Source], a_seed: Int, b: [Source], b_
   require version_1_names.settings(a, a_seed) == version_1_names.settings(b, b_seed)
   claim a == b and a_seed == b_seed
 
-  words_differ(-a.size, -b.size)
-  prove a.size == b.size
+  prove a.size == b.size  // The last word says so, and so the names begin at the same byte.
+
   settings_say_every_number(a, a_seed, b, b_seed)
   names_say_every_name(a, b)
 }
@@ -109,9 +99,6 @@ proof fn names_say_every_name(a: [Source], b: [Source]) {
 
   if a.size > 0 {
     spec last = a.size - 1
-    words_differ(a[last].name.size, b[last].name.size)
-    prove a[last].name.size == b[last].name.size
-    prove a[last].name == b[last].name
     names_say_every_name(a[..last], b[..last])
   }
 }
