@@ -16,8 +16,8 @@ import data/mixture { Assignment, Mixture, Source }
 
 fn main() {
   sources = [
-    Source { size: 1000, weight: 7 },            // 70% of the stream, dealt once
-    Source { size: 50, weight: 3, passes: 4 },   // 30%, dealt four times
+    Source { name: "web", size: 1000, weight: 7 },              // 70% of the stream, dealt once
+    Source { name: "books", size: 50, weight: 3, passes: 4 },   // 30%, dealt four times
   ]
 
   blend = Mixture.new(sources, seed: 42)
@@ -45,7 +45,7 @@ apart, resume them all from the slowest one's checkpoint, and the others will re
 
 | Call | What it does |
 |-|-|
-| `Mixture.new(sources, seed)` | Makes the stream. It fails on a negative size, weight or number of passes, or more than 2^63 - 1 draws. |
+| `Mixture.new(sources, seed)` | Makes the stream. It fails on a negative size, weight or number of passes, more than 2^63 - 1 draws, or two sources with the same name. |
 | `blend.size()`, `blend.sources` | The number of draws, and the sources that it was made from. |
 | `blend.draws(start, end)` | Returns any stretch of the stream. A draw has a `source`, a `record` and a `pass`, all counted from 0. |
 | `blend.runs_out_at(source)` | Returns the position just after that source's last draw. |
@@ -53,7 +53,7 @@ apart, resume them all from the slowest one's checkpoint, and the others will re
 | `blend.reader(assignment)` | Makes one worker's reader, at the start of the stream. |
 | `reader.next()` | Returns the worker's next batch, or none at the end. Every worker gets the same number of batches, so a batch may be empty. |
 | `reader.checkpoint()` | Returns the checkpoint for where the reader is. Each batch also has the one for just after it, which is the one to save if you read ahead. |
-| `reader.restore(saved)` | Resumes. The number of workers and the batch size may have changed. It fails if the checkpoint is damaged, or if the sources or the seed have changed. |
+| `reader.restore(saved)` | Resumes. The number of workers and the batch size may have changed. It fails if the checkpoint is damaged, if the seed or the sources' numbers have changed, or if it was made with names and those have changed. |
 | `reader.forecast()` | Returns how many more steps each source will last. |
 
 Weights are whole numbers that needn't add up to anything, so for 0.875 and 0.125, write 875 and 125.
@@ -61,11 +61,25 @@ A source whose size, weight or passes is 0 deals nothing. To keep a small source
 others are done, give it more passes than it needs, and stop where the forecast says that they end.
 The whole stream still has to fit in 2^63 - 1 draws, so don't use `Int.max_value()` for that.
 
-The package knows a dataset only by its place in the list and its three numbers. So **list your
-datasets in a fixed order**. If two with the same numbers swap places, a checkpoint can't tell.
-
 demo/main.stet is a whole job that changes its number of workers. To build it, run
 `stet build demo/main.stet -o tmp/demo`.
+
+## Names
+**Name your sources, and list them in a fixed order.** Numbers alone can't tell equal shards apart,
+and a job that resumes with two of them swapped repeats some records and misses others. A checkpoint
+made with names is refused as `other_mixture` if any name has changed, moved, come or gone.
+
+A name is any text, and is compared byte for byte. A source whose name is left out or empty has
+none, and can be mixed with named ones. Two sources can't share a name, and
+`repeated_name(source, earlier)` says which two do. Names change no draw, share or forecast.
+
+A running job can take up names. A checkpoint made with no names at all is accepted by any mixture
+with the same seed and numbers, whose checkpoints from then on have its own names.
+
+A swap still goes unnoticed:
+- among sources that have the same numbers and no names
+- on that one resume where a job takes up names
+- where the data behind a name is replaced.
 
 ## What's proved
 These hold for all sources, seeds and teams. The claims are in mixture.stet, laws.stet,
@@ -82,12 +96,21 @@ checkpoint.stet and schedule.stet, and the numbers are those of the rules in NOT
   again from the same sources and seed. (4)
 - A checkpoint with a changed byte or the wrong length is refused, and a refusal leaves the reader
   where it was. (5)
-- A checkpoint holds a hash of every bit of the seed and the sources' numbers. A mixture with other
-  numbers refuses it, unless the two have the same 64-bit hash. (5)
+- A checkpoint holds a hash of every bit of the seed and of the sources' numbers and names. A mixture
+  with another seed or other numbers refuses it. If it was made with any names, so does one with a
+  different name, or lack of one, at any place. The only exception is where two different inputs
+  have the same 64-bit hash. (5, 8)
+- Names change no draw or forecast, and nor do they change the stream's length, which decides the
+  workers' shares. (9)
+- A checkpoint made with no names takes a reader with the same seed and numbers to its position,
+  whatever that reader's names are. (10)
+- Sources that share a name are refused. That's only given as the reason if their numbers are fine,
+  and it gives the first source that repeats a name, and the one that it repeats.
 - Both forecasts are exact. (6)
 - The order and a checkpoint's bytes are exactly those that version_1.stet defines, from just the
-  sources and the seed. That file calls none of the package's code, so a change to the code that
-  moves even one draw of one mixture fails the proof. (7)
+  sources and the seed. If there are names, version_1_names.stet defines the bytes. Those files call
+  none of the package's code, so a change to the code that moves even one draw of one mixture fails
+  the proof. (7, 10)
 - A source's own order doesn't depend on the weights or on the other sources.
 - No two passes of a source are shuffled by the same key, and the key for a pass differs with the
   source and with the seed. Two keys can still give one order, as they must for a tiny source.
@@ -103,16 +126,17 @@ edge, so saving a checkpoint safely, and only once the whole team has finished a
 - That version_1.stet itself stays the same, and so do the SplitMix64, XXH64 and CRC-32 that both it
   and the code take from Stet. tests/pinned.tests has the first version's draws for every size below
   300, for sizes, seeds and weights around each power of 2 and of 10, for late passes and for 70,000
-  sources. It also has saved checkpoints.
+  sources. It also has saved checkpoints, and tests/names.tests has some for version_1_names.stet.
 - That different mixtures get different hashes. The tests flip each bit of a seed, a size, a weight
-  and a number of passes. A match by chance is very unlikely, but one is easy to make on purpose.
+  and a number of passes, and try every way to give a few similar names to three sources. A match by
+  chance is very unlikely, but one is easy to make on purpose.
 - That damage to several bytes is caught, which rests on a CRC-32. The tests flip every pair of bits
   in one checkpoint. Neither the CRC nor the hash stops a deliberate forgery.
 - That the shuffles and the blend look random, and that different keys give different shuffles. They
   aren't cryptographic.
-- Which reason a refusal gives, and its wording.
-- That finding where to jump is quick, and that many sources or many workers don't slow a reader's
-  steps. The tests only show that these are done within their time limit.
+- Which reason a refusal gives, beyond what's said above, and its wording.
+- That finding where to jump or a repeated name is quick, and that many sources, names or workers
+  don't slow a reader's steps. The tests only show that these are done within their time limit.
 
 ## Speed
 These are bench/main.stet's times on one core, for sources of up to a trillion records, none of

@@ -20,7 +20,7 @@ part laws, proofs/mixture
 
 // A collection of `size` records, each of which is dealt `passes` times. Its share of the stream is
 // its weight divided by the weights of all the sources that haven't run out. A source with a 0 in
-// any field deals nothing.
+// any of its numbers deals nothing.
 //
 // `name` says which dataset this is, and is empty if it has none. It changes nothing that's dealt,
 // but lets a checkpoint tell apart two datasets that have the same numbers.
