@@ -4,23 +4,30 @@
 None.
 
 ## Rules that must always hold
-1. No record comes again until its whole source has been dealt, and a source deals each of its
-   records exactly as many times as its limit says.
+1. Across any changes, no source skips a record, or repeats one before its pass is fully dealt. A
+   source goes on until it reaches its limit, which counts passes from the start of the job, or
+   until a change pauses it or lowers that limit to what it has already dealt.
 2. The combined order is the same for any number of workers. No record goes to two workers, and
    none is left out.
 3. Sources that still have records are dealt in proportion to their weights, at every point in the
-   stream. So when one runs out, its share passes proportionally to the rest.
-4. A job that resumes from a checkpoint goes on with exactly the next record.
-5. A checkpoint that's damaged, or that came from another seed or from sources with other numbers, is
-   refused.
-6. A source runs out exactly where the forecast says.
-7. The same sources and seed give the same order on every machine and in every later version, since
-   saved checkpoints depend on it. version_1.stet defines that order, and must never change.
-8. A checkpoint made with names is refused if any name has changed, moved, come or gone.
+   stream, counting from the latest change. So when one runs out, its share passes proportionally to
+   the rest, and nothing catches up in a burst. Frequent changes don't starve a small source.
+4. A job that resumes from a checkpoint goes on with exactly the next record, whatever changes it
+   has at or after that position.
+5. A checkpoint is accepted only if everything dealt before it is the same. It's refused if it's
+   damaged, or came from another seed, from first sources with other numbers, or from other changes
+   before its position.
+6. A source runs out exactly where the forecast says, and the length and the counts are exact.
+7. The same sources, seed and changes give the same order and checkpoints on every machine and in
+   every later version, since saved checkpoints depend on it. The files whose names begin with
+   version_1 define them, and must never change.
+8. A checkpoint made with names, in the first sources or in a change before it, is refused if any
+   name in those lists has changed, moved, come or gone.
 9. Names never change what's dealt.
 10. Every checkpoint saved before sources had names still resumes with exactly the next record. A
     mixture with no names writes those same bytes, and any mixture with the same seed and numbers
-    accepts them, named or not.
+    accepts them, named or not, unless it has a change before their position.
+11. A change never alters a draw before its position.
 
 ## Other rules
 - Two sources can't share a name, even if one deals nothing. That's only the reason for a refusal if
@@ -41,13 +48,18 @@ None.
 - Every source has a finite limit on passes. A large one costs nothing, but the whole stream has to
   fit in 2^63 - 1 draws, so `passes: Int.max_value()` is usually refused as too long.
 - A source's own order depends on the seed, its size and its place in the list, and not on any
-  weight or on the other sources.
+  weight or change, or on the other sources.
 - The last step is as short as it has to be. Nothing is dropped or padded.
 - Where a step doesn't divide evenly, the shares differ by one draw, and the last worker has one of
   the larger ones. The same workers get those at every full step, so if a step has fewer draws than
   there are workers, some are always idle.
-- Any change to the sources' numbers makes a checkpoint invalid, even raising a limit on passes or
-  doubling every weight.
+- Any edit to the first sources' numbers makes a checkpoint invalid, even raising a limit on passes
+  or doubling every weight. To keep the checkpoint, add a change instead.
+- The first sources are checked before any change, and must be fine by themselves, even if a change
+  at 0 replaces them.
+- If a change has several faults, its position comes first, then the first earlier source that's
+  missing or has another size or name, and then the reasons that any sources are refused for.
+- A change can't name a source that had no name. To take up names, give them in every list.
 - Weights above about 2^56 leave less room for chance in the blend, and ties go to the source that's
   listed first. The team's proportions still hold. But two sources of weight 2^62 simply take turns,
   so two workers who take one draw each would each see only one of them.
