@@ -210,6 +210,16 @@ fn Mixture.key_for(self, source: Int, pass: Int) -> u64 {
   chance.bits(chance.bits(@shuffle_key, source), pass)
 }
 
+// Returns how many draws each source has given before this position.
+pub fn Mixture.counts_at(self, position: Int) -> List<Int> {
+  require 0 <= position <= @size()
+  claim terminates
+  claim result.size == @sources.size
+  claim every source, count in result { @schedule.is_count(source, position, count) }
+
+  @schedule.counts_at(position)
+}
+
 // Returns how many draws the stream will have given when this source runs out. So its last draw is
 // at the position before that, and a source that deals nothing runs out at 0.
 pub fn Mixture.runs_out_at(self, source: Int) -> Int {

@@ -331,6 +331,26 @@ test "a checkpoint is refused after a change that keeps the length and the propo
   expect_refusal(Mixture.new([a, b], 1), Mixture.new(changed, 1))
 }
 
+test "the counts at each position are those of the draws before it" (job: Job) {
+  mixture = job.mixture()
+  var counts = List.filled(job.sources.size, 0)
+  for position, draw in mixture.everything() {
+    expect mixture.counts_at(position) == counts
+    counts[draw.source] += 1
+  }
+
+  expect mixture.counts_at(mixture.size()) == counts
+}
+
+test "the counts are exact in a stream that's too long to deal" (seed: Int, pick: u64) {
+  mixture = Mixture.new(three_sources.map(source => Source { ..source, passes: 1 << 50 }), seed)
+  start = chance.below(pick, 0, mixture.size() - 100)
+  var counts = mixture.counts_at(start)
+  expect counts.sum() == start
+  for draw in mixture.draws(start, start + 100) { counts[draw.source] += 1 }
+  expect mixture.counts_at(start + 100) == counts
+}
+
 test "each source runs out where the forecast says" (job: Job) {
   var ends = List.filled(job.sources.size, 0)
   for position, draw in job.mixture().everything() { ends[draw.source] = position + 1 }

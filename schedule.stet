@@ -99,6 +99,21 @@ fn Schedule.next_turn(self, edit cursor: Cursor) -> Turn {
   turn
 }
 
+// Returns how many turns each source has before this position.
+pub fn Schedule.counts_at(self, position: Int) -> List<Int> {
+  require 0 <= position <= @size
+  claim result.size == @paces.size
+  claim every source, count in result { @is_count(source, position, count) }
+
+  var cursor = @cursor_near(position)
+  _ = @deal(edit cursor, position, position)
+
+  // A source that isn't waiting for a turn has had them all.
+  var counts = @paces.map(pace => pace.turns)
+  for turn in cursor.waiting.unordered() { counts[turn.source] = turn.number }
+  counts
+}
+
 // Returns the position just after a source's last turn, or 0 if it has no turns.
 pub fn Schedule.end_of(self, source: Int) -> Int {
   require 0 <= source < @paces.size
@@ -209,4 +224,12 @@ pub spec fn Schedule.position_of(self, source: Int, number: Int) -> Int {
   require @has(source, number)
 
   @total(Cut { time: @paces[source].time(number), source })
+}
+
+// Whether just this many of a source's turns are before the position.
+pub spec fn Schedule.is_count(self, source: Int, position: Int, count: Int) -> Bool {
+  0 <= source < @paces.size
+    and 0 <= count <= @paces[source].turns
+    and (count == 0 or @position_of(source, count - 1) < position)
+    and (count == @paces[source].turns or position <= @position_of(source, count))
 }
