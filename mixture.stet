@@ -230,7 +230,8 @@ pub fn Mixture.runs_out_at(self, source: Int) -> Int {
   claim terminates
   claim result == if turns == 0 { 0 } else { @schedule.position_of(source, turns - 1) + 1 }
 
-  @schedule.end_of(source)
+  count = @schedule.paces[source].turns
+  if count == 0 { 0 } else { @schedule.position_after(source, count - 1) }
 }
 
 // Returns `runs_out_at` for each source. Its time grows with the square of the number of sources.

@@ -114,15 +114,12 @@ pub fn Schedule.counts_at(self, position: Int) -> List<Int> {
   counts
 }
 
-// Returns the position just after a source's last turn, or 0 if it has no turns.
-pub fn Schedule.end_of(self, source: Int) -> Int {
-  require 0 <= source < @paces.size
-  claim result
-    == if @has(source, 0) { @position_of(source, @paces[source].turns - 1) + 1 } else { 0 }
+// Returns the position just after one of a source's turns.
+pub fn Schedule.position_after(self, source: Int, number: Int) -> Int {
+  require 0 <= source < @paces.size, 0 <= number < @paces[source].turns
+  claim result == @position_of(source, number) + 1
 
-  own = @paces[source]
-  if own.turns == 0 { return 0 }
-  time = own.time_of(own.turns - 1)
+  time = @paces[source].time_of(number)
   var taken = 0
   for other, pace in @paces {
     invariant taken == range_list(0, other).sum(j => @taken(j, Cut { time, source: source + 1 }))
@@ -134,7 +131,7 @@ pub fn Schedule.end_of(self, source: Int) -> Int {
     taken += pace.turns_before(if other <= source { time + 1 } else { time })
   }
 
-  proof one_more_after(self, source, own.turns - 1)
+  proof one_more_after(self, source, number)
   taken
 }
 
