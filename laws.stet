@@ -8,7 +8,7 @@ pub proof fn there_is_one_order(mixture: Mixture, a: Draw, b: Draw) {
   claim (mixture.position_of(a) == mixture.position_of(b)) == (a == b)
 
   schedule.turns_are_ordered(
-    mixture.schedule,
+    mixture.timeline.last().schedule,
     a.source,
     mixture.turn_of(a),
     b.source,
@@ -53,7 +53,7 @@ pub proof fn names_change_no_forecast(a: Mixture, b: Mixture) {
   claim a.size() == b.size()
   claim every source in 0..a.sources.size { a.runs_out_at(source) == b.runs_out_at(source) }
 
-  prove a.schedule.paces == b.schedule.paces
+  prove a.timeline.last().schedule.paces == b.timeline.last().schedule.paces
 }
 
 // No weight, limit on passes or other source changes the order of a source's own records.
@@ -74,7 +74,7 @@ pub proof fn nothing_is_left_out(mixture: Mixture, draw: Draw) {
   require mixture.has(draw)
   claim 0 <= mixture.position_of(draw) < mixture.size()
 
-  schedule.turn_is_in_stream(mixture.schedule, draw.source, mixture.turn_of(draw))
+  schedule.turn_is_in_stream(mixture.timeline.last().schedule, draw.source, mixture.turn_of(draw))
 }
 
 // Before a record comes again, all of its source's records have come in the earlier pass.
@@ -99,7 +99,7 @@ pub proof fn turns_count_up(mixture: Mixture, a: Draw, b: Draw) {
   claim if a.pass < b.pass { mixture.position_of(a) < mixture.position_of(b) }
 
   schedule.turns_are_ordered(
-    mixture.schedule,
+    mixture.timeline.last().schedule,
     a.source,
     mixture.turn_of(a),
     b.source,
@@ -116,7 +116,7 @@ pub proof fn weights_are_kept(mixture: Mixture, early: Draw, late: Draw) {
     < (mixture.turn_of(late) + 1) * mixture.sources[early.source].weight
 
   schedule.turns_are_ordered(
-    mixture.schedule,
+    mixture.timeline.last().schedule,
     early.source,
     mixture.turn_of(early),
     late.source,
@@ -129,9 +129,9 @@ pub proof fn forecast_is_not_early(mixture: Mixture, draw: Draw) {
   require mixture.has(draw)
   claim mixture.position_of(draw) < mixture.runs_out_at(draw.source)
 
-  spec last = mixture.schedule.paces[draw.source].turns - 1
+  spec last = mixture.timeline.last().schedule.paces[draw.source].turns - 1
   schedule.turns_are_ordered(
-    mixture.schedule,
+    mixture.timeline.last().schedule,
     draw.source,
     last,
     draw.source,
@@ -147,10 +147,19 @@ pub proof fn forecast_is_not_late(mixture: Mixture, source: Int, draw: Draw) {
   claim 0 <= end <= mixture.size()
   claim if mixture.has(draw) and mixture.position_of(draw) == end - 1 { draw.source == source }
 
-  spec last = mixture.schedule.paces[source].turns - 1
-  if last >= 0 { schedule.turn_is_in_stream(mixture.schedule, source, last) }
+  spec last = mixture.timeline.last().schedule.paces[source].turns - 1
+  if last >= 0 {
+    schedule.turn_is_in_stream(mixture.timeline.last().schedule, source, last)
+  }
+
   if last >= 0 and mixture.has(draw) {
-    schedule.turns_are_ordered(mixture.schedule, source, last, draw.source, mixture.turn_of(draw))
+    schedule.turns_are_ordered(
+      mixture.timeline.last().schedule,
+      source,
+      last,
+      draw.source,
+      mixture.turn_of(draw),
+    )
   }
 }
 

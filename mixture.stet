@@ -11,8 +11,9 @@ import xxh
 import ./chance
 import ./checkpoint
 import ./pace { Pace }
-import ./schedule { Cursor, Schedule, Turn }
+import ./schedule { Schedule, Turn }
 import ./shuffle { Deck }
+import ./timeline { Cursor, Timeline }
 import ./version_1
 import ./version_1_names
 
@@ -54,13 +55,14 @@ SourceError is Shown {
 pub type Mixture {
   pub readonly sources: List<Source>,
   seed: ProofOnly<Int>,
-  schedule: Schedule,
+  timeline: Timeline,
   decks: List<Deck>,
   shuffle_key: u64,
   fingerprint: u64,
   unnamed_fingerprint: u64,  // What `fingerprint` would be if no source had a name.
 }
-  claim are_made_from(@sources, @seed, @schedule.paces, @decks)
+  claim @timeline.phases.size == 1
+  claim are_made_from(@sources, @seed, @timeline.last().schedule.paces, @decks)
   claim @shuffle_key == version_1.bits(u64.wrap(@seed), 1)
   claim @fingerprint == version_1.hash(version_1_names.settings(@sources, @seed))
   claim @unnamed_fingerprint == version_1.hash(version_1.settings(@sources, @seed))
@@ -97,7 +99,7 @@ pub fn Mixture.new(sources: [Source], seed: Int) -> Mixture fails SourceError {
   Mixture {
     sources,
     seed: proof_only(seed),
-    schedule,
+    timeline: Timeline.new(schedule),
     decks,
     shuffle_key,
     fingerprint: xxh.xxh64(settings),
@@ -167,7 +169,7 @@ fn Source.checked_turns(self, number: Int) -> Int fails SourceError {
 pub fn Mixture.size(self) -> Int {
   claim result == @sources.sum(source => source.turns())
 
-  @schedule.size
+  @timeline.size()
 }
 
 // Returns the draws at the positions start..end. Each call has to look at every source, so to go
@@ -178,22 +180,22 @@ pub fn Mixture.draws(self, start: Int, end: Int) -> List<Draw> {
   claim result.size == end - start
   claim every i, draw in result { @has(draw) and @position_of(draw) == start + i }
 
-  var cursor = @schedule.cursor_near(start)
+  var cursor = @timeline.cursor_near(start)
   @deal(edit cursor, start, end)
 }
 
 fn Mixture.deal(self, edit cursor: Cursor, start: Int, end: Int) -> List<Draw> {
   require 0 <= start <= end <= @size()
-  proved require @schedule.has_cursor(cursor) and @schedule.is_near(cursor, start)
-  claim @schedule.has_cursor(cursor) and cursor.position == end
+  proved require @timeline.has_cursor(cursor) and @timeline.is_near(cursor, start)
+  claim @timeline.has_cursor(cursor) and @timeline.place_of(cursor) == end
   claim result.size == end - start
   claim every i, draw in result { @has(draw) and @position_of(draw) == start + i }
 
-  @schedule.deal(edit cursor, start, end).map(turn => @draw_for(turn))
+  @timeline.deal(edit cursor, start, end).map(turn => @draw_for(turn))
 }
 
 fn Mixture.draw_for(self, turn: Turn) -> Draw {
-  proved require @schedule.has(turn.source, turn.number)
+  proved require @timeline.has(turn.source, turn.number)
   claim result.source == turn.source and @has(result) and @turn_of(result) == turn.number
 
   deck = @decks[turn.source]
@@ -215,9 +217,9 @@ pub fn Mixture.counts_at(self, position: Int) -> List<Int> {
   require 0 <= position <= @size()
   claim terminates
   claim result.size == @sources.size
-  claim every source, count in result { @schedule.is_count(source, position, count) }
+  claim every source, count in result { @timeline.is_count(source, position, count) }
 
-  @schedule.counts_at(position)
+  @timeline.counts_at(position)
 }
 
 // Returns how many draws the stream will have given when this source runs out. So its last draw is
@@ -228,10 +230,9 @@ pub fn Mixture.runs_out_at(self, source: Int) -> Int {
   spec turns = @sources[source].turns()
   claim never panics
   claim terminates
-  claim result == if turns == 0 { 0 } else { @schedule.position_of(source, turns - 1) + 1 }
+  claim result == if turns == 0 { 0 } else { @timeline.position_of(source, turns - 1) + 1 }
 
-  count = @schedule.paces[source].turns
-  if count == 0 { 0 } else { @schedule.position_after(source, count - 1) }
+  @timeline.end_of(source)
 }
 
 // Returns `runs_out_at` for each source. Its time grows with the square of the number of sources.
@@ -276,7 +277,7 @@ pub type Reader {
   cursor: Cursor,
 }
   claim @assignment.is_valid(), 0 <= @position <= @mixture.size()
-  claim @mixture.schedule.has_cursor(@cursor)
+  claim @mixture.timeline.has_cursor(@cursor)
 
 // Returns a reader that's at the start of the stream.
 pub fn Mixture.reader(self, assignment: Assignment) -> Reader fails AssignmentError {
@@ -289,7 +290,7 @@ pub fn Mixture.reader(self, assignment: Assignment) -> Reader fails AssignmentEr
   if assignment.workers < 1 { fail :no_workers }
   if not (0 <= assignment.worker < assignment.workers) { fail :no_such_worker }
   if assignment.global_batch_size < 1 { fail :empty_batch }
-  Reader { mixture: self, assignment, position: 0, cursor: @schedule.cursor_near(0) }
+  Reader { mixture: self, assignment, position: 0, cursor: @timeline.cursor_near(0) }
 }
 
 pub Reader is Iterator {
@@ -324,7 +325,7 @@ pub Reader is Iterator {
     if step == 0 { return none }
     start = @position + share_start(step, @assignment.worker, @assignment.workers)
     end = @position + share_start(step, @assignment.worker + 1, @assignment.workers)
-    @mixture.schedule.bring_near(edit @cursor, start)
+    @mixture.timeline.bring_near(edit @cursor, start)
     draws = @mixture.deal(edit @cursor, start, end)
     @position += step
     Batch { start, draws, checkpoint: @checkpoint() }
@@ -396,7 +397,7 @@ pub spec fn Mixture.turn_of(self, draw: Draw) -> Int {
   claim draw.pass * @sources[draw.source].size
     <= result
     < (draw.pass + 1) * @sources[draw.source].size
-  claim @schedule.has(draw.source, result)
+  claim @timeline.has(draw.source, result)
 
   deck = @decks[draw.source]
   draw.pass * deck.size + place_of(deck, @key_for(draw.source, draw.pass), draw.record)
@@ -406,7 +407,7 @@ pub spec fn Mixture.turn_of(self, draw: Draw) -> Int {
 pub spec fn Mixture.position_of(self, draw: Draw) -> Int {
   require @has(draw)
 
-  @schedule.position_of(draw.source, @turn_of(draw))
+  @timeline.position_of(draw.source, @turn_of(draw))
 }
 
 // Whether these bytes are the checkpoint that this mixture writes at this position.

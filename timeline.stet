@@ -68,6 +68,8 @@ pub fn Timeline.stop_of(self, at: Int) -> Int {
 // Returns how many turns each of the last phase's sources has before this position.
 pub fn Timeline.counts_at(self, position: Int) -> List<Int> {
   require 0 <= position <= @size()
+  claim result.size == @last().schedule.paces.size
+  claim every source, count in result { @is_count(source, position, count) }
 
   phase = @phases[@phase_at(position)]
   counts = phase.schedule.counts_at(position - phase.start)
@@ -82,6 +84,7 @@ pub type Cursor { phase: Int, place: schedule.Cursor }
 // Jumps to a place that's at or shortly before this position. It has to look at every source.
 pub fn Timeline.cursor_near(self, position: Int) -> Cursor {
   require 0 <= position <= @size()
+  claim @has_cursor(result) and @is_near(result, position)
 
   at = @phase_at(position)
   Cursor { phase: at, place: @phases[at].schedule.cursor_near(position - @phases[at].start) }
@@ -90,6 +93,8 @@ pub fn Timeline.cursor_near(self, position: Int) -> Cursor {
 // Gets a cursor ready to deal from this position.
 pub fn Timeline.bring_near(self, edit cursor: Cursor, position: Int) {
   require 0 <= position <= @size()
+  proved require @has_cursor(cursor)
+  claim @has_cursor(cursor) and @is_near(cursor, position)
 
   phase = @phases[cursor.phase]
   if phase.start <= position <= @stop_of(cursor.phase) {
@@ -102,6 +107,12 @@ pub fn Timeline.bring_near(self, edit cursor: Cursor, position: Int) {
 // Returns the turns at the positions start..end of the stream, and leaves the cursor at `end`.
 pub fn Timeline.deal(self, edit cursor: Cursor, start: Int, end: Int) -> List<Turn> {
   require 0 <= start <= end <= @size()
+  proved require @has_cursor(cursor) and @is_near(cursor, start)
+  claim @has_cursor(cursor) and @place_of(cursor) == end
+  claim result.size == end - start
+  claim every i, turn in result {
+    @has(turn.source, turn.number) and @position_of(turn.source, turn.number) == start + i
+  }
 
   var turns = @deal_in_phase(edit cursor, start, end)
   while turns.size < end - start {
@@ -125,6 +136,7 @@ fn Timeline.deal_in_phase(self, edit cursor: Cursor, start: Int, end: Int) -> Li
 // Returns the position just after a source's last turn in any phase, or 0 if it has no turns.
 pub fn Timeline.end_of(self, source: Int) -> Int {
   require 0 <= source < @last().schedule.paces.size
+  claim result == if @has(source, 0) { @position_of(source, @turns(source) - 1) + 1 } else { 0 }
 
   turns = @last().dealt_by(source) + @last().schedule.paces[source].turns
   if turns == 0 { return 0 }
@@ -148,4 +160,52 @@ pub spec fn Phase.follows(self, earlier: Phase) -> Bool {
     and every source, count in @dealt {
       earlier.schedule.is_count(source, @start - earlier.start, count - earlier.dealt_by(source))
     }
+}
+
+// How many turns a source will have had by the end of this phase, if no change cuts it short.
+pub spec fn Phase.turns(self, source: Int) -> Int {
+  if 0 <= source < @schedule.paces.size {
+    @dealt_by(source) + @schedule.paces[source].turns
+  } else {
+    0
+  }
+}
+
+pub spec fn Timeline.turns(self, source: Int) -> Int { @last().turns(source) }
+
+pub spec fn Timeline.has(self, source: Int, number: Int) -> Bool { 0 <= number < @turns(source) }
+
+// A turn's position is the one that it has in the phase that deals it.
+pub spec fn Timeline.position_of(self, source: Int, number: Int) -> Int {
+  require @has(source, number)
+
+  phase = @phases[@phase_of(source, number)]
+  phase.start + phase.schedule.position_of(source, number - phase.dealt_by(source))
+}
+
+// Whether just this many of a source's turns are before the position.
+pub spec fn Timeline.is_count(self, source: Int, position: Int, count: Int) -> Bool {
+  0 <= count <= @turns(source)
+    and (count == 0 or @position_of(source, count - 1) < position)
+    and (count == @turns(source) or position <= @position_of(source, count))
+}
+
+// Whether this is a true place in one of this timeline's phases.
+pub spec fn Timeline.has_cursor(self, cursor: Cursor) -> Bool {
+  0 <= cursor.phase < @phases.size and @phases[cursor.phase].schedule.has_cursor(cursor.place)
+}
+
+pub spec fn Timeline.place_of(self, cursor: Cursor) -> Int {
+  require @has_cursor(cursor)
+
+  @phases[cursor.phase].start + cursor.place.position
+}
+
+// Whether the cursor's phase gets to this position, and few turns would be thrown away on the way.
+pub spec fn Timeline.is_near(self, cursor: Cursor, position: Int) -> Bool {
+  require @has_cursor(cursor)
+
+  phase = @phases[cursor.phase]
+  phase.start <= position <= @stop_of(cursor.phase)
+    and phase.schedule.is_near(cursor.place, position - phase.start)
 }

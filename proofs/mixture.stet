@@ -33,18 +33,18 @@ proof fn place_is_found(deck: Deck, key: u64, place: Int) {
 }
 
 proof fn position_is_version_1(mixture: Mixture, source: Int, turn: Int) {
-  require mixture.schedule.has(source, turn)
-  claim mixture.schedule.position_of(source, turn)
+  require mixture.timeline.last().schedule.has(source, turn)
+  claim mixture.timeline.last().schedule.position_of(source, turn)
     == version_1.position_of(mixture.sources, mixture.seed, source, turn)
 
-  pace.time_is_version_1(mixture.schedule.paces[source], turn)
-  spec time = mixture.schedule.paces[source].time(turn)
+  pace.time_is_version_1(mixture.timeline.last().schedule.paces[source], turn)
+  spec time = mixture.timeline.last().schedule.paces[source].time(turn)
   counts_are_version_1(mixture, time)
   counts_are_version_1(mixture, time + 1)
 }
 
 proof fn counts_are_version_1(mixture: Mixture, time: Int) {
-  spec paces = mixture.schedule.paces
+  spec paces = mixture.timeline.last().schedule.paces
   claim every source in 0..paces.size {
     paces[source].taken(time) == version_1.turns_before(mixture.sources, mixture.seed, source, time)
   } by {
