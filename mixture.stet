@@ -1,7 +1,7 @@
 // Interleaves shuffled datasets in chosen proportions, and divides the stream among workers.
 //
 // A mixture is one fixed stream of draws, whose positions are numbered from 0. The draw at a
-// position depends only on the sources and the seed.
+// position depends only on the sources, the seed and the changes up to that position.
 
 pub module
 
@@ -13,11 +13,11 @@ import ./checkpoint
 import ./pace { Pace }
 import ./schedule { Schedule, Turn }
 import ./shuffle { Deck }
-import ./timeline { Cursor, Timeline }
+import ./timeline { Cursor, Phase, Timeline }
 import ./version_1
 import ./version_1_names
 
-part laws, proofs/mixture
+part changes, laws, proofs/mixture
 
 // A collection of `size` records, each of which is dealt `passes` times. Its share of the stream is
 // its weight divided by the weights of all the sources that haven't run out. A source with a 0 in
@@ -27,8 +27,8 @@ part laws, proofs/mixture
 // but lets a checkpoint tell apart two datasets that have the same numbers.
 pub data Source { size: Int, weight: Int, passes: Int = 1, name: Text = "" }
 
-// One record to read. All three numbers count from 0, and `source` is an index into the list that
-// the mixture was made from.
+// One record to read. All three numbers count from 0, and `source` is an index into the
+// mixture's list of sources.
 pub data Draw { source: Int, record: Int, pass: Int }
 
 // Why some sources can't be mixed. The first three cases hold the source's number.
@@ -52,16 +52,16 @@ SourceError is Shown {
   }
 }
 
+// `sources` is the last change's list, if there are any changes.
 pub type Mixture {
   pub readonly sources: List<Source>,
-  seed: ProofOnly<Int>,
+  seed: Int,
   timeline: Timeline,
   decks: List<Deck>,
   shuffle_key: u64,
   fingerprint: u64,
   unnamed_fingerprint: u64,  // What `fingerprint` would be if no source had a name.
 }
-  claim @timeline.phases.size == 1
   claim are_made_from(@sources, @seed, @timeline.last().schedule.paces, @decks)
   claim @shuffle_key == version_1.bits(u64.wrap(@seed), 1)
   claim @fingerprint == version_1.hash(version_1_names.settings(@sources, @seed))
@@ -79,32 +79,38 @@ pub fn Mixture.new(sources: [Source], seed: Int) -> Mixture fails SourceError {
 
   claim if succeeds { result.sources == sources and result.seed == seed }
 
-  pace_key = chance.bits(u64.wrap(seed), 0)
-  shuffle_key = chance.bits(u64.wrap(seed), 1)
-  var paces = List<Pace>(), decks = List<Deck>()
-  for number, source in sources {
-    invariant are_made_from(sources[..number], seed, paces, decks)
-    invariant paces.sum(pace => pace.turns) == sources[..number].sum(source => source.turns())
-
-    turns = source.checked_turns(number)
-    paces.push(Pace.new(chance.bits(pace_key, number), source.weight, turns))
-    decks.push(Deck.new(source.size))
-  }
-
-  schedule = Schedule.new(paces) else fail SourceError.too_long
+  schedule = Schedule.new(paces_for(sources, seed, 0)) else fail SourceError.too_long
   check_names(sources)  // This comes last, since any other reason for a refusal is given first.
   var settings = encode_numbers(sources, seed)
   unnamed_fingerprint = xxh.xxh64(settings)
   settings.extend(encode_names(sources))
   Mixture {
     sources,
-    seed: proof_only(seed),
+    seed,
     timeline: Timeline.new(schedule),
-    decks,
-    shuffle_key,
+    decks: sources.map(source => Deck.new(source.size)),
+    shuffle_key: chance.bits(u64.wrap(seed), 1),
     fingerprint: xxh.xxh64(settings),
     unnamed_fingerprint,
   }
+}
+
+// Returns each source's pace from this position on, with all the turns that its limit allows.
+fn paces_for(sources: [Source], seed: Int, start: Int) -> List<Pace> fails SourceError {
+  require start >= 0
+
+  // Each position has its own key. With just one, every change would repeat the same opening, and
+  // frequent changes would never get to a small source's turn. Index 1 is taken by the shuffles.
+  pace_key = chance.bits(u64.wrap(seed), -start)
+  var paces = List<Pace>()
+  for number, source in sources {
+    invariant paces.sum(pace => pace.turns) == sources[..number].sum(source => source.turns())
+
+    turns = source.checked_turns(number)
+    paces.push(Pace.new(chance.bits(pace_key, number), source.weight, turns))
+  }
+
+  paces
 }
 
 fn check_names(sources: [Source]) fails SourceError {
@@ -156,7 +162,7 @@ fn encode_names(sources: [Source]) -> List<u8> {
   names
 }
 
-// Returns how many draws the source gives in all.
+// Returns how many draws the source's limit allows in all, or 0 if it's paused.
 fn Source.checked_turns(self, number: Int) -> Int fails SourceError {
   if @size < 0 { fail :negative_size(number) }
   if @weight < 0 { fail :negative_weight(number) }
@@ -167,7 +173,10 @@ fn Source.checked_turns(self, number: Int) -> Int fails SourceError {
 
 // Returns how many draws the whole stream has.
 pub fn Mixture.size(self) -> Int {
-  claim result == @sources.sum(source => source.turns())
+  spec last = @timeline.last()
+  claim result
+    == last.start + range_list(0, @sources.size)
+      .sum(source => { max(@sources[source].turns() - last.dealt_by(source), 0) })
 
   @timeline.size()
 }
@@ -227,7 +236,7 @@ pub fn Mixture.counts_at(self, position: Int) -> List<Int> {
 pub fn Mixture.runs_out_at(self, source: Int) -> Int {
   require 0 <= source < @sources.size
 
-  spec turns = @sources[source].turns()
+  spec turns = @timeline.turns(source)
   claim never panics
   claim terminates
   claim result == if turns == 0 { 0 } else { @timeline.position_of(source, turns - 1) + 1 }

@@ -1,0 +1,144 @@
+// What a change does to the stream, and which changes are refused.
+import mixture { Assignment, Change, ChangeError, ChangeReason, Draw, Mixture, Source }
+import ./plans { books, blend_with, change_at, equal_weights_at, pause_books_then_web, web }
+
+const code = Source { name: "code", size: 10, weight: 1, passes: 2 }
+
+fn records_of(draws: [Draw], source: Int) -> List<Int> {
+  draws.filter(draw => draw.source == source).map(draw => draw.record)
+}
+
+test "with no changes, it's the mixture that the sources alone make" {
+  blend = blend_with([])
+  expect blend.size() == 1200
+  expect blend.draws(0, 1200) == Mixture.new([web, books], 42).draws(0, 1200)
+  expect [0, 100, 200, 1200].map(position => blend.counts_at(position))
+    == [[0, 0], [70, 30], [140, 60], [1000, 200]]
+}
+
+test "new weights hold from their position on, and each source keeps its own order" {
+  (before, after) = (blend_with([]), blend_with([equal_weights_at(100)]))
+  expect after.draws(0, 100) == before.draws(0, 100)
+  expect after.size() == 1200
+  for source in 0..2 {
+    expect 49 <= records_of(after.draws(100, 200), source).size <= 51
+    expect records_of(after.draws(0, 1200), source) == records_of(before.draws(0, 1200), source)
+  }
+}
+
+test "a team's steps run straight across a change" {
+  blend = blend_with([equal_weights_at(100)])
+  team = List.filled_by(3, worker => {
+    blend.reader(Assignment { worker, workers: 3, global_batch_size: 64 }).list()
+  })
+
+  steps = List.filled_by(team[0].size, step => team.flat_map(batches => batches[step].draws))
+  expect steps.join([]) == blend.draws(0, 1200)
+  expect steps[1].size == 64
+}
+
+test "a paused source comes back with its next record" {
+  blend = blend_with(pause_books_then_web())
+  expect blend.draws(100, 101) == [Draw { source: 0, record: 748, pass: 0 }]
+  expect blend.draws(300, 301) == [Draw { source: 1, record: 39, pass: 0 }]
+  expect blend.counts_at(300) == [270, 30]
+  expect blend.size() == 470 and blend.forecast() == [300, 470]
+  expect blend.reader(Assignment { worker: 0, workers: 1, global_batch_size: 64 }).forecast()
+    == [5, 8]
+}
+
+test "a finished job can be given another pass and a new source" {
+  last = change_at(1200, [web, Source { ..books, passes: 5 }, code])
+  blend = blend_with([last])
+  expect blend.size() == 1270 and blend.sources == last.sources
+  more = blend.draws(1200, 1270)
+  expect more.first_where(draw => draw.source == 1) == Draw { source: 1, record: 8, pass: 4 }
+  expect records_of(more, 2)[..3] == [7, 9, 6]
+  expect blend.counts_at(100) == [70, 30, 0]
+}
+
+test "a source that has reached a lowered limit stops at once" {
+  one_pass = blend_with([change_at(200, [web, Source { ..books, passes: 1 }])])
+  expect one_pass.size() == 1060 and one_pass.runs_out_at(1) == 198
+  expect blend_with([change_at(200, [web, Source { ..books, passes: 2 }])]).size() == 1100
+}
+
+test "a change at 0 gives the stream of its own sources" {
+  first = equal_weights_at(0)
+  expect blend_with([first]).draws(0, 1200) == Mixture.new(first.sources, 42).draws(0, 1200)
+}
+
+test "frequent changes don't starve a small source" {
+  pair = [999, 1].map(weight => Source { size: 1_000_000, weight })
+  doubled = pair.map(source => Source { ..source, weight: 2 * source.weight })
+  changes =
+    List.filled_by(999, n => change_at(100 * (n + 1), if n % 2 == 0 { doubled } else { pair }))
+  expect 60 <= Mixture.with_changes(pair, each(40..50), changes).counts_at(100_000)[1] <= 140
+}
+
+fn expect_refusal(changes: [Change], change: Int, reason: ChangeReason) {
+  _ = blend_with(changes) catch ChangeError(error) {
+    expect error == ChangeError { change, reason }
+    return
+  }
+
+  panic("the changes were accepted")
+}
+
+test "positions must rise strictly, from 0 up to the length under the earlier changes" {
+  expect_refusal([equal_weights_at(each(-1, 1201, Int.min_value()))], 0, :wrong_position)
+  expect_refusal([equal_weights_at(100), equal_weights_at(each(100, 99))], 1, :wrong_position)
+  expect_refusal([equal_weights_at(0), equal_weights_at(0)], 1, :wrong_position)
+  expect_refusal(pause_books_then_web() + [equal_weights_at(471)], 2, :wrong_position)
+  expect blend_with(pause_books_then_web() + [equal_weights_at(470)]).size() == 1200
+}
+
+test "a change is refused for its sources, and says which is at fault" {
+  (sources, reason): (List<Source>, ChangeReason) = each(
+    ([web], :missing_source(1)),
+    ([web, Source { ..books, size: 51 }], :other_size(1)),
+    ([web, Source { ..books, name: "Books" }], :other_name(1)),
+    ([web, Source { ..books, name: "" }], :other_name(1)),
+    ([books, web], :other_size(0)),
+    ([web, Source { ..books, weight: -1 }], :bad_sources(:negative_weight(1))),
+    ([web, Source { ..books, passes: -1 }], :bad_sources(:negative_passes(1))),
+    ([web, books, Source { ..code, size: -1 }], :bad_sources(:negative_size(2))),
+    ([web, books, web], :bad_sources(:repeated_name(2, 0))),
+    ([web, Source { ..books, passes: 1 << 62 }], :bad_sources(:too_long)),
+  )
+
+  // The next change has a fault of its own, and only the first is given.
+  expect_refusal([change_at(100, sources), equal_weights_at(50)], 0, reason)
+}
+
+test "a source that joined must stay too" {
+  expect_refusal([change_at(5, [web, books, code]), equal_weights_at(9)], 1, :missing_source(2))
+}
+
+test "too long counts the draws before a change and those that are left, and no later change" {
+  most = Int.max_value()
+  idle = [Source { ..web, weight: 0 }, Source { ..books, weight: 0 }]
+  longest = change_at(100, idle + [Source { size: most - 100, weight: 1 }])
+  expect_refusal(
+    [Change { ..longest, position: 101 }, change_at(102, idle)],
+    0,
+    :bad_sources(:too_long),
+  )
+
+  blend = blend_with([longest, Change { ..longest, position: most }])
+  expect blend.size() == most and blend.counts_at(most) == [70, 30, most - 100]
+  expect blend.draws(most - 1, most)[0].source == 2 and blend.runs_out_at(2) == most
+}
+
+test "the first sources are refused as they always were, whatever changes follow" {
+  expect Mixture.with_changes([web, web], 42, [change_at(0, [])]) fails :repeated_name(1, 0)
+}
+
+test "a refusal of a change says what's wrong" {
+  expect "{ChangeError { change: 3, reason: :bad_sources(:negative_weight(1)) }}"
+    == "change 3 is refused: source 1 has a negative weight"
+  expect "{ChangeReason.wrong_position}".starts_with("its position must")
+  expect "{ChangeReason.missing_source(1)}" == "source 1 is missing"
+  expect "{ChangeReason.other_size(2)}".starts_with("source 2 has another size")
+  expect "{ChangeReason.other_name(0)}".starts_with("source 0 has another name")
+}
