@@ -53,6 +53,7 @@ fn Mixture.apply(edit self, change: Change) fails ChangeReason {
   check_kept(@sources, change.sources)
   phase = @phase_for(change) catch error { fail :bad_sources(error) }
 
+  @fingerprints.push(@fingerprints[@fingerprints.size - 1].after(change, @seed))
   @timeline.add(phase)
   for source in change.sources[@sources.size..] { @decks.push(Deck.new(source.size)) }
   @sources = change.sources
@@ -76,4 +77,22 @@ fn Mixture.phase_for(self, change: Change) -> Phase fails SourceError {
   phase = @timeline.next_phase(change.position, limits) else fail :too_long
   check_names(change.sources)
   phase
+}
+
+// Each fingerprint takes in the one before it, so a long list of changes is only hashed once.
+fn Fingerprint.after(self, change: Change, seed: Int) -> Fingerprint {
+  numbers = encode_numbers(change.sources, seed)
+  Fingerprint {
+    named: hash_change(numbers + encode_names(change.sources), change.position, @named),
+    unnamed: hash_change(numbers, change.position, @unnamed),
+  }
+}
+
+// The last word is one that the first sources' settings never end in.
+fn hash_change(settings: [u8], position: Int, earlier: u64) -> u64 {
+  var bytes = copy settings
+  bytes.put_be64(u64.wrap(position))
+  bytes.put_be64(earlier)
+  bytes.put_be64(1 << 63)
+  xxh.xxh64(bytes)
 }

@@ -30,6 +30,10 @@ pub fn write(fingerprint: u64, position: Int) -> List<u8> {
   saved
 }
 
+// Returns the position that these bytes give, so that the caller can choose a fingerprint for
+// `read`. Nothing has been checked yet.
+pub fn unchecked_position(saved: [u8]) -> Int? { Int.of(try saved.be64(12)) }
+
 // Returns the saved position, if it's in the stream that has this fingerprint and size.
 pub fn read(saved: [u8], fingerprint: u64, stream_size: Int) -> Int fails Error {
   claim if succeeds {

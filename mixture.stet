@@ -59,13 +59,14 @@ pub type Mixture {
   timeline: Timeline,
   decks: List<Deck>,
   shuffle_key: u64,
-  fingerprint: u64,
-  unnamed_fingerprint: u64,  // What `fingerprint` would be if no source had a name.
+  fingerprints: List<Fingerprint>,  // There's one for each of the timeline's phases.
 }
   claim are_made_from(@sources, @seed, @timeline.last().schedule.paces, @decks)
   claim @shuffle_key == version_1.bits(u64.wrap(@seed), 1)
-  claim @fingerprint == version_1.hash(version_1_names.settings(@sources, @seed))
-  claim @unnamed_fingerprint == version_1.hash(version_1.settings(@sources, @seed))
+  claim @fingerprints.size == @timeline.phases.size
+
+// A hash of all that a phase and those before it depend on, and what that would be with no names.
+type Fingerprint { named: u64, unnamed: u64 }
 
 pub fn Mixture.new(sources: [Source], seed: Int) -> Mixture fails SourceError {
   spec has_bad_numbers = sources.any(source => source.is_negative())
@@ -82,7 +83,7 @@ pub fn Mixture.new(sources: [Source], seed: Int) -> Mixture fails SourceError {
   schedule = Schedule.new(paces_for(sources, seed, 0)) else fail SourceError.too_long
   check_names(sources)  // This comes last, since any other reason for a refusal is given first.
   var settings = encode_numbers(sources, seed)
-  unnamed_fingerprint = xxh.xxh64(settings)
+  unnamed = xxh.xxh64(settings)
   settings.extend(encode_names(sources))
   Mixture {
     sources,
@@ -90,8 +91,7 @@ pub fn Mixture.new(sources: [Source], seed: Int) -> Mixture fails SourceError {
     timeline: Timeline.new(schedule),
     decks: sources.map(source => Deck.new(source.size)),
     shuffle_key: chance.bits(u64.wrap(seed), 1),
-    fingerprint: xxh.xxh64(settings),
-    unnamed_fingerprint,
+    fingerprints: [Fingerprint { named: xxh.xxh64(settings), unnamed }],
   }
 }
 
@@ -341,20 +341,25 @@ pub Reader is Iterator {
   }
 }
 
-// Returns 24 bytes that mark where the next step starts. Any reader of the same sources and seed
-// can resume from them, whatever its assignment.
+// Returns 24 bytes that mark where the next step starts. Any reader of the same sources, seed and
+// earlier changes can resume from them, whatever its assignment.
 pub fn Reader.checkpoint(self) -> List<u8> {
   claim terminates
   claim @mixture.is_checkpoint(result, @position)
 
-  checkpoint.write(@mixture.fingerprint, @position)
+  checkpoint.write(@mixture.fingerprint_at(@position).named, @position)
+}
+
+// Only the changes strictly before a position count, so that a job can add one where it stopped.
+fn Mixture.fingerprint_at(self, position: Int) -> Fingerprint {
+  @fingerprints[if position > 0 { @timeline.phase_at(position - 1) } else { 0 }]
 }
 
 // Why a checkpoint was refused: `:damaged`, `:other_version` or `:other_mixture`.
 pub type CheckpointError = checkpoint.Error
 
-// Moves to a checkpoint's position. It has to come from the same seed and numbers, and either the
-// same names or none at all. If it's refused, the reader stays where it was.
+// Moves to a checkpoint's position. It has to come from the same seed, numbers and earlier changes,
+// and either the same names or none at all. If it's refused, the reader stays where it was.
 pub fn Reader.restore(edit self, saved: [u8]) fails CheckpointError {
   claim terminates
   claim identical(@mixture, old @mixture) and @assignment == old @assignment
@@ -363,8 +368,10 @@ pub fn Reader.restore(edit self, saved: [u8]) fails CheckpointError {
     if @mixture.accepts(saved, position) { succeeds and @position == position }
   }
 
-  @position = checkpoint.read(saved, @mixture.fingerprint, @mixture.size()) catch :other_mixture {
-    checkpoint.read(saved, @mixture.unnamed_fingerprint, @mixture.size())
+  // If the bytes give no position, they're refused with any fingerprint.
+  fingerprint = @mixture.fingerprint_at(checkpoint.unchecked_position(saved) else 0)
+  @position = checkpoint.read(saved, fingerprint.named, @mixture.size()) catch :other_mixture {
+    checkpoint.read(saved, fingerprint.unnamed, @mixture.size())
   }
 }
 
@@ -421,12 +428,13 @@ pub spec fn Mixture.position_of(self, draw: Draw) -> Int {
 
 // Whether these bytes are the checkpoint that this mixture writes at this position.
 pub spec fn Mixture.is_checkpoint(self, saved: [u8], position: Int) -> Bool {
-  checkpoint.holds(saved, @fingerprint, position)
+  checkpoint.holds(saved, @fingerprint_at(position).named, position)
 }
 
 // It also resumes from the one that it would write with no names, so a job can take them up.
 pub spec fn Mixture.accepts(self, saved: [u8], position: Int) -> Bool {
-  @is_checkpoint(saved, position) or checkpoint.holds(saved, @unnamed_fingerprint, position)
+  @is_checkpoint(saved, position)
+    or checkpoint.holds(saved, @fingerprint_at(position).unnamed, position)
 }
 
 // The one worker that gets the draw at this offset in a step.

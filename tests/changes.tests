@@ -1,8 +1,6 @@
 // What a change does to the stream, and which changes are refused.
 import mixture { Assignment, Change, ChangeError, ChangeReason, Draw, Mixture, Source }
-import ./plans { books, blend_with, change_at, equal_weights_at, pause_books_then_web, web }
-
-const code = Source { name: "code", size: 10, weight: 1, passes: 2 }
+import ./plans { blend_with, books, change_at, code, equal_weights_at, pause_books_then_web, web }
 
 fn records_of(draws: [Draw], source: Int) -> List<Int> {
   draws.filter(draw => draw.source == source).map(draw => draw.record)

@@ -3,6 +3,7 @@ import mixture { Change, Mixture, Source }
 
 pub const web = Source { name: "web", size: 1000, weight: 7 }
 pub const books = Source { name: "books", size: 50, weight: 3, passes: 4 }
+pub const code = Source { name: "code", size: 10, weight: 1, passes: 2 }
 
 pub fn blend_with(changes: [Change]) -> Mixture { Mixture.with_changes([web, books], 42, changes) }
 

@@ -1,0 +1,132 @@
+// Which checkpoints a mixture with changes accepts.
+import codec
+import mixture { Assignment, Change, Mixture, Reader, Source }
+import ./plans { blend_with, books, change_at, code, equal_weights_at, pause_books_then_web, web }
+
+fn reader_at(position: Int, blend: Mixture) -> Reader {
+  var reader = blend.reader(Assignment { worker: 0, workers: 1, global_batch_size: 1 })
+  for _ in 0..position { _ = reader.next() }
+  reader
+}
+
+fn checkpoint_at(position: Int, blend: Mixture) -> List<u8> {
+  reader_at(position, blend).checkpoint()
+}
+
+fn from_hex(hex: Str) -> List<u8> { codec.from_hex(hex) else panic("it's hex") }
+
+fn expect_resume(blend: Mixture, saved: [u8], position: Int) {
+  var reader = reader_at(7, blend)
+  reader.restore(saved)
+  expect reader.position == position
+  expect reader.next()?.draws == blend.draws(position, position + 1)
+}
+
+fn expect_refusal(blend: Mixture, saved: [u8]) {
+  var reader = reader_at(7, blend)
+  expect reader.restore(saved) fails :other_mixture
+  expect reader.position == 7
+  expect reader.next()?.draws == blend.draws(7, 8)
+}
+
+// These were saved before there were changes.
+const named_at_100 = "4d49583193ad749a6a6d42c7000000000000006403a0ef7c"
+const unnamed_at_100 = "4d495831b701b2e7aea480d8000000000000006402bc52be"
+
+fn extension() -> Change { change_at(1200, [web, Source { ..books, passes: 5 }, code]) }
+
+test "a checkpoint with no change before it has the bytes that it always had" {
+  changes: List<Change> = each(
+    [],
+    [equal_weights_at(100)],
+    pause_books_then_web(),
+    [extension()],
+    [change_at(200, [web, Source { ..books, passes: 1 }])],
+    [change_at(200, [web, Source { ..books, passes: 2 }])],
+  )
+
+  expect codec.hex(checkpoint_at(100, blend_with(changes))) == named_at_100
+  expect_resume(blend_with(changes), from_hex(each(named_at_100, unnamed_at_100)), 100)
+}
+
+test "a checkpoint is refused if a change has been added before it" {
+  expect_refusal(blend_with([equal_weights_at(99)]), from_hex(each(named_at_100, unnamed_at_100)))
+}
+
+test "a change at 0 isn't before the checkpoint at 0" {
+  expect checkpoint_at(0, blend_with([equal_weights_at(0)])) == checkpoint_at(0, blend_with([]))
+  expect_refusal(blend_with([change_at(0, [web, books])]), checkpoint_at(1, blend_with([])))
+}
+
+test "a finished job resumes into its extension" {
+  expect_resume(blend_with([extension()]), checkpoint_at(1200, blend_with([])), 1200)
+}
+
+fn saved_at_200() -> List<u8> { checkpoint_at(200, blend_with([equal_weights_at(100)])) }
+
+test "a checkpoint is accepted whatever changes come at or after it" {
+  changes = [equal_weights_at(100), change_at(each(200, 500), [web, books, code])]
+  expect_resume(blend_with(changes), saved_at_200(), 200)
+  expect_resume(blend_with(changes[..1]), checkpoint_at(200, blend_with(changes)), 200)
+}
+
+test "a checkpoint is refused if an earlier change is edited, moved, added or left out" {
+  same = equal_weights_at(100)
+  changes: List<Change> = each(
+    [],
+    [equal_weights_at(101)],
+    [change_at(100, same.sources.map(source => Source { ..source, weight: 2 }))],
+    [change_at(100, same.sources + [Source { size: 0, weight: 0 }])],
+    [same, equal_weights_at(199)],
+    [change_at(0, [web, books]), same],
+    // This stream ends before the checkpoint's position.
+    [change_at(100, same.sources.map(source => Source { ..source, weight: 0 }))],
+  )
+
+  expect_refusal(blend_with(changes), saved_at_200())
+}
+
+test "a checkpoint after a change still depends on the seed and the first sources" {
+  changes = [equal_weights_at(100)]
+  expect_refusal(Mixture.with_changes([web, books], 43, changes), saved_at_200())
+  expect_refusal(
+    Mixture.with_changes([web, Source { ..books, passes: 5 }], 42, changes),
+    saved_at_200(),
+  )
+}
+
+test "a checkpoint after a change is refused as damaged if any byte has changed" {
+  var reader = reader_at(7, blend_with([equal_weights_at(100)]))
+  saved = saved_at_200()
+  for at in 0..24 {
+    expect reader.restore(saved[..at]) fails :damaged
+    for change in 1..=255 {
+      var changed = copy saved
+      changed[at] ^= u8(change)
+      expect reader.restore(changed) fails :damaged
+    }
+  }
+
+  expect reader.position == 7
+}
+
+fn without_names(sources: [Source]) -> List<Source> {
+  sources.map(source => Source { ..source, name: "" })
+}
+
+test "a job that has had changes can take up names, but can't drop them" {
+  change = change_at(100, without_names(equal_weights_at(100).sources))
+  unnamed = Mixture.with_changes(without_names([web, books]), 42, [change])
+  expect_resume(blend_with([equal_weights_at(100)]), checkpoint_at(200, unnamed), 200)
+  expect_refusal(unnamed, saved_at_200())
+}
+
+test "a name that joins in a change counts only in the checkpoints after it" {
+  first = without_names([web, books])
+  before = Mixture.with_changes(first, 42, [change_at(100, first + [code])])
+  named = blend_with([change_at(100, [web, books, code])])
+  renamed =
+    Mixture.with_changes(first, 42, [change_at(100, first + [Source { ..code, name: "x" }])])
+  expect_resume(each(named, renamed), checkpoint_at(100, before), 100)
+  expect_refusal(each(named, renamed), checkpoint_at(101, before))
+}
