@@ -1,6 +1,6 @@
 // How the work of reading a stream grows. Each test is quick, but would go far over its time limit
 // if the work grew in the wrong way, so don't lift that limit.
-import mixture { Assignment, Mixture, Source }
+import mixture { Assignment, Change, Mixture, Source }
 
 test "a reader's small steps aren't slowed by many sources" {
   blend = Mixture.new(List.filled(10_000, Source { size: 10, weight: 1 }), 1)
@@ -54,4 +54,36 @@ test "finding a repeated name doesn't compare every pair" {
 test "no worker's step costs more for there being many names" {
   blend = Mixture.new(many_named(), 1)
   expect_many_steps(blend, Assignment { worker: 0, workers: 1, global_batch_size: 4 })
+}
+
+fn weighted(weights: [Int]) -> List<Source> {
+  weights.map(weight => Source { size: 1_000_000_000_000, weight })
+}
+
+// Changes the weights every `gap` draws, from 5, 3 and 2 to 2, 3 and 5 and back by turns.
+fn seesaw(changes: Int, gap: Int) -> Mixture {
+  lists = [weighted([2, 3, 5]), weighted([5, 3, 2])]
+  plan = List.filled_by(changes, n => Change { position: (n + 1) * gap, sources: lists[n % 2] })
+  Mixture.with_changes(lists[1], 42, plan)
+}
+
+test "nothing is replayed to make, count or read a mixture whose changes are far apart" {
+  billion = 1_000_000_000
+  blend = seesaw(100, billion)
+  for source, count in blend.counts_at(100 * billion) {
+    expect (count - [35, 30, 35][source] * billion).abs() <= 300
+  }
+
+  expect blend.draws(100 * billion, 100 * billion + 1024).size == 1024
+}
+
+test "neither a change nor a worker's step costs more for there being many changes" {
+  blend = seesaw(100_000, 1000)
+  expect_many_steps(blend, Assignment { worker: 0, workers: 1, global_batch_size: 4 })
+}
+
+test "a step after a change doesn't cost more for there being many sources" {
+  sources = List.filled(100_000, endless)
+  blend = Mixture.with_changes(sources, 1, [Change { position: 1000, sources }])
+  expect_many_steps(blend, Assignment { worker: each(0, 3), workers: 4, global_batch_size: 4 })
 }

@@ -1,0 +1,183 @@
+// Checks jobs with generated changes against the rules, one draw at a time.
+import mixture { Assignment, Change, Draw, Mixture, Source }
+
+type Few = Int where 0 <= it <= 8
+type Passes = Int where 0 <= it <= 3
+type Weight = Int where it >= 0
+type Count = Int where 1 <= it <= 5
+data Shape { size: Few, weight: Weight, passes: Passes, is_named: Bool }
+
+// A new list of sources, for `gap` draws after the earliest place that a change could be. A source
+// that's there already keeps its size and name, and one that has no shape is left alone.
+data Edit { gap: Few, shapes: List<Shape> } where shapes.size <= 4
+data Job { seed: Int, first: Edit, edits: List<Edit> } where edits.size <= 6
+
+fn Edit.applied_to(self, earlier: [Source]) -> List<Source> {
+  var sources = copy earlier
+  for number, shape in @shapes {
+    if number == sources.size {
+      sources.push(Source {
+        name: if shape.is_named { "{number}" } else { "" },
+        size: shape.size,
+        weight: 0,
+      })
+    }
+
+    sources[number].weight = shape.weight
+    sources[number].passes = shape.passes
+  }
+
+  sources
+}
+
+fn Job.sources(self) -> List<Source> { @first.applied_to([]) }
+
+fn Job.blend(self, changes: [Change]) -> Mixture {
+  Mixture.with_changes(@sources(), @seed, changes)
+}
+
+fn Job.changes(self) -> List<Change> {
+  var changes = List<Change>()
+  for next in @edits {
+    so_far = @blend(changes)
+    earliest = (changes.last()?.position else -1) + 1
+    if earliest > so_far.size() { break }
+    position = min(earliest + next.gap, so_far.size())
+    changes.push(Change { position, sources: next.applied_to(so_far.sources) })
+  }
+
+  changes
+}
+
+fn everything(blend: Mixture) -> List<Draw> { blend.draws(0, blend.size()) }
+
+fn can_deal(source: Source, count: Int) -> Bool {
+  source.weight > 0 and count < source.size * source.passes
+}
+
+test "each draw is one that the list at its position allows, in proportion since then" (job: Job) {
+  changes = job.changes()
+  blend = job.blend(changes)
+  stream = everything(blend)
+  var sources = job.sources(), counts = List.filled(blend.sources.size, 0), at_change = copy counts
+  for position in 0..=stream.size {
+    if changes.first_where(change => change.position == position) is some(change) {
+      sources = change.sources
+      at_change = counts
+    }
+
+    expect blend.counts_at(position) == counts
+    draw = stream.get(position) else break
+    own = sources[draw.source]
+    expect can_deal(own, counts[draw.source])
+    for number, other in sources {
+      if can_deal(other, counts[number]) {
+        expect i128(counts[draw.source] - at_change[draw.source]) * other.weight
+          < i128(counts[number] - at_change[number] + 1) * own.weight
+      }
+    }
+
+    counts[draw.source] += 1
+  }
+
+  expect blend.sources == sources
+  for number, source in sources { expect not can_deal(source, counts[number]) }
+}
+
+test "each source goes through the records that it would with no changes" (job: Job) {
+  blend = job.blend(job.changes())
+  plain = Mixture.new(blend.sources.map(s => Source { ..s, weight: 1, passes: 3 }), job.seed)
+  for source in 0..blend.sources.size {
+    dealt = everything(blend).filter(draw => draw.source == source)
+    expect dealt == everything(plain).filter(draw => draw.source == source)[..dealt.size]
+  }
+}
+
+test "no change alters a draw before its position" (job: Job) {
+  changes = job.changes()
+  for number, change in changes {
+    expect job.blend(changes).draws(0, change.position)
+      == job.blend(changes[..number]).draws(0, change.position)
+  }
+}
+
+test "both forecasts take every change into account" (job: Job, batch_size: Count) {
+  blend = job.blend(job.changes())
+  var ends = List.filled(blend.sources.size, 0)
+  for position, draw in everything(blend) { ends[draw.source] = position + 1 }
+  expect blend.forecast() == ends
+  expect blend.reader(Assignment { worker: 0, workers: 1, global_batch_size: batch_size })
+      .forecast()
+    == ends.map(end => end.ceil_div(batch_size))
+}
+
+// A shift is a run of the job, by one team for some number of steps.
+data Shift { workers: Count, global_batch_size: Count, steps: Few }
+
+const alone = Assignment { worker: 0, workers: 1, global_batch_size: 1 }
+
+test "a job that's only told of each change as it's needed deals the same stream" (
+  job: Job,
+  shifts: List<Shift>,
+) {
+  changes = job.changes()
+  var saved = job.blend([]).reader(alone).checkpoint(), done = List<Draw>()
+  for shift in shifts {
+    reach = done.size + shift.steps * shift.global_batch_size
+    blend = job.blend(changes.filter(change => change.position < reach))
+    var team = List.filled_by(shift.workers, worker => {
+      blend.reader(Assignment {
+        worker,
+        workers: shift.workers,
+        global_batch_size: shift.global_batch_size,
+      })
+    })
+
+    for edit reader in team { reader.restore(saved) }
+    for _ in 0..shift.steps {
+      for edit reader in team {
+        batch = reader.next() else continue
+        done.extend(batch.draws)
+        saved = batch.checkpoint
+      }
+    }
+  }
+
+  var last = job.blend(changes).reader(alone)
+  last.restore(saved)
+  for batch in take last { done.extend(batch.draws) }
+  expect done == everything(job.blend(changes))
+}
+
+test "a checkpoint is accepted just if the changes before it are the same" (
+  job: Job,
+  kept: Few,
+  other_edits: List<Edit>,
+) {
+  other = Job { ..job, edits: (job.edits.first_items(kept) + other_edits).first_items(6) }
+  (ours, theirs) = (job.changes(), other.changes())
+  var reader = other.blend(theirs).reader(alone)
+  for batch in job.blend(ours).reader(alone) {
+    position = batch.start + 1
+    (our_past, their_past) = (before(position, ours), before(position, theirs))
+    is_unnamed = (our_past.last()?.sources else job.sources()).all(source => source.name == "")
+    if our_past == their_past or (is_unnamed and our_past == without_names(their_past)) {
+      reader.restore(batch.checkpoint)
+      expect reader.position == position
+      expect other.blend(theirs).draws(0, position) == job.blend(ours).draws(0, position)
+    } else {
+      expect reader.restore(batch.checkpoint) fails :other_mixture
+    }
+  }
+}
+
+fn before(position: Int, changes: [Change]) -> List<Change> {
+  changes.filter(change => change.position < position)
+}
+
+fn without_names(changes: [Change]) -> List<Change> {
+  changes.map(change => Change {
+    ..change,
+    sources: change.sources.map(s => Source { ..s, name: "" }),
+  })
+}
