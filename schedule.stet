@@ -110,7 +110,26 @@ pub fn Schedule.counts_at(self, position: Int) -> List<Int> {
 
   // A source that isn't waiting for a turn has had them all.
   var counts = @paces.map(pace => pace.turns)
-  for turn in cursor.waiting.unordered() { counts[turn.source] = turn.number }
+  waiting = cursor.waiting.unordered()
+  for at, turn in waiting {
+    invariant counts.size == @paces.size
+    invariant every j in 0..@paces.size {
+      counts[j]
+        == if waiting[..at].count(turn => turn.source == j) > 0 {
+          @taken(j, cursor.cut)
+        } else {
+          @paces[j].turns
+        }
+    }
+
+    counts[turn.source] = turn.number
+  }
+
+  prove every j in 0..@paces.size { counts[j] == @taken(j, cursor.cut) }
+  prove every j in 0..@paces.size { @is_count(j, position, counts[j]) } by {
+    taken_is_count(self, cursor.cut, j)
+  }
+
   counts
 }
 

@@ -3,6 +3,8 @@
 import ./pace { Pace }
 import ./schedule { Schedule, Turn }
 
+part proofs/timeline
+
 // The stream from `start` on, as it would be if no later change came. Its schedule counts positions
 // and turns from 0, so `dealt` says how many turns each source has had already.
 pub type Phase { pub readonly start: Int, dealt: List<Int>, pub readonly schedule: Schedule }
@@ -17,11 +19,25 @@ pub fn Phase.dealt_by(self, source: Int) -> Int { @dealt.get(source) else 0 }
 
 pub fn Phase.end(self) -> Int { @start + @schedule.size }
 
+// Returns how many turns each of this phase's sources has before this position.
+fn Phase.counts_at(self, position: Int) -> List<Int> {
+  require @start <= position <= @end()
+  claim result.size == @schedule.paces.size
+  claim every source, count in result {
+    @schedule.is_count(source, position - @start, count - @dealt_by(source))
+  }
+
+  counts = @schedule.counts_at(position - @start)
+  List.filled_by(counts.size, source => @dealt_by(source) + counts[source])
+}
+
 pub type Timeline { pub readonly phases: List<Phase> }
   claim @phases.size > 0 and @phases[0].start == 0 and @phases[0].dealt.is_empty()
   claim every at in 1..@phases.size { @phases[at].follows(@phases[at - 1]) }
 
 pub fn Timeline.new(take first: Schedule) -> Timeline {
+  claim result.phases.size == 1 and identical(result.phases[0].schedule, old first)
+
   Timeline { phases: [Phase { start: 0, dealt: [], schedule: first }] }
 }
 
@@ -33,8 +49,17 @@ pub fn Timeline.size(self) -> Int { @last().end() }
 // `turns` counts from the start of the stream, so the phase only has those that are left.
 pub fn Timeline.next_phase(self, start: Int, limits: [Pace]) -> Phase? {
   require @last().start <= start <= @size(), limits.size >= @last().schedule.paces.size
+  claim if result is some(phase) { phase.start == start and phase.follows(@last()) }
+  claim if result is some(phase) { phase.schedule.paces.size == limits.size }
+  claim if result is some(phase) {
+    every source, pace in phase.schedule.paces {
+      pace.key == limits[source].key
+        and pace.weight == limits[source].weight
+        and pace.turns == max(limits[source].turns - phase.dealt_by(source), 0)
+    }
+  }
 
-  dealt = @counts_at(start)
+  dealt = @last().counts_at(start)
   paces = List.filled_by(limits.size, source => {
     limit = limits[source]
     Pace.new(limit.key, limit.weight, max(limit.turns - (dealt.get(source) else 0), 0))
@@ -47,6 +72,7 @@ pub fn Timeline.next_phase(self, start: Int, limits: [Pace]) -> Phase? {
 
 pub fn Timeline.add(edit self, take phase: Phase) {
   proved require phase.follows(@last())
+  claim identical(@phases, old @phases + [old phase])
 
   @phases.push(phase)
 }
@@ -54,6 +80,8 @@ pub fn Timeline.add(edit self, take phase: Phase) {
 // Returns the number of the last phase to start at or before this position.
 pub fn Timeline.phase_at(self, position: Int) -> Int {
   require position >= 0
+  claim 0 <= result < @phases.size and @phases[result].start <= position
+  claim result == @phases.size - 1 or position < @phases[result + 1].start
 
   @phases.partition_point(phase => phase.start <= position) - 1
 }
@@ -71,11 +99,16 @@ pub fn Timeline.counts_at(self, position: Int) -> List<Int> {
   claim result.size == @last().schedule.paces.size
   claim every source, count in result { @is_count(source, position, count) }
 
-  phase = @phases[@phase_at(position)]
-  counts = phase.schedule.counts_at(position - phase.start)
-  List.filled_by(@last().schedule.paces.size, source => {
-    phase.dealt_by(source) + (counts.get(source) else 0)
-  })
+  at = @phase_at(position)
+  proof phase_stops(self, at, 0)
+  proof phases_rise(self, at, @phases.size - 1, 0)
+  var counts = @phases[at].counts_at(position)
+  counts.grow_to(@last().schedule.paces.size, 0)
+  prove every source in 0..counts.size { @is_count(source, position, counts[source]) } by {
+    counts_add_up(self, at, source, position, counts[source] - @phases[at].dealt_by(source))
+  }
+
+  counts
 }
 
 // A place in one phase's schedule.
@@ -85,8 +118,10 @@ pub type Cursor { phase: Int, place: schedule.Cursor }
 pub fn Timeline.cursor_near(self, position: Int) -> Cursor {
   require 0 <= position <= @size()
   claim @has_cursor(result) and @is_near(result, position)
+  claim result.phase == @phase_at(position)
 
   at = @phase_at(position)
+  proof phase_stops(self, at, 0)
   Cursor { phase: at, place: @phases[at].schedule.cursor_near(position - @phases[at].start) }
 }
 
@@ -97,6 +132,7 @@ pub fn Timeline.bring_near(self, edit cursor: Cursor, position: Int) {
   claim @has_cursor(cursor) and @is_near(cursor, position)
 
   phase = @phases[cursor.phase]
+  proof phase_stops(self, cursor.phase, 0)
   if phase.start <= position <= @stop_of(cursor.phase) {
     phase.schedule.bring_near(edit cursor.place, position - phase.start)
   } else {
@@ -116,6 +152,14 @@ pub fn Timeline.deal(self, edit cursor: Cursor, start: Int, end: Int) -> List<Tu
 
   var turns = @deal_in_phase(edit cursor, start, end)
   while turns.size < end - start {
+    invariant turns.size <= end - start
+    invariant @has_cursor(cursor) and @place_of(cursor) == start + turns.size
+    invariant every i, turn in turns {
+      @has(turn.source, turn.number) and @position_of(turn.source, turn.number) == start + i
+    }
+
+    decreases end - start - turns.size
+
     position = start + turns.size
     cursor = @cursor_near(position)
     turns.append(@deal_in_phase(edit cursor, position, end))
@@ -126,9 +170,26 @@ pub fn Timeline.deal(self, edit cursor: Cursor, start: Int, end: Int) -> List<Tu
 
 // Does the same, but stops early if the cursor's phase does.
 fn Timeline.deal_in_phase(self, edit cursor: Cursor, start: Int, end: Int) -> List<Turn> {
+  require 0 <= start <= end
+  proved require @has_cursor(cursor) and @is_near(cursor, start)
+  claim result.size == min(end, @stop_of(old cursor.phase)) - start
+  claim @has_cursor(cursor) and @place_of(cursor) == start + result.size
+  claim every i, turn in result {
+    @has(turn.source, turn.number) and @position_of(turn.source, turn.number) == start + i
+  }
+
+  proof phase_stops(self, cursor.phase, 0)
   phase = @phases[cursor.phase]
   stop = min(end, @stop_of(cursor.phase))
   var turns = phase.schedule.deal(edit cursor.place, start - phase.start, stop - phase.start)
+  spec own = turns
+  prove every i, turn in own {
+    @has(turn.source, turn.number + phase.dealt_by(turn.source))
+      and @position_of(turn.source, turn.number + phase.dealt_by(turn.source)) == start + i
+  } by {
+    phase_deals(self, cursor.phase, turn.source, turn.number)
+  }
+
   for edit turn in turns { turn.number += phase.dealt_by(turn.source) }
   turns
 }
@@ -140,13 +201,16 @@ pub fn Timeline.end_of(self, source: Int) -> Int {
 
   turns = @last().dealt_by(source) + @last().schedule.paces[source].turns
   if turns == 0 { return 0 }
+  proof turn_is_in_stream(self, source, turns - 1)
   phase = @phases[@phase_of(source, turns - 1)]
   phase.start + phase.schedule.position_after(source, turns - 1 - phase.dealt_by(source))
 }
 
 // Returns the number of the phase that deals this turn.
-fn Timeline.phase_of(self, source: Int, number: Int) -> Int {
+pub fn Timeline.phase_of(self, source: Int, number: Int) -> Int {
   require number >= 0
+  claim 0 <= result < @phases.size and @phases[result].dealt_by(source) <= number
+  claim result == @phases.size - 1 or number < @phases[result + 1].dealt_by(source)
 
   @phases.partition_point(phase => phase.dealt_by(source) <= number) - 1
 }
@@ -177,7 +241,11 @@ pub spec fn Timeline.has(self, source: Int, number: Int) -> Bool { 0 <= number <
 
 // A turn's position is the one that it has in the phase that deals it.
 pub spec fn Timeline.position_of(self, source: Int, number: Int) -> Int {
+  opaque
+
   require @has(source, number)
+
+  proof phase_stops(self, @phase_of(source, number), source)
 
   phase = @phases[@phase_of(source, number)]
   phase.start + phase.schedule.position_of(source, number - phase.dealt_by(source))

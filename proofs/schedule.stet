@@ -174,18 +174,57 @@ proof fn earlier_comes_first(schedule: Schedule, a: Int, a_number: Int, b: Int, 
   }
 
   if a_time < b_time or (a_time == b_time and a < b) {
-    spec early = Cut { time: a_time, source: a + 1 }
-    spec late = Cut { time: b_time, source: b }
     one_more_after(schedule, a, a_number)
-    prove every j in 0..schedule.paces.size {
-      schedule.taken(j, early) <= schedule.taken(j, late)
-    } by {
-      taken_never_falls(
-        schedule.paces[j],
-        if j <= a { a_time + 1 } else { a_time },
-        if j < b { b_time + 1 } else { b_time },
-      )
-    }
+    totals_rise(schedule, Cut { time: a_time, source: a + 1 }, Cut { time: b_time, source: b })
+  }
+}
+
+proof fn totals_rise(schedule: Schedule, early: Cut, late: Cut) {
+  require early.time < late.time or (early.time == late.time and early.source <= late.source)
+  claim schedule.total(early) <= schedule.total(late)
+
+  prove every j in 0..schedule.paces.size {
+    schedule.taken(j, early) <= schedule.taken(j, late)
+  } by {
+    taken_never_falls(
+      schedule.paces[j],
+      if j < early.source { early.time + 1 } else { early.time },
+      if j < late.source { late.time + 1 } else { late.time },
+    )
+  }
+}
+
+// The turns that are before a cut are those whose positions are before the cut's.
+proof fn taken_is_count(schedule: Schedule, cut: Cut, source: Int) {
+  require 0 <= source < schedule.paces.size
+  claim schedule.is_count(source, schedule.total(cut), schedule.taken(source, cut))
+
+  spec pace = schedule.paces[source]
+  spec taken = schedule.taken(source, cut)
+  if taken > 0 {
+    one_more_after(schedule, source, taken - 1)
+    totals_rise(schedule, Cut { time: pace.time(taken - 1), source: source + 1 }, cut)
+  }
+
+  if taken < pace.turns {
+    totals_rise(schedule, cut, Cut { time: pace.time(taken), source })
+  }
+}
+
+pub proof fn count_divides_turns(
+  schedule: Schedule,
+  source: Int,
+  position: Int,
+  count: Int,
+  number: Int,
+) {
+  require schedule.is_count(source, position, count), schedule.has(source, number)
+  claim (schedule.position_of(source, number) < position) == (number < count)
+
+  if number < count {
+    turns_are_ordered(schedule, source, count - 1, source, number)
+  } else {
+    turns_are_ordered(schedule, source, number, source, count)
   }
 }
 
