@@ -38,10 +38,24 @@ ChangeReason is Shown {
 // positions must rise strictly, from 0 up to the stream's length under the earlier changes.
 pub fn Mixture.with_changes(sources: [Source], seed: Int, changes: [Change]) -> Mixture
     fails SourceError | ChangeError {
+  spec plan = [Change { position: 0, sources }] + changes
+  spec has_bad_sources = has_bad_numbers(sources) or not have_own_names(sources)
+
   claim terminates
+  claim succeeds == (not has_bad_sources and are_allowed(plan, seed, changes.size))
+  claim if succeeds { result.plan == plan and result.seed == seed }
+  claim if fails { (fails SourceError) == has_bad_sources }
+  claim if fails ChangeError(error) {
+    0 <= error.change < changes.size
+      and are_allowed(plan, seed, error.change)
+      and not is_allowed(plan[..error.change + 1], seed, changes[error.change])
+  }
 
   var mixture = Mixture.new(sources, seed)
   for number, change in changes {
+    invariant mixture.plan == plan[..number + 1] and mixture.seed == seed
+    invariant are_allowed(plan, seed, number)
+
     mixture.apply(change) catch reason { fail ChangeError { change: number, reason } }
   }
 
@@ -49,14 +63,26 @@ pub fn Mixture.with_changes(sources: [Source], seed: Int, changes: [Change]) -> 
 }
 
 fn Mixture.apply(edit self, change: Change) fails ChangeReason {
+  claim succeeds == is_allowed(old @plan, @seed, change)
+  claim @seed == old @seed and if succeeds { @plan == old @plan + [change] }
+
+  proof phase_is_from_list(self, @plan.size - 1, 0)
+  proof end_is_in_stage(@timeline.last(), @stage(@plan.size - 1))
+  prove @plan[..@plan.size] == @plan
   if not @can_change_at(change.position) { fail :wrong_position }
   check_kept(@sources, change.sources)
   phase = @phase_for(change) catch error { fail :bad_sources(error) }
 
-  @fingerprints.push(@fingerprints[@fingerprints.size - 1].after(change, @seed))
+  earlier = @fingerprints[@fingerprints.size - 1]
+  fingerprint = earlier.after(change, @seed)
+  proof next_fingerprint(@plan, @seed, change, earlier, fingerprint)
+  prove every at in 0..@plan.size { (@plan + [change])[..at + 1] == @plan[..at + 1] }
+  prove (@plan + [change])[..@plan.size + 1] == @plan + [change]
+  @fingerprints.push(fingerprint)
   @timeline.add(phase)
-  for source in change.sources[@sources.size..] { @decks.push(Deck.new(source.size)) }
+  @decks.append(decks_for(change.sources[@sources.size..]))
   @sources = change.sources
+  @plan = proof_only(@plan + [change])
 }
 
 fn Mixture.can_change_at(self, position: Int) -> Bool {
@@ -65,6 +91,8 @@ fn Mixture.can_change_at(self, position: Int) -> Bool {
 }
 
 fn check_kept(earlier: [Source], sources: [Source]) fails ChangeReason {
+  claim succeeds == keeps(earlier, sources)
+
   for number, before in earlier {
     source = sources.get(number) else fail :missing_source(number)
     if source.size != before.size { fail :other_size(number) }
@@ -73,6 +101,19 @@ fn check_kept(earlier: [Source], sources: [Source]) fails ChangeReason {
 }
 
 fn Mixture.phase_for(self, change: Change) -> Phase fails SourceError {
+  proved require @timeline.last().start <= change.position <= @size()
+  proved require keeps(@sources, change.sources)
+
+  spec stage = version_1_changes.stage(@plan + [change], @seed)
+  claim fails
+    == (has_negative(change.sources)
+      or stage.end() > Int.max_value()
+      or not have_own_names(change.sources))
+  claim if succeeds { is_stage(result, stage) and result.follows(@timeline.last()) }
+
+  proof phase_is_from_list(self, @plan.size - 1, 0)
+  proof next_stage(self, change)
+  proof limits_fit(self, change)
   limits = paces_for(change.sources, @seed, change.position)
   phase = @timeline.next_phase(change.position, limits) else fail :too_long
   check_names(change.sources)
@@ -81,6 +122,12 @@ fn Mixture.phase_for(self, change: Change) -> Phase fails SourceError {
 
 // Each fingerprint takes in the one before it, so a long list of changes is only hashed once.
 fn Fingerprint.after(self, change: Change, seed: Int) -> Fingerprint {
+  claim result.named == version_1.hash(
+    linked(version_1_names.settings(change.sources, seed), change.position, @named)
+  )
+  claim result.unnamed
+    == version_1.hash(linked(version_1.settings(change.sources, seed), change.position, @unnamed))
+
   numbers = encode_numbers(change.sources, seed)
   Fingerprint {
     named: hash_change(numbers + encode_names(change.sources), change.position, @named),
@@ -90,9 +137,52 @@ fn Fingerprint.after(self, change: Change, seed: Int) -> Fingerprint {
 
 // The last word is one that the first sources' settings never end in.
 fn hash_change(settings: [u8], position: Int, earlier: u64) -> u64 {
+  claim result == version_1.hash(linked(settings, position, earlier))
+
   var bytes = copy settings
   bytes.put_be64(u64.wrap(position))
   bytes.put_be64(earlier)
   bytes.put_be64(1 << 63)
   xxh.xxh64(bytes)
+}
+
+// The claims above are written in terms of these definitions.
+
+// Whether each of a plan's first `count` changes is allowed after those before it.
+spec fn are_allowed(plan: [Change], seed: Int, count: Int) -> Bool {
+  require 0 <= count < plan.size
+
+  every at in 1..count + 1 { is_allowed(plan[..at], seed, plan[at]) }
+}
+
+spec fn is_allowed(plan: [Change], seed: Int, change: Change) -> Bool {
+  opaque
+
+  require plan.size > 0
+
+  last = plan[plan.size - 1]
+  0 <= change.position <= version_1_changes.stage(plan, seed).end()
+    and (plan.size == 1 or change.position > last.position)
+    and keeps(last.sources, change.sources)
+    and not has_negative(change.sources)
+    and version_1_changes.stage(plan + [change], seed).end() <= Int.max_value()
+    and have_own_names(change.sources)
+}
+
+// Whether every earlier source still has its place, size and name.
+spec fn keeps(earlier: [Source], sources: [Source]) -> Bool {
+  earlier.size <= sources.size and every i, source in earlier {
+    sources[i].size == source.size and sources[i].name == source.name
+  }
+}
+
+// Whether two plans differ in nothing but their names.
+pub spec fn are_same_but_for_names(a: [Change], b: [Change]) -> Bool {
+  a.size == b.size and every at in 0..a.size {
+    a[at].position == b[at].position and have_same_numbers(a[at].sources, b[at].sources)
+  }
+}
+
+pub spec fn have_no_names(plan: [Change]) -> Bool {
+  every change in plan { version_1_names.are_unnamed(change.sources) }
 }

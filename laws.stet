@@ -7,8 +7,8 @@ pub proof fn there_is_one_order(mixture: Mixture, a: Draw, b: Draw) {
   require mixture.has(a), mixture.has(b)
   claim (mixture.position_of(a) == mixture.position_of(b)) == (a == b)
 
-  schedule.turns_are_ordered(
-    mixture.timeline.last().schedule,
+  timeline.turns_are_ordered(
+    mixture.timeline,
     a.source,
     mixture.turn_of(a),
     b.source,
@@ -16,18 +16,30 @@ pub proof fn there_is_one_order(mixture: Mixture, a: Draw, b: Draw) {
   )
 }
 
-// The draw at each position is the one that version_1.stet defines.
+// The draw at each position is the one that version_1_changes.stet defines. With no changes, it's
+// the one that version_1.stet defines.
 pub proof fn the_order_never_changes(mixture: Mixture, draw: Draw) {
   require mixture.has(draw)
 
   spec size = mixture.sources[draw.source].size
   spec turn = mixture.turn_of(draw)
   claim mixture.position_of(draw)
-    == version_1.position_of(mixture.sources, mixture.seed, draw.source, turn)
+    == version_1_changes.position_of(mixture.plan, mixture.seed, draw.source, turn)
+  claim if mixture.plan.size == 1 {
+    mixture.position_of(draw)
+      == version_1.position_of(mixture.sources, mixture.seed, draw.source, turn)
+  }
+
   claim draw.pass == turn / size
   claim draw.record == version_1.record_of(size, mixture.seed, draw.source, turn)
 
-  position_is_version_1(mixture, draw.source, turn)
+  position_is_version_1(mixture, draw.source, turn, mixture.plan.size - 1)
+  prove mixture.plan[..mixture.plan.size] == mixture.plan
+  phase_is_from_list(mixture, 0, 0)
+  if mixture.plan.size == 1 {
+    first_stage_is_version_1(mixture.plan, mixture.seed, draw.source, turn)
+  }
+
   spec place = turn - draw.pass * size
   shuffle.order_is_version_1(
     mixture.decks[draw.source],
@@ -36,29 +48,60 @@ pub proof fn the_order_never_changes(mixture: Mixture, draw: Draw) {
   )
 }
 
-// A mixture that's made again from the same numbers and seed has each draw in the same place,
-// whatever its names are.
+// A mixture that's made again from the same numbers, seed and changes has each draw in the same
+// place, whatever its names are.
 pub proof fn it_can_be_made_again(first: Mixture, again: Mixture, draw: Draw) {
-  require have_same_numbers(first.sources, again.sources), first.seed == again.seed, first.has(draw)
+  require are_same_but_for_names(first.plan, again.plan), first.seed == again.seed, first.has(draw)
   claim again.has(draw) and again.position_of(draw) == first.position_of(draw)
 
-  a_source_has_its_own_order(first, again, draw)
-  the_order_never_changes(first, draw)  // Both mixtures put this turn
-  the_order_never_changes(again, draw)  // where version 1 does.
+  draw_is_shared(first, again, first.plan.size - 1, draw)
 }
 
-// Nor do names change the stream's length, which decides the workers' shares, or any forecast.
+// Changes at or after a position alter no draw before it, and nor do they end the stream before it.
+pub proof fn a_change_alters_no_earlier_draw(a: Mixture, b: Mixture, position: Int, draw: Draw) {
+  require are_same_but_for_names(a.past(position), b.past(position)), a.seed == b.seed
+  claim if a.has(draw) and a.position_of(draw) < position {
+    b.has(draw) and b.position_of(draw) == a.position_of(draw)
+  }
+
+  claim if position <= a.size() { position <= b.size() }
+
+  spec last = a.latest(position)
+  pasts_agree(a, b, position)
+  size_is_shared(a, b, position)
+  if a.has(draw) and a.position_of(draw) < position {
+    spec at = a.timeline.phase_of(draw.source, a.turn_of(draw))
+    timeline.turn_is_in_stream(a.timeline, draw.source, a.turn_of(draw))
+    phase_is_from_list(a, at, 0)
+    draw_is_shared(a, b, last, draw)
+  }
+}
+
+// A position's past has the first sources, and just the changes that are strictly before it.
+pub proof fn the_past_is_what_came_before(mixture: Mixture, position: Int, at: Int) {
+  require 0 <= at < mixture.plan.size
+  claim (at < mixture.past(position).size) == (at == 0 or mixture.plan[at].position < position)
+
+  spec latest = mixture.latest(position)
+  phase_is_from_list(mixture, at, 0)
+  phase_is_from_list(mixture, latest, 0)
+  if at <= latest { timeline.phases_rise(mixture.timeline, at, latest, 0) }
+}
+
+// Names don't change the stream's length, which decides the workers' shares, or any forecast.
 pub proof fn names_change_no_forecast(a: Mixture, b: Mixture) {
-  require have_same_numbers(a.sources, b.sources), a.seed == b.seed
+  require are_same_but_for_names(a.plan, b.plan), a.seed == b.seed
   claim a.size() == b.size()
-  claim every source in 0..a.sources.size { a.runs_out_at(source) == b.runs_out_at(source) }
+  claim every source in 0..a.sources.size { a.runs_out_at(source) == b.runs_out_at(source) } by {
+    ends_are_shared(a, b, source)
+  }
 
-  prove a.timeline.last().schedule.paces == b.timeline.last().schedule.paces
+  phase_is_shared(a, b, a.plan.size - 1)
 }
 
-// No weight, limit on passes or other source changes the order of a source's own records.
+// No weight, limit on passes, change or other source alters the order of a source's own records.
 pub proof fn a_source_has_its_own_order(a: Mixture, b: Mixture, draw: Draw) {
-  require a.has(draw), b.has(draw)
+  require a.has_record(draw), b.has_record(draw)
   require a.seed == b.seed, a.sources[draw.source].size == b.sources[draw.source].size
   claim a.turn_of(draw) == b.turn_of(draw)
 
@@ -69,12 +112,30 @@ pub proof fn a_source_has_its_own_order(a: Mixture, b: Mixture, draw: Draw) {
   place_is_found(b.decks[draw.source], key, place)
 }
 
-// Every record of every pass is somewhere in the stream.
+// Every record of every pass that the last list calls for is somewhere in the stream.
 pub proof fn nothing_is_left_out(mixture: Mixture, draw: Draw) {
-  require mixture.has(draw)
-  claim 0 <= mixture.position_of(draw) < mixture.size()
+  require mixture.has_record(draw)
 
-  schedule.turn_is_in_stream(mixture.timeline.last().schedule, draw.source, mixture.turn_of(draw))
+  spec source = mixture.sources[draw.source]
+  claim if source.weight > 0 and draw.pass < source.passes { mixture.has(draw) }
+  claim if mixture.has(draw) { 0 <= mixture.position_of(draw) < mixture.size() }
+
+  phase_is_from_list(mixture, mixture.plan.size - 1, draw.source)
+  if mixture.has(draw) {
+    timeline.turn_is_in_stream(mixture.timeline, draw.source, mixture.turn_of(draw))
+  }
+}
+
+// Nothing is dealt from a source that's paused or has yet to join, or from a pass beyond its limit.
+pub proof fn limits_are_kept(mixture: Mixture, draw: Draw) {
+  require mixture.has(draw)
+
+  spec sources = mixture.plan[mixture.latest(mixture.position_of(draw) + 1)].sources
+  claim draw.source < sources.size
+  claim sources[draw.source].weight > 0 and draw.pass < sources[draw.source].passes
+
+  list_of_turn(mixture, draw.source, mixture.turn_of(draw))
+  turn_is_allowed(mixture, draw.source, mixture.turn_of(draw))
 }
 
 // Before a record comes again, all of its source's records have come in the earlier pass.
@@ -86,7 +147,7 @@ pub proof fn no_early_repeat(mixture: Mixture, first: Draw, again: Draw, other_r
 
   spec other = Draw { ..first, record: other_record }
   claim first.pass < again.pass
-  claim mixture.position_of(other) < mixture.position_of(again)
+  claim mixture.has(other) and mixture.position_of(other) < mixture.position_of(again)
 
   turns_count_up(mixture, first, again)
   turns_count_up(mixture, other, again)
@@ -98,8 +159,8 @@ pub proof fn turns_count_up(mixture: Mixture, a: Draw, b: Draw) {
     == (mixture.turn_of(a) < mixture.turn_of(b))
   claim if a.pass < b.pass { mixture.position_of(a) < mixture.position_of(b) }
 
-  schedule.turns_are_ordered(
-    mixture.timeline.last().schedule,
+  timeline.turns_are_ordered(
+    mixture.timeline,
     a.source,
     mixture.turn_of(a),
     b.source,
@@ -108,20 +169,46 @@ pub proof fn turns_count_up(mixture: Mixture, a: Draw, b: Draw) {
 }
 
 // A source is only dealt while its count, divided by its weight, is less than what any other source
-// would reach with its own next draw. That holds whichever other sources have run out.
-pub proof fn weights_are_kept(mixture: Mixture, early: Draw, late: Draw) {
-  require mixture.has(early), mixture.has(late)
-  require mixture.position_of(early) < mixture.position_of(late)
-  claim mixture.turn_of(early) * mixture.sources[late.source].weight
-    < (mixture.turn_of(late) + 1) * mixture.sources[early.source].weight
+// would reach with its own next draw. That holds whichever other sources have run out. The counts
+// are from the latest change, and it holds even if the next change comes before that other draw.
+pub proof fn weights_are_kept(mixture: Mixture, draw: Draw, other: Int) {
+  require mixture.has(draw), 0 <= mixture.position_of(draw) < mixture.size()
 
-  schedule.turns_are_ordered(
-    mixture.timeline.last().schedule,
-    early.source,
-    mixture.turn_of(early),
-    late.source,
-    mixture.turn_of(late),
-  )
+  spec change = mixture.plan[mixture.latest(mixture.position_of(draw) + 1)]
+  spec before = mixture.counts_at(change.position)
+  spec now = mixture.counts_at(mixture.position_of(draw))
+  claim if 0 <= other < change.sources.size
+      and other != draw.source
+      and now[other] < change.sources[other].turns() {
+    (now[draw.source] - before[draw.source]) * change.sources[other].weight
+      < (now[other] - before[other] + 1) * change.sources[draw.source].weight
+  }
+
+  spec turn = mixture.turn_of(draw)
+  spec at = mixture.timeline.phase_of(draw.source, turn)
+  spec phase = mixture.timeline.phases[at]
+  list_of_turn(mixture, draw.source, turn)
+  timeline.turn_is_in_stream(mixture.timeline, draw.source, turn)
+  phase_is_from_list(mixture, at, draw.source)
+  phase_is_from_list(mixture, at, other)
+  if 0 <= other < change.sources.size
+      and other != draw.source
+      and now[other] < change.sources[other].turns() {
+    timeline.count_at_start(mixture.timeline, at, draw.source, before[draw.source])
+    timeline.count_at_start(mixture.timeline, at, other, before[other])
+    timeline.count_at_turn(mixture.timeline, draw.source, turn, now[draw.source])
+    timeline.turn_is_in_proportion(mixture.timeline, draw.source, turn, other, now[other])
+  }
+}
+
+// A source's count takes in just those of its draws that are before the position.
+pub proof fn counts_are_exact(mixture: Mixture, draw: Draw, position: Int) {
+  require mixture.has(draw), 0 <= position <= mixture.size()
+
+  spec count = mixture.counts_at(position)[draw.source]
+  claim (mixture.position_of(draw) < position) == (mixture.turn_of(draw) < count)
+
+  timeline.count_is_exact(mixture.timeline, draw.source, position, count, mixture.turn_of(draw))
 }
 
 // None of a source's draws is at or after the forecast.
@@ -129,9 +216,9 @@ pub proof fn forecast_is_not_early(mixture: Mixture, draw: Draw) {
   require mixture.has(draw)
   claim mixture.position_of(draw) < mixture.runs_out_at(draw.source)
 
-  spec last = mixture.timeline.last().schedule.paces[draw.source].turns - 1
-  schedule.turns_are_ordered(
-    mixture.timeline.last().schedule,
+  spec last = mixture.timeline.turns(draw.source) - 1
+  timeline.turns_are_ordered(
+    mixture.timeline,
     draw.source,
     last,
     draw.source,
@@ -147,58 +234,81 @@ pub proof fn forecast_is_not_late(mixture: Mixture, source: Int, draw: Draw) {
   claim 0 <= end <= mixture.size()
   claim if mixture.has(draw) and mixture.position_of(draw) == end - 1 { draw.source == source }
 
-  spec last = mixture.timeline.last().schedule.paces[source].turns - 1
-  if last >= 0 {
-    schedule.turn_is_in_stream(mixture.timeline.last().schedule, source, last)
-  }
-
+  spec last = mixture.timeline.turns(source) - 1
+  if mixture.has(draw) { nothing_is_left_out(mixture, draw) }
+  if last >= 0 { timeline.turn_is_in_stream(mixture.timeline, source, last) }
   if last >= 0 and mixture.has(draw) {
-    schedule.turns_are_ordered(
-      mixture.timeline.last().schedule,
-      source,
-      last,
-      draw.source,
-      mixture.turn_of(draw),
-    )
+    timeline.turns_are_ordered(mixture.timeline, source, last, draw.source, mixture.turn_of(draw))
   }
 }
 
-// A checkpoint's bytes are the ones that version_1_names.stet defines. With no names, they're the
-// ones that version_1.stet defines.
+// A checkpoint's bytes are the ones that version_1_changes.stet defines. With no change before it,
+// they're the ones that version_1_names.stet defines, and with no names either, version_1.stet's.
 pub proof fn checkpoints_never_change(mixture: Mixture, saved: [u8], position: Int) {
+  spec first = mixture.plan[0].sources
   claim mixture.is_checkpoint(saved, position)
-    == version_1_names.is_checkpoint(saved, mixture.sources, mixture.seed, position)
-  claim if version_1_names.are_unnamed(mixture.sources) {
+    == version_1_changes.is_checkpoint(saved, mixture.plan, mixture.seed, position)
+  claim if mixture.past(position).size == 1 {
     mixture.is_checkpoint(saved, position)
-      == version_1.is_checkpoint(saved, mixture.sources, mixture.seed, position)
+      == version_1_names.is_checkpoint(saved, first, mixture.seed, position)
   }
+
+  claim if mixture.past(position).size == 1 and version_1_names.are_unnamed(first) {
+    mixture.is_checkpoint(saved, position)
+      == version_1.is_checkpoint(saved, first, mixture.seed, position)
+  }
+
+  fingerprint_is_of_past(mixture, position)
 }
 
 // A checkpoint that was made with no names, as all of the first version's were, is accepted by any
-// mixture with the same numbers and seed.
+// mixture with the same numbers and seed, and no change before it.
 pub proof fn a_job_can_take_up_names(before: [Source], now: Mixture, saved: [u8], position: Int) {
   require version_1.is_checkpoint(saved, before, now.seed, position)
-  require have_same_numbers(before, now.sources)
+  require have_same_numbers(before, now.plan[0].sources), now.past(position).size == 1
   claim now.accepts(saved, position)
 
-  settings_ignore_names(before, now.sources, now.seed)
+  fingerprint_is_of_past(now, position)
+  settings_ignore_names(before, now.plan[0].sources, now.seed)
 }
 
-// A mixture that's made again from the same sources and seed has the first one's checkpoints.
+// So is one that comes after some changes, if none of the lists so far had a name.
+pub proof fn a_changed_job_can_take_up_names(
+  before: Mixture,
+  now: Mixture,
+  saved: [u8],
+  position: Int,
+) {
+  require before.is_checkpoint(saved, position), have_no_names(before.past(position))
+  require are_same_but_for_names(before.past(position), now.past(position)), before.seed == now.seed
+  claim now.accepts(saved, position)
+
+  fingerprint_is_of_past(before, position)
+  fingerprint_is_of_past(now, position)
+  unnamed_plans_hash_alike(before.past(position), now.past(position), now.seed)
+}
+
+// A mixture that's made again with the same seed and past has the first one's checkpoint, whatever
+// changes come later.
 pub proof fn a_checkpoint_outlives_its_mixture(
   first: Mixture,
   again: Mixture,
   saved: [u8],
   position: Int,
 ) {
-  require first.sources == again.sources, first.seed == again.seed
-  claim again.size() == first.size()
+  require first.past(position) == again.past(position), first.seed == again.seed
+  claim if position <= first.size() { position <= again.size() }
   claim again.is_checkpoint(saved, position) == first.is_checkpoint(saved, position)
+
+  pasts_agree(first, again, position)
+  size_is_shared(first, again, position)
+  fingerprint_is_of_past(first, position)
+  fingerprint_is_of_past(again, position)
 }
 
-// Every bit of the seed, the numbers and the names is hashed. Say that `b` accepts a checkpoint of
-// `a`'s, though they differ in more than `b` having taken up names where `a` had none at all. Then
-// the hash has given one answer for two different inputs.
+// Every bit of the seed, and of the past's positions, numbers and names, is hashed. Say that `b`
+// accepts a checkpoint of `a`'s, though they differ in more than `b` having taken up names where
+// `a` had none at all. Then the hash has given one answer for two different inputs.
 pub proof fn only_a_collision_fools_a_reader(
   a: Mixture,
   b: Mixture,
@@ -206,32 +316,59 @@ pub proof fn only_a_collision_fools_a_reader(
   a_position: Int,
   b_position: Int,
 ) {
+  spec ours = a.past(a_position)
+  spec theirs = b.past(b_position)
+
   require a.seed != b.seed
-    or not have_same_numbers(a.sources, b.sources)
-    or (a.sources != b.sources and any source in a.sources { source.name != "" })
+    or not are_same_but_for_names(ours, theirs)
+    or (ours != theirs and not have_no_names(ours))
   require a.is_checkpoint(saved, a_position), b.accepts(saved, b_position)
 
-  spec a_input = version_1_names.settings(a.sources, a.seed)
-  spec b_input = if b.is_checkpoint(saved, b_position) {
-    version_1_names.settings(b.sources, b.seed)
-  } else {
-    version_1.settings(b.sources, b.seed)
+  claim collide(ours, a.seed, theirs, b.seed, b.is_checkpoint(saved, b_position))
+
+  fingerprint_is_of_past(a, a_position)
+  fingerprint_is_of_past(b, b_position)
+  hashes_say_everything(ours, a.seed, theirs, b.seed, b.is_checkpoint(saved, b_position))
+}
+
+// Short of that, a reader that accepts a checkpoint goes to where it was made, in a stream that has
+// every earlier draw in the same place.
+pub proof fn an_accepted_checkpoint_has_the_same_past(
+  a: Mixture,
+  b: Mixture,
+  saved: [u8],
+  a_position: Int,
+  b_position: Int,
+  draw: Draw,
+) {
+  require a.is_checkpoint(saved, a_position), b.accepts(saved, b_position)
+  require not collide(
+    a.past(a_position),
+    a.seed,
+    b.past(b_position),
+    b.seed,
+    b.is_checkpoint(saved, b_position),
+  )
+  claim a_position == b_position
+  claim if a.has(draw) and a.position_of(draw) < a_position {
+    b.has(draw) and b.position_of(draw) == a.position_of(draw)
   }
 
-  claim a_input != b_input and xxh.xxh64_spec(a_input, 0) == xxh.xxh64_spec(b_input, 0)
-
-  spec a_has_names = not version_1_names.are_unnamed(a.sources)
-  spec b_has_names =
-    not version_1_names.are_unnamed(b.sources) and b.is_checkpoint(saved, b_position)
-
-  // If just one input has names, it ends in a negative number where the other has its passes.
-  if a_input == b_input {
-    if a_has_names and b_has_names {
-      named_settings_say_everything(a.sources, a.seed, b.sources, b.seed)
-    } else if not a_has_names and not b_has_names {
-      settings_say_every_number(a.sources, a.seed, b.sources, b.seed)
-    }
+  if a.seed != b.seed or not are_same_but_for_names(a.past(a_position), b.past(b_position)) {
+    only_a_collision_fools_a_reader(a, b, saved, a_position, b_position)
   }
+
+  a_change_alters_no_earlier_draw(a, b, a_position, draw)
+}
+
+// Whether two different inputs get the same hash, for these plans or for those that are left when
+// as many changes are taken off the end of each.
+pub spec fn collide(a: [Change], a_seed: Int, b: [Change], b_seed: Int, b_has_names: Bool) -> Bool {
+  if a.size == 0 or b.size == 0 { return false }
+  a_input = version_1_changes.settings(a, a_seed, true)
+  b_input = version_1_changes.settings(b, b_seed, b_has_names)
+  (a_input != b_input and xxh.xxh64_spec(a_input, 0) == xxh.xxh64_spec(b_input, 0))
+    or collide(a[..a.size - 1], a_seed, b[..b.size - 1], b_seed, b_has_names)
 }
 
 // No two passes of a source are shuffled by the same key, however many there are.

@@ -15,9 +15,10 @@ import ./schedule { Schedule, Turn }
 import ./shuffle { Deck }
 import ./timeline { Cursor, Phase, Timeline }
 import ./version_1
+import ./version_1_changes { Stage }
 import ./version_1_names
 
-part changes, laws, proofs/mixture
+part changes, laws, proofs/changes, proofs/mixture
 
 // A collection of `size` records, each of which is dealt `passes` times. Its share of the stream is
 // its weight divided by the weights of all the sources that haven't run out. A source with a 0 in
@@ -56,29 +57,36 @@ SourceError is Shown {
 pub type Mixture {
   pub readonly sources: List<Source>,
   seed: Int,
+  plan: ProofOnly<List<Change>>,  // The first sources, as a change at 0, and then the changes.
   timeline: Timeline,
   decks: List<Deck>,
   shuffle_key: u64,
   fingerprints: List<Fingerprint>,  // There's one for each of the timeline's phases.
 }
-  claim are_made_from(@sources, @seed, @timeline.last().schedule.paces, @decks)
+  claim @plan.size == @timeline.phases.size == @fingerprints.size
+  claim @plan.size > 0 and @sources == @plan[@plan.size - 1].sources
+  claim @decks.size == @sources.size and every i, deck in @decks { deck.size == @sources[i].size }
   claim @shuffle_key == version_1.bits(u64.wrap(@seed), 1)
-  claim @fingerprints.size == @timeline.phases.size
+  claim every change in @plan {
+    keeps(change.sources, @sources) and not has_negative(change.sources)
+  }
+  claim every at in 0..@plan.size {
+    is_stage(@timeline.phases[at], version_1_changes.stage(@plan[..at + 1], @seed))
+  }
+  claim every at in 0..@plan.size { @fingerprints[at].is_of(@plan[..at + 1], @seed) }
 
 // A hash of all that a phase and those before it depend on, and what that would be with no names.
 type Fingerprint { named: u64, unnamed: u64 }
 
 pub fn Mixture.new(sources: [Source], seed: Int) -> Mixture fails SourceError {
-  spec has_bad_numbers = sources.any(source => source.is_negative())
-    or sources.sum(source => source.turns()) > Int.max_value()
-
   claim terminates
-  claim fails == (has_bad_numbers or not have_own_names(sources))
+  claim fails == (has_bad_numbers(sources) or not have_own_names(sources))
   claim if fails :repeated_name(source, earlier) {
-    not has_bad_numbers and is_first_repeat(sources, source, earlier)
+    not has_bad_numbers(sources) and is_first_repeat(sources, source, earlier)
   }
 
   claim if succeeds { result.sources == sources and result.seed == seed }
+  claim if succeeds { result.plan == [Change { position: 0, sources }] }
 
   schedule = Schedule.new(paces_for(sources, seed, 0)) else fail SourceError.too_long
   check_names(sources)  // This comes last, since any other reason for a refusal is given first.
@@ -88,8 +96,9 @@ pub fn Mixture.new(sources: [Source], seed: Int) -> Mixture fails SourceError {
   Mixture {
     sources,
     seed,
+    plan: proof_only([Change { position: 0, sources }]),
     timeline: Timeline.new(schedule),
-    decks: sources.map(source => Deck.new(source.size)),
+    decks: decks_for(sources),
     shuffle_key: chance.bits(u64.wrap(seed), 1),
     fingerprints: [Fingerprint { named: xxh.xxh64(settings), unnamed }],
   }
@@ -98,19 +107,41 @@ pub fn Mixture.new(sources: [Source], seed: Int) -> Mixture fails SourceError {
 // Returns each source's pace from this position on, with all the turns that its limit allows.
 fn paces_for(sources: [Source], seed: Int, start: Int) -> List<Pace> fails SourceError {
   require start >= 0
+  claim fails == (has_negative(sources) or sources.any(source => source.turns() > Int.max_value()))
+  claim if fails { never fails :repeated_name(_, _) }
+  claim if succeeds {
+    result.size == sources.size and every i, pace in result {
+      pace.key == version_1.bits(version_1.bits(u64.wrap(seed), -start), i)
+        and pace.weight == sources[i].weight
+        and pace.turns == sources[i].turns()
+    }
+  }
 
   // Each position has its own key. With just one, every change would repeat the same opening, and
   // frequent changes would never get to a small source's turn. Index 1 is taken by the shuffles.
   pace_key = chance.bits(u64.wrap(seed), -start)
   var paces = List<Pace>()
   for number, source in sources {
-    invariant paces.sum(pace => pace.turns) == sources[..number].sum(source => source.turns())
+    invariant paces.size == number
+    invariant every i, pace in paces {
+      not sources[i].is_negative()
+        and pace.key == version_1.bits(pace_key, i)
+        and pace.weight == sources[i].weight
+        and pace.turns == sources[i].turns()
+    }
 
     turns = source.checked_turns(number)
     paces.push(Pace.new(chance.bits(pace_key, number), source.weight, turns))
   }
 
   paces
+}
+
+fn decks_for(sources: [Source]) -> List<Deck> {
+  proved require not has_negative(sources)
+  claim result.size == sources.size and every i, deck in result { deck.size == sources[i].size }
+
+  List.filled_by(sources.size, i => Deck.new(sources[i].size))
 }
 
 fn check_names(sources: [Source]) fails SourceError {
@@ -178,6 +209,7 @@ pub fn Mixture.size(self) -> Int {
     == last.start + range_list(0, @sources.size)
       .sum(source => { max(@sources[source].turns() - last.dealt_by(source), 0) })
 
+  proof size_is_from_list(self)
   @timeline.size()
 }
 
@@ -207,6 +239,7 @@ fn Mixture.draw_for(self, turn: Turn) -> Draw {
   proved require @timeline.has(turn.source, turn.number)
   claim result.source == turn.source and @has(result) and @turn_of(result) == turn.number
 
+  proof turn_is_allowed(self, turn.source, turn.number)
   deck = @decks[turn.source]
   pass = turn.number / deck.size
   place = turn.number % deck.size
@@ -228,6 +261,7 @@ pub fn Mixture.counts_at(self, position: Int) -> List<Int> {
   claim result.size == @sources.size
   claim every source, count in result { @timeline.is_count(source, position, count) }
 
+  proof phase_is_from_list(self, @plan.size - 1, 0)
   @timeline.counts_at(position)
 }
 
@@ -239,8 +273,10 @@ pub fn Mixture.runs_out_at(self, source: Int) -> Int {
   spec turns = @timeline.turns(source)
   claim never panics
   claim terminates
+  claim result >= 0
   claim result == if turns == 0 { 0 } else { @timeline.position_of(source, turns - 1) + 1 }
 
+  proof phase_is_from_list(self, @plan.size - 1, 0)
   @timeline.end_of(source)
 }
 
@@ -352,6 +388,10 @@ pub fn Reader.checkpoint(self) -> List<u8> {
 
 // Only the changes strictly before a position count, so that a job can add one where it stopped.
 fn Mixture.fingerprint_at(self, position: Int) -> Fingerprint {
+  require position >= 0
+  claim result == @fingerprints[@latest(position)]
+
+  proof latest_is_phase(self, position)
   @fingerprints[if position > 0 { @timeline.phase_at(position - 1) } else { 0 }]
 }
 
@@ -399,21 +439,24 @@ fn share_start(step: Int, worker: Int, workers: Int) -> Int {
 
 // The claims above are written in terms of these definitions, and laws.stet says what follows.
 
-// Whether the sources call for this draw.
+// Whether the sources and the changes call for this draw.
 pub spec fn Mixture.has(self, draw: Draw) -> Bool {
+  @has_record(draw) and @timeline.has(draw.source, @turn_of(draw))
+}
+
+// Whether the draw names one of the sources' records, whether or not the stream gets to it.
+pub spec fn Mixture.has_record(self, draw: Draw) -> Bool {
   0 <= draw.source < @sources.size
-    and @sources[draw.source].weight > 0
     and 0 <= draw.record < @sources[draw.source].size
-    and 0 <= draw.pass < @sources[draw.source].passes
+    and draw.pass >= 0
 }
 
 // How many draws its source gives before this one.
 pub spec fn Mixture.turn_of(self, draw: Draw) -> Int {
-  require @has(draw)
+  require @has_record(draw)
   claim draw.pass * @sources[draw.source].size
     <= result
     < (draw.pass + 1) * @sources[draw.source].size
-  claim @timeline.has(draw.source, result)
 
   deck = @decks[draw.source]
   draw.pass * deck.size + place_of(deck, @key_for(draw.source, draw.pass), draw.record)
@@ -426,15 +469,25 @@ pub spec fn Mixture.position_of(self, draw: Draw) -> Int {
   @timeline.position_of(draw.source, @turn_of(draw))
 }
 
+// The index in the plan of the last change strictly before this position, or 0 if there's none.
+pub spec fn Mixture.latest(self, position: Int) -> Int {
+  claim 0 <= result < @plan.size
+
+  version_1_changes.latest(@plan, position)
+}
+
+// The first sources, and the changes that are strictly before this position.
+pub spec fn Mixture.past(self, position: Int) -> [Change] { @plan[..@latest(position) + 1] }
+
 // Whether these bytes are the checkpoint that this mixture writes at this position.
 pub spec fn Mixture.is_checkpoint(self, saved: [u8], position: Int) -> Bool {
-  checkpoint.holds(saved, @fingerprint_at(position).named, position)
+  checkpoint.holds(saved, @fingerprints[@latest(position)].named, position)
 }
 
 // It also resumes from the one that it would write with no names, so a job can take them up.
 pub spec fn Mixture.accepts(self, saved: [u8], position: Int) -> Bool {
   @is_checkpoint(saved, position)
-    or checkpoint.holds(saved, @fingerprint_at(position).unnamed, position)
+    or checkpoint.holds(saved, @fingerprints[@latest(position)].unnamed, position)
 }
 
 // The one worker that gets the draw at this offset in a step.
@@ -454,6 +507,12 @@ spec fn Assignment.is_fair(self, share: Int, step: Int) -> Bool {
 }
 
 spec fn Source.is_negative(self) -> Bool { @size < 0 or @weight < 0 or @passes < 0 }
+
+spec fn has_negative(sources: [Source]) -> Bool { sources.any(source => source.is_negative()) }
+
+spec fn has_bad_numbers(sources: [Source]) -> Bool {
+  has_negative(sources) or sources.sum(source => source.turns()) > Int.max_value()
+}
 
 spec fn Source.turns(self) -> Int {
   if @is_negative() or @weight == 0 { 0 } else { @size * @passes }

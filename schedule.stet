@@ -249,3 +249,14 @@ pub spec fn Schedule.is_count(self, source: Int, position: Int, count: Int) -> B
     and (count == 0 or @position_of(source, count - 1) < position)
     and (count == @paces[source].turns or position <= @position_of(source, count))
 }
+
+// That count, among a source's first `turns` turns.
+pub spec fn Schedule.count(self, source: Int, turns: Int, position: Int) -> Int {
+  require 0 <= source < @paces.size, 0 <= turns <= @paces[source].turns
+  claim 0 <= result <= turns
+  claim result == 0 or @position_of(source, result - 1) < position
+  claim result == turns or position <= @position_of(source, result)
+
+  if turns == 0 or @position_of(source, turns - 1) < position { return turns }
+  @count(source, turns - 1, position)
+}

@@ -23,11 +23,13 @@ pub fn Phase.end(self) -> Int { @start + @schedule.size }
 fn Phase.counts_at(self, position: Int) -> List<Int> {
   require @start <= position <= @end()
   claim result.size == @schedule.paces.size
-  claim every source, count in result {
-    @schedule.is_count(source, position - @start, count - @dealt_by(source))
-  }
+  claim every source, count in result { count == @count(source, position) }
 
   counts = @schedule.counts_at(position - @start)
+  prove every source, count in counts { @dealt_by(source) + count == @count(source, position) } by {
+    count_is_unique(self, source, position, count)
+  }
+
   List.filled_by(counts.size, source => @dealt_by(source) + counts[source])
 }
 
@@ -43,18 +45,27 @@ pub fn Timeline.new(take first: Schedule) -> Timeline {
 
 pub fn Timeline.last(self) -> read Phase { @phases[@phases.size - 1] }
 
-pub fn Timeline.size(self) -> Int { @last().end() }
+pub fn Timeline.size(self) -> Int {
+  claim result >= 0
+
+  @last().end()
+}
 
 // Returns the phase that would start here, or none if the stream would be too long. Each limit's
 // `turns` counts from the start of the stream, so the phase only has those that are left.
 pub fn Timeline.next_phase(self, start: Int, limits: [Pace]) -> Phase? {
   require @last().start <= start <= @size(), limits.size >= @last().schedule.paces.size
+
+  spec left = range_list(0, limits.size)
+    .sum(source => max(limits[source].turns - @last().count(source, start), 0))
+  claim (result is none) == (start + left > Int.max_value())
   claim if result is some(phase) { phase.start == start and phase.follows(@last()) }
   claim if result is some(phase) { phase.schedule.paces.size == limits.size }
   claim if result is some(phase) {
     every source, pace in phase.schedule.paces {
       pace.key == limits[source].key
         and pace.weight == limits[source].weight
+        and phase.dealt_by(source) == @last().count(source, start)
         and pace.turns == max(limits[source].turns - phase.dealt_by(source), 0)
     }
   }
@@ -197,6 +208,7 @@ fn Timeline.deal_in_phase(self, edit cursor: Cursor, start: Int, end: Int) -> Li
 // Returns the position just after a source's last turn in any phase, or 0 if it has no turns.
 pub fn Timeline.end_of(self, source: Int) -> Int {
   require 0 <= source < @last().schedule.paces.size
+  claim result >= 0
   claim result == if @has(source, 0) { @position_of(source, @turns(source) - 1) + 1 } else { 0 }
 
   turns = @last().dealt_by(source) + @last().schedule.paces[source].turns
@@ -233,6 +245,20 @@ pub spec fn Phase.turns(self, source: Int) -> Int {
   } else {
     0
   }
+}
+
+// How many of those are before this position.
+pub spec fn Phase.count(self, source: Int, position: Int) -> Int {
+  opaque
+
+  claim if 0 <= source < @schedule.paces.size {
+    @schedule.is_count(source, position - @start, result - @dealt_by(source))
+  } else {
+    result == 0
+  }
+
+  if not (0 <= source < @schedule.paces.size) { return 0 }
+  @dealt_by(source) + @schedule.count(source, @schedule.paces[source].turns, position - @start)
 }
 
 pub spec fn Timeline.turns(self, source: Int) -> Int { @last().turns(source) }

@@ -1,15 +1,5 @@
 part of mixture
 
-spec fn are_made_from(sources: [Source], seed: Int, paces: [Pace], decks: [Deck]) -> Bool {
-  paces.size == sources.size and decks.size == sources.size and every i, source in sources {
-    not source.is_negative()
-      and decks[i].size == source.size
-      and paces[i].key == version_1.pace_key(seed, i)
-      and paces[i].weight == source.weight
-      and paces[i].turns == source.turns()
-  }
-}
-
 // Where a record is in the order that the key picks.
 spec fn place_of(deck: Deck, key: u64, record: Int) -> Int {
   opaque
@@ -32,23 +22,40 @@ proof fn place_is_found(deck: Deck, key: u64, place: Int) {
   if found != place { shuffle.no_record_is_repeated(deck, key, found, place) }
 }
 
-proof fn position_is_version_1(mixture: Mixture, source: Int, turn: Int) {
-  require mixture.timeline.last().schedule.has(source, turn)
-  claim mixture.timeline.last().schedule.position_of(source, turn)
-    == version_1.position_of(mixture.sources, mixture.seed, source, turn)
+proof fn position_is_version_1(mixture: Mixture, source: Int, turn: Int, at: Int) {
+  require mixture.timeline.has(source, turn)
+  require mixture.timeline.phase_of(source, turn) <= at < mixture.plan.size
+  decreases at
+  claim mixture.timeline.position_of(source, turn)
+    == version_1_changes.position_of(mixture.plan[..at + 1], mixture.seed, source, turn)
 
-  pace.time_is_version_1(mixture.timeline.last().schedule.paces[source], turn)
-  spec time = mixture.timeline.last().schedule.paces[source].time(turn)
-  counts_are_version_1(mixture, time)
-  counts_are_version_1(mixture, time + 1)
+  spec own = mixture.timeline.phase_of(source, turn)
+  spec phase = mixture.timeline.phases[at]
+  timeline.turn_is_in_stream(mixture.timeline, source, turn)
+  timeline.phases_rise(mixture.timeline, own, at, source)
+  phase_is_from_list(mixture, at, source)
+  prove phase.dealt_by(source) == mixture.stage(at).had(source)
+  if at == own {
+    position_is_in_stage(phase, mixture.stage(at), source, turn - phase.dealt_by(source))
+  } else {
+    position_is_version_1(mixture, source, turn, at - 1)
+    prove mixture.plan[..at + 1][..at] == mixture.plan[..at]
+  }
 }
 
-proof fn counts_are_version_1(mixture: Mixture, time: Int) {
-  spec paces = mixture.timeline.last().schedule.paces
-  claim every source in 0..paces.size {
-    paces[source].taken(time) == version_1.turns_before(mixture.sources, mixture.seed, source, time)
-  } by {
-    pace.taken_is_version_1(paces[source], paces[source].turns, time)
+// With no changes, version_1_changes.stet says what version_1.stet does.
+proof fn first_stage_is_version_1(plan: [Change], seed: Int, source: Int, turn: Int) {
+  require plan.size == 1, plan[0].position == 0, 0 <= source < plan[0].sources.size
+  claim version_1_changes.position_of(plan, seed, source, turn)
+    == version_1.position_of(plan[0].sources, seed, source, turn)
+
+  spec sources = plan[0].sources
+  spec stage = version_1_changes.stage(plan, seed)
+  spec time = version_1.time_of(version_1.pace_key(seed, source), sources[source].weight, turn)
+  prove every other in 0..sources.size {
+    stage.turns_before(other, time) == version_1.turns_before(sources, seed, other, time)
+      and stage.turns_before(other, time + 1)
+        == version_1.turns_before(sources, seed, other, time + 1)
   }
 }
 

@@ -7,8 +7,24 @@ spec fn Timeline.dealt_after(self, at: Int, source: Int) -> Int {
   if at + 1 < @phases.size { @phases[at + 1].dealt_by(source) } else { @turns(source) }
 }
 
+proof fn count_is_unique(phase: Phase, source: Int, position: Int, count: Int) {
+  require phase.schedule.is_count(source, position - phase.start, count)
+  claim phase.count(source, position) == phase.dealt_by(source) + count
+
+  spec own = phase.count(source, position) - phase.dealt_by(source)
+  if own != count {
+    schedule.count_divides_turns(
+      phase.schedule,
+      source,
+      position - phase.start,
+      max(own, count),
+      min(own, count),
+    )
+  }
+}
+
 // A phase stops somewhere in its own schedule, with each source's count for that place.
-proof fn phase_stops(timeline: Timeline, at: Int, source: Int) {
+pub proof fn phase_stops(timeline: Timeline, at: Int, source: Int) {
   require 0 <= at < timeline.phases.size, 0 <= source <= Int.max_value()
 
   spec phase = timeline.phases[at]
@@ -216,4 +232,128 @@ proof fn count_divides_turns(
       count - 1,
     )
   }
+}
+
+pub proof fn count_is_exact(
+  timeline: Timeline,
+  source: Int,
+  position: Int,
+  count: Int,
+  number: Int,
+) {
+  require timeline.is_count(source, position, count), timeline.has(source, number)
+  claim (timeline.position_of(source, number) < position) == (number < count)
+
+  if number < count {
+    turns_are_ordered(timeline, source, count - 1, source, number)
+  } else {
+    turns_are_ordered(timeline, source, number, source, count)
+  }
+}
+
+pub proof fn count_at_turn(timeline: Timeline, source: Int, number: Int, count: Int) {
+  require timeline.has(source, number)
+  require timeline.is_count(source, timeline.position_of(source, number), count)
+  claim count == number
+
+  count_is_exact(timeline, source, timeline.position_of(source, number), count, number)
+  if count < number { turns_are_ordered(timeline, source, count, source, number) }
+}
+
+// A position's count is the one that its phase has for it.
+proof fn count_is_from_phase(timeline: Timeline, at: Int, source: Int, position: Int, count: Int) {
+  require 0 <= at < timeline.phases.size, timeline.is_count(source, position, count)
+
+  spec phase = timeline.phases[at]
+
+  require 0 <= source < phase.schedule.paces.size
+  require phase.start <= position <= timeline.stop_of(at)
+
+  claim phase.schedule.is_count(source, position - phase.start, count - phase.dealt_by(source))
+
+  phase_stops(timeline, at, source)
+  spec own = phase.count(source, position)
+  counts_add_up(timeline, at, source, position, own - phase.dealt_by(source))
+  if own != count {
+    count_is_exact(timeline, source, position, max(own, count), min(own, count))
+  }
+}
+
+pub proof fn count_at_start(timeline: Timeline, at: Int, source: Int, count: Int) {
+  require 0 <= at < timeline.phases.size
+
+  spec phase = timeline.phases[at]
+
+  require 0 <= source < phase.schedule.paces.size, timeline.is_count(source, phase.start, count)
+
+  claim count == phase.dealt_by(source)
+
+  phase_stops(timeline, at, source)
+  count_is_from_phase(timeline, at, source, phase.start, count)
+  spec own = count - phase.dealt_by(source)
+  if own > 0 { schedule.turn_is_in_stream(phase.schedule, source, own - 1) }
+}
+
+// Since its phase began, a turn's source hasn't got ahead of any other that has turns left there.
+pub proof fn turn_is_in_proportion(
+  timeline: Timeline,
+  source: Int,
+  number: Int,
+  other: Int,
+  count: Int,
+) {
+  require timeline.has(source, number), other != source
+
+  spec phase = timeline.phases[timeline.phase_of(source, number)]
+
+  require 0 <= other < phase.schedule.paces.size, count < phase.turns(other)
+  require timeline.is_count(other, timeline.position_of(source, number), count)
+
+  claim 0 <= source < phase.schedule.paces.size
+  claim (number - phase.dealt_by(source)) * phase.schedule.paces[other].weight
+    < (count - phase.dealt_by(other) + 1) * phase.schedule.paces[source].weight
+
+  turn_is_in_stream(timeline, source, number)
+  count_is_from_phase(
+    timeline,
+    timeline.phase_of(source, number),
+    other,
+    timeline.position_of(source, number),
+    count,
+  )
+  schedule.turns_are_ordered(
+    phase.schedule,
+    source,
+    number - phase.dealt_by(source),
+    other,
+    count - phase.dealt_by(other),
+  )
+}
+
+// A source's turns are at different positions, so it can't have had more than there were.
+proof fn number_is_at_most_position(timeline: Timeline, source: Int, number: Int) {
+  require timeline.has(source, number)
+  claim number <= timeline.position_of(source, number)
+
+  turn_is_in_stream(timeline, source, number)
+  if number > 0 {
+    number_is_at_most_position(timeline, source, number - 1)
+    turns_are_ordered(timeline, source, number - 1, source, number)
+  }
+}
+
+pub proof fn count_is_at_most_position(timeline: Timeline, source: Int, position: Int) {
+  require timeline.last().start <= position <= timeline.size(), 0 <= source <= Int.max_value()
+
+  spec count = timeline.last().count(source, position)
+  claim count <= position
+
+  counts_add_up(
+    timeline,
+    timeline.phases.size - 1,
+    source,
+    position,
+    count - timeline.last().dealt_by(source),
+  )
+  if count > 0 { number_is_at_most_position(timeline, source, count - 1) }
 }
