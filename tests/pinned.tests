@@ -4,7 +4,7 @@
 // in the new value. To change the order on purpose, change the tag in checkpoint.stet too.
 import codec
 import crc
-import mixture { Assignment, Mixture, Source }
+import mixture { Assignment, Change, Mixture, Source }
 
 const most = Int.max_value()
 
@@ -98,4 +98,52 @@ test "a checkpoint from deep in a huge job still resumes" {
 test "a checkpoint for many sources never changes" {
   expect codec.hex(Mixture.new(many_sources(), 1).reader(alone).checkpoint())
     == "4d495831a582403a6ad6b0720000000000000000fc351ec5"
+}
+
+// The rest is what the first version that had changes dealt and saved.
+
+// One change pauses a source and adds another, and the next brings it back and lowers a limit.
+fn changed_at(position: Int, weight: Int, name: Text) -> Mixture {
+  a = Source { size: most / 2, weight }
+  b = Source { size: 1000, weight: weight - weight / 3, passes: 1 << 40 }
+  c = Source { name, size: 7, weight, passes: 9 }
+  changes = [
+    Change { position, sources: [a, Source { ..b, weight: 0 }, c] },
+    Change { position: position + 20, sources: [a, b, Source { ..c, passes: 2 }] },
+  ]
+
+  Mixture.with_changes([a, b], -7, changes)
+}
+
+fn around_changes(position: Int, weight: Int) -> Text {
+  blend = changed_at(position, weight, "")
+  "{blend.size()} {blend.forecast()}\n{listed(blend, max(position - 8, 0), position + 60)}"
+}
+
+test "the order after a change never changes, wherever it is and whatever the weights are" {
+  positions = [0] + landmarks().filter(position => position < most / 2)
+  expect digest(positions.map(position => around_changes(position, 5))) == 0x9527_ddc0
+  expect digest(landmarks().map(weight => around_changes(1000, weight))) == 0x18f6_f05e
+}
+
+// Lists the checkpoints for just after each of those changes.
+fn checkpoints_after_changes(name: Text) -> List<Text> {
+  position = 5_000_000_000_000
+  [position + 1, position + 21].map(step => {
+    team = Assignment { worker: 0, workers: most, global_batch_size: step }
+    var reader = changed_at(position, 5, name).reader(team)
+    _ = reader.next()
+    codec.hex(reader.checkpoint())
+  })
+}
+
+test "a checkpoint after a change never changes" {
+  expect checkpoints_after_changes("") == [
+    "4d4958310121dce1781217130000048c27395001f04f1cf0",
+    "4d495831da4715f4ea55c4f70000048c273950152df15169",
+  ]
+  expect checkpoints_after_changes("code") == [
+    "4d4958310f45a212e1962ff40000048c273950018d12c93d",
+    "4d495831d358791adb850a500000048c273950157457ad7f",
+  ]
 }
