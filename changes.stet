@@ -54,7 +54,6 @@ pub fn Mixture.with_changes(sources: [Source], seed: Int, changes: [Change]) -> 
   var mixture = Mixture.new(sources, seed)
   for number, change in changes {
     invariant mixture.plan == plan[..number + 1] and mixture.seed == seed
-    invariant are_allowed(plan, seed, number)
 
     mixture.apply(change) catch reason { fail ChangeError { change: number, reason } }
   }
@@ -68,7 +67,6 @@ fn Mixture.apply(edit self, change: Change) fails ChangeReason {
 
   proof phase_is_from_list(self, @plan.size - 1, 0)
   proof end_is_in_stage(@timeline.last(), @stage(@plan.size - 1))
-  prove @plan[..@plan.size] == @plan
   if not @can_change_at(change.position) { fail :wrong_position }
   check_kept(@sources, change.sources)
   phase = @phase_for(change) catch error { fail :bad_sources(error) }
@@ -76,8 +74,6 @@ fn Mixture.apply(edit self, change: Change) fails ChangeReason {
   earlier = @fingerprints[@fingerprints.size - 1]
   fingerprint = earlier.after(change, @seed)
   proof next_fingerprint(@plan, @seed, change, earlier, fingerprint)
-  prove every at in 0..@plan.size { (@plan + [change])[..at + 1] == @plan[..at + 1] }
-  prove (@plan + [change])[..@plan.size + 1] == @plan + [change]
   @fingerprints.push(fingerprint)
   @timeline.add(phase)
   @decks.append(decks_for(change.sources[@sources.size..]))

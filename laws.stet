@@ -85,7 +85,6 @@ pub proof fn the_past_is_what_came_before(mixture: Mixture, position: Int, at: I
   spec latest = mixture.latest(position)
   phase_is_from_list(mixture, at, 0)
   phase_is_from_list(mixture, latest, 0)
-  if at <= latest { timeline.phases_rise(mixture.timeline, at, latest, 0) }
 }
 
 // Names don't change the stream's length, which decides the workers' shares, or any forecast.
@@ -257,8 +256,6 @@ pub proof fn checkpoints_never_change(mixture: Mixture, saved: [u8], position: I
     mixture.is_checkpoint(saved, position)
       == version_1.is_checkpoint(saved, first, mixture.seed, position)
   }
-
-  fingerprint_is_of_past(mixture, position)
 }
 
 // A checkpoint that was made with no names, as all of the first version's were, is accepted by any
@@ -283,8 +280,6 @@ pub proof fn a_changed_job_can_take_up_names(
   require are_same_but_for_names(before.past(position), now.past(position)), before.seed == now.seed
   claim now.accepts(saved, position)
 
-  fingerprint_is_of_past(before, position)
-  fingerprint_is_of_past(now, position)
   unnamed_plans_hash_alike(before.past(position), now.past(position), now.seed)
 }
 
@@ -300,10 +295,7 @@ pub proof fn a_checkpoint_outlives_its_mixture(
   claim if position <= first.size() { position <= again.size() }
   claim again.is_checkpoint(saved, position) == first.is_checkpoint(saved, position)
 
-  pasts_agree(first, again, position)
   size_is_shared(first, again, position)
-  fingerprint_is_of_past(first, position)
-  fingerprint_is_of_past(again, position)
 }
 
 // Every bit of the seed, and of the past's positions, numbers and names, is hashed. Say that `b`

@@ -261,7 +261,6 @@ pub fn Mixture.counts_at(self, position: Int) -> List<Int> {
   claim result.size == @sources.size
   claim every source, count in result { @timeline.is_count(source, position, count) }
 
-  proof phase_is_from_list(self, @plan.size - 1, 0)
   @timeline.counts_at(position)
 }
 
@@ -276,7 +275,6 @@ pub fn Mixture.runs_out_at(self, source: Int) -> Int {
   claim result >= 0
   claim result == if turns == 0 { 0 } else { @timeline.position_of(source, turns - 1) + 1 }
 
-  proof phase_is_from_list(self, @plan.size - 1, 0)
   @timeline.end_of(source)
 }
 

@@ -112,7 +112,6 @@ pub fn Schedule.counts_at(self, position: Int) -> List<Int> {
   var counts = @paces.map(pace => pace.turns)
   waiting = cursor.waiting.unordered()
   for at, turn in waiting {
-    invariant counts.size == @paces.size
     invariant every j in 0..@paces.size {
       counts[j]
         == if waiting[..at].count(turn => turn.source == j) > 0 {

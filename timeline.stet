@@ -111,7 +111,6 @@ pub fn Timeline.counts_at(self, position: Int) -> List<Int> {
   claim every source, count in result { @is_count(source, position, count) }
 
   at = @phase_at(position)
-  proof phase_stops(self, at, 0)
   proof phases_rise(self, at, @phases.size - 1, 0)
   var counts = @phases[at].counts_at(position)
   counts.grow_to(@last().schedule.paces.size, 0)
@@ -132,7 +131,6 @@ pub fn Timeline.cursor_near(self, position: Int) -> Cursor {
   claim result.phase == @phase_at(position)
 
   at = @phase_at(position)
-  proof phase_stops(self, at, 0)
   Cursor { phase: at, place: @phases[at].schedule.cursor_near(position - @phases[at].start) }
 }
 
@@ -143,7 +141,6 @@ pub fn Timeline.bring_near(self, edit cursor: Cursor, position: Int) {
   claim @has_cursor(cursor) and @is_near(cursor, position)
 
   phase = @phases[cursor.phase]
-  proof phase_stops(self, cursor.phase, 0)
   if phase.start <= position <= @stop_of(cursor.phase) {
     phase.schedule.bring_near(edit cursor.place, position - phase.start)
   } else {
@@ -163,12 +160,8 @@ pub fn Timeline.deal(self, edit cursor: Cursor, start: Int, end: Int) -> List<Tu
 
   var turns = @deal_in_phase(edit cursor, start, end)
   while turns.size < end - start {
-    invariant turns.size <= end - start
+    // A phase has stopped, and the one that has this position gives at least one more turn.
     invariant @has_cursor(cursor) and @place_of(cursor) == start + turns.size
-    invariant every i, turn in turns {
-      @has(turn.source, turn.number) and @position_of(turn.source, turn.number) == start + i
-    }
-
     decreases end - start - turns.size
 
     position = start + turns.size
@@ -189,7 +182,6 @@ fn Timeline.deal_in_phase(self, edit cursor: Cursor, start: Int, end: Int) -> Li
     @has(turn.source, turn.number) and @position_of(turn.source, turn.number) == start + i
   }
 
-  proof phase_stops(self, cursor.phase, 0)
   phase = @phases[cursor.phase]
   stop = min(end, @stop_of(cursor.phase))
   var turns = phase.schedule.deal(edit cursor.place, start - phase.start, stop - phase.start)

@@ -61,7 +61,6 @@ proof fn turn_is_allowed(mixture: Mixture, source: Int, number: Int) {
   claim number < sources[source].turns()
   claim mixture.sources[source].size == sources[source].size > 0
 
-  timeline.turn_is_in_stream(mixture.timeline, source, number)
   phase_is_from_list(mixture, mixture.timeline.phase_of(source, number), source)
 }
 
@@ -125,7 +124,6 @@ proof fn next_stage(mixture: Mixture, change: Change) {
 
   spec earlier = mixture.stage(mixture.plan.size - 1)
   phase_is_from_list(mixture, mixture.plan.size - 1, 0)
-  prove (mixture.plan + [change])[..mixture.plan.size] == mixture.plan[..mixture.plan.size]
   prove stage.dealt == earlier.counts_at(change.position)
   prove every i in 0..last.schedule.paces.size {
     stage.had(i) == last.count(i, change.position)
@@ -148,7 +146,6 @@ proof fn limits_fit(mixture: Mixture, change: Change) {
   spec stage = version_1_changes.stage(mixture.plan + [change], mixture.seed)
   claim every i, source in change.sources { source.turns() <= stage.end() } by {
     timeline.count_is_at_most_position(mixture.timeline, i, change.position)
-    prove stage.left(i) <= stage.end() - stage.start
   }
 
   next_stage(mixture, change)
@@ -169,8 +166,6 @@ proof fn next_fingerprint(
     linked(version_1.settings(change.sources, seed), change.position, earlier.unnamed)
   )
   claim next.is_of(plan + [change], seed)
-
-  prove (plan + [change])[..plan.size] == plan
 }
 
 proof fn size_is_from_list(mixture: Mixture) {
@@ -178,7 +173,6 @@ proof fn size_is_from_list(mixture: Mixture) {
   claim last.schedule.size == range_list(0, mixture.sources.size)
     .sum(source => max(mixture.sources[source].turns() - last.dealt_by(source), 0))
 
-  phase_is_from_list(mixture, mixture.plan.size - 1, 0)
   prove every source in 0..mixture.sources.size {
     last.schedule.paces[source].turns
       == max(mixture.sources[source].turns() - last.dealt_by(source), 0)
@@ -198,7 +192,6 @@ proof fn latest_is_phase(mixture: Mixture, position: Int) {
   if position > 0 {
     spec at = mixture.timeline.phase_at(position - 1)
     phase_is_from_list(mixture, at, 0)
-    timeline.phases_rise(mixture.timeline, min(at, latest), max(at, latest), 0)
   }
 }
 
@@ -225,9 +218,6 @@ proof fn stages_ignore_names(a: [Change], b: [Change], seed: Int) {
 
   spec last = a.size - 1
   if last > 0 { stages_ignore_names(a[..last], b[..last], seed) }
-  prove have_same_numbers(a[last].sources, b[last].sources)
-  prove version_1_changes.stage(a, seed).weights == version_1_changes.stage(b, seed).weights
-  prove version_1_changes.stage(a, seed).limits == version_1_changes.stage(b, seed).limits
 }
 
 // Whether two mixtures have the same seed, and the same plan up to this index, but for its names.
@@ -245,8 +235,6 @@ proof fn phase_is_shared(a: Mixture, b: Mixture, at: Int) {
   claim a.timeline.phases[at].end() == b.timeline.phases[at].end()
 
   stages_ignore_names(a.plan[..at + 1], b.plan[..at + 1], a.seed)
-  phase_is_from_list(a, at, 0)
-  phase_is_from_list(b, at, 0)
   end_is_in_stage(a.timeline.phases[at], a.stage(at))
   end_is_in_stage(b.timeline.phases[at], a.stage(at))
 }
@@ -276,13 +264,10 @@ proof fn turn_is_shared(a: Mixture, b: Mixture, last: Int, source: Int, number: 
   position_is_in_stage(ours, a.stage(at), source, own)
   position_is_in_stage(theirs, a.stage(at), source, own)
   schedule.turn_is_in_stream(theirs.schedule, source, own)
-  if at < last { phase_is_from_list(a, at + 1, 0) }
-  if at + 1 < b.plan.size { phase_is_from_list(b, at + 1, 0) }
   prove position < b.timeline.stop_of(at)
   timeline.phase_deals(b.timeline, at, source, own)
   phase_is_from_list(a, at, source)
   phase_is_from_list(b, at, source)
-  prove have_same_numbers(a.plan[at].sources, b.plan[at].sources)
 }
 
 proof fn draw_is_shared(a: Mixture, b: Mixture, last: Int, draw: Draw) {
@@ -321,10 +306,7 @@ proof fn size_is_shared(a: Mixture, b: Mixture, position: Int) {
 
   spec at = a.latest(position)
   phase_is_shared(a, b, at)
-  if at + 1 < a.plan.size { phase_is_from_list(a, at + 1, 0) }
-  if at + 1 < b.plan.size { phase_is_from_list(b, at + 1, 0) }
   timeline.phase_stops(a.timeline, at, 0)
-  timeline.phases_rise(b.timeline, at, b.plan.size - 1, 0)
 }
 
 proof fn fingerprint_is_of_past(mixture: Mixture, position: Int) {
@@ -337,7 +319,6 @@ proof fn fingerprint_is_of_past(mixture: Mixture, position: Int) {
     not has_negative(change.sources) and change.sources.size <= Int.max_value()
   }
 
-  phase_is_from_list(mixture, 0, 0)
   prove fingerprint.is_of(past, mixture.seed)
 }
 
@@ -405,8 +386,6 @@ proof fn links_say_everything(
     Int.min_value() <= b_position <= Int.max_value()
   require linked(a, a_position, a_earlier) == linked(b, b_position, b_earlier)
   claim a == b and a_position == b_position and a_earlier == b_earlier
-
-  words_differ(a_position, b_position)
 }
 
 proof fn hashes_say_everything(
@@ -451,6 +430,7 @@ proof fn hashes_say_everything(
       spec earlier = version_1.hash(version_1_changes.settings(a[..a.size - 1], a_seed, true))
       a_change_shows(theirs.sources, b_seed, with_names, a_own, ours.position, earlier)
     } else if b.size > 1 {
+      // Either plan may be the one that has a change.
       spec earlier = version_1.hash(version_1_changes.settings(b[..b.size - 1], b_seed, with_names))
       a_change_shows(ours.sources, a_seed, true, b_own, theirs.position, earlier)
     }

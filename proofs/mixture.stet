@@ -31,15 +31,12 @@ proof fn position_is_version_1(mixture: Mixture, source: Int, turn: Int, at: Int
 
   spec own = mixture.timeline.phase_of(source, turn)
   spec phase = mixture.timeline.phases[at]
-  timeline.turn_is_in_stream(mixture.timeline, source, turn)
   timeline.phases_rise(mixture.timeline, own, at, source)
   phase_is_from_list(mixture, at, source)
-  prove phase.dealt_by(source) == mixture.stage(at).had(source)
   if at == own {
     position_is_in_stage(phase, mixture.stage(at), source, turn - phase.dealt_by(source))
   } else {
     position_is_version_1(mixture, source, turn, at - 1)
-    prove mixture.plan[..at + 1][..at] == mixture.plan[..at]
   }
 }
 

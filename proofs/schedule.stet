@@ -183,15 +183,7 @@ proof fn totals_rise(schedule: Schedule, early: Cut, late: Cut) {
   require early.time < late.time or (early.time == late.time and early.source <= late.source)
   claim schedule.total(early) <= schedule.total(late)
 
-  prove every j in 0..schedule.paces.size {
-    schedule.taken(j, early) <= schedule.taken(j, late)
-  } by {
-    taken_never_falls(
-      schedule.paces[j],
-      if j < early.source { early.time + 1 } else { early.time },
-      if j < late.source { late.time + 1 } else { late.time },
-    )
-  }
+  prove every j in 0..schedule.paces.size { schedule.taken(j, early) <= schedule.taken(j, late) }
 }
 
 // The turns that are before a cut are those whose positions are before the cut's.
@@ -221,11 +213,7 @@ pub proof fn count_divides_turns(
   require schedule.is_count(source, position, count), schedule.has(source, number)
   claim (schedule.position_of(source, number) < position) == (number < count)
 
-  if number < count {
-    turns_are_ordered(schedule, source, count - 1, source, number)
-  } else {
-    turns_are_ordered(schedule, source, number, source, count)
-  }
+  if number >= count { turns_are_ordered(schedule, source, number, source, count) }
 }
 
 pub proof fn turns_are_ordered(schedule: Schedule, a: Int, a_number: Int, b: Int, b_number: Int) {

@@ -35,9 +35,7 @@ pub proof fn phase_stops(timeline: Timeline, at: Int, source: Int) {
     phase.schedule.is_count(source, timeline.stop_of(at) - phase.start, count)
   }
 
-  if at + 1 < timeline.phases.size {
-    prove timeline.phases[at + 1].follows(phase)
-  } else if phase.schedule.has(source, count - 1) {
+  if at + 1 == timeline.phases.size and phase.schedule.has(source, count - 1) {
     schedule.turn_is_in_stream(phase.schedule, source, count - 1)
   }
 }
@@ -56,12 +54,7 @@ pub proof fn phases_rise(timeline: Timeline, early: Int, late: Int, source: Int)
       and timeline.dealt_after(early, source) <= timeline.phases[late].dealt_by(source)
   }
 
-  if early < late {
-    phases_rise(timeline, early, late - 1, source)
-    phase_stops(timeline, late - 1, source)
-    phase_stops(timeline, late, source)
-    prove timeline.phases[late].follows(timeline.phases[late - 1])
-  }
+  if early < late { phases_rise(timeline, early, late - 1, source) }
 }
 
 // A turn that a phase's schedule has before the phase stops is a turn of the whole stream.
@@ -86,10 +79,8 @@ pub proof fn phase_deals(timeline: Timeline, at: Int, source: Int, number: Int) 
       number,
     )
     phases_rise(timeline, at, timeline.phases.size - 1, source)
-    prove timeline.has(source, turn)
     spec found = timeline.phase_of(source, turn)
     phases_rise(timeline, min(at, found), max(at, found), source)
-    prove found == at
   }
 }
 
@@ -106,7 +97,6 @@ pub proof fn turn_is_in_stream(timeline: Timeline, source: Int, number: Int) {
   claim 0 <= phase.start <= position < timeline.stop_of(at) <= timeline.size()
 
   phase_stops(timeline, at, source)
-  phases_rise(timeline, at, timeline.phases.size - 1, source)
   spec count = timeline.dealt_after(at, source) - phase.dealt_by(source)
   spec own = number - phase.dealt_by(source)
   schedule.turn_is_in_stream(phase.schedule, source, own)
@@ -129,7 +119,6 @@ pub proof fn position_tells_phase(timeline: Timeline, at: Int, source: Int, numb
 
   spec own = timeline.phase_of(source, number)
   turn_is_in_stream(timeline, source, number)
-  phase_stops(timeline, at, source)
   phases_rise(timeline, min(at, own), max(at, own), source)
 }
 
@@ -175,10 +164,8 @@ pub proof fn counts_add_up(timeline: Timeline, at: Int, source: Int, position: I
   spec total = phase.dealt_by(source) + count
   claim timeline.is_count(source, position, total)
 
-  phase_stops(timeline, at, source)
   phases_rise(timeline, at, timeline.phases.size - 1, source)
   if count > 0 { phase_deals(timeline, at, source, count - 1) }
-  prove 0 <= total <= timeline.turns(source)
   if total > 0 {
     count_divides_turns(timeline, at, source, position, count, total - 1)
   }
@@ -222,7 +209,6 @@ proof fn count_divides_turns(
       number - phase.dealt_by(source),
     )
   } else if own > at and count > 0 {
-    phase_stops(timeline, at, source)
     spec last = timeline.dealt_after(at, source) - phase.dealt_by(source)
     schedule.count_divides_turns(
       phase.schedule,
@@ -271,7 +257,6 @@ proof fn count_is_from_phase(timeline: Timeline, at: Int, source: Int, position:
 
   claim phase.schedule.is_count(source, position - phase.start, count - phase.dealt_by(source))
 
-  phase_stops(timeline, at, source)
   spec own = phase.count(source, position)
   counts_add_up(timeline, at, source, position, own - phase.dealt_by(source))
   if own != count {
@@ -288,7 +273,6 @@ pub proof fn count_at_start(timeline: Timeline, at: Int, source: Int, count: Int
 
   claim count == phase.dealt_by(source)
 
-  phase_stops(timeline, at, source)
   count_is_from_phase(timeline, at, source, phase.start, count)
   spec own = count - phase.dealt_by(source)
   if own > 0 { schedule.turn_is_in_stream(phase.schedule, source, own - 1) }
@@ -335,7 +319,6 @@ proof fn number_is_at_most_position(timeline: Timeline, source: Int, number: Int
   require timeline.has(source, number)
   claim number <= timeline.position_of(source, number)
 
-  turn_is_in_stream(timeline, source, number)
   if number > 0 {
     number_is_at_most_position(timeline, source, number - 1)
     turns_are_ordered(timeline, source, number - 1, source, number)
