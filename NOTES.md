@@ -1,7 +1,14 @@
 # Notes
 
 ## Open questions about the spec
-None.
+- **Is this enough for "frequent changes mustn't starve a small source"?** Each change starts the
+  blend afresh with new random numbers. With changes 100 draws apart, a source of weight 1 against
+  999 gets its share on average. It gets about 90% of that if they're 10 apart, and half if there's
+  one at every position. But if the weights add up to well over 2^56, the blend has little room for
+  chance (see the last rule below), and a source can be passed over at every change. With two of
+  weight 2^62 and a change at every position, the second waits until the changes stop. Smaller
+  weights in the same ratio avoid that. Mending it would take a finer clock after a change, and so
+  another order, which would have to be settled before any job saves a checkpoint after a change.
 
 ## Rules that must always hold
 1. Across any changes, no source skips a record, or repeats one before its pass is fully dealt. A
@@ -59,7 +66,8 @@ None.
   at 0 replaces them.
 - If a change has several faults, its position comes first, then the first earlier source that's
   missing or has another size or name, and then the reasons that any sources are refused for.
-- A change can't name a source that had no name. To take up names, give them in every list.
+- A change can't name a source that had no name.
+- After a change at 0, the draws are those of a mixture that starts with its sources.
 - Weights above about 2^56 leave less room for chance in the blend, and ties go to the source that's
   listed first. The team's proportions still hold. But two sources of weight 2^62 simply take turns,
   so two workers who take one draw each would each see only one of them.

@@ -1,6 +1,7 @@
 # mixture
 Interleaves shuffled datasets in chosen proportions, and divides the stream among workers. A job
-resumes exactly from a 24-byte checkpoint, even with a different number of workers.
+resumes exactly from a 24-byte checkpoint, even with a different number of workers. The blend
+can change partway through a job, without losing that checkpoint.
 
 It deals only numbers, which say what record of what source to read next. It stores no shuffled
 lists, so a source of a trillion records takes no more memory than one of ten, and resuming replays
@@ -46,14 +47,16 @@ apart, resume them all from the slowest one's checkpoint, and the others will re
 | Call | What it does |
 |-|-|
 | `Mixture.new(sources, seed)` | Makes the stream. It fails on a negative size, weight or number of passes, more than 2^63 - 1 draws, or two sources with the same name. |
-| `blend.size()`, `blend.sources` | The number of draws, and the sources that it was made from. |
+| `Mixture.with_changes(sources, seed, changes)` | The same, with a blend that changes along the way. See below. |
+| `blend.size()`, `blend.sources` | The number of draws, and the latest list of sources. |
 | `blend.draws(start, end)` | Returns any stretch of the stream. A draw has a `source`, a `record` and a `pass`, all counted from 0. |
-| `blend.runs_out_at(source)` | Returns the position just after that source's last draw. |
+| `blend.counts_at(position)` | Returns how many draws each source has given before that position, from 0 to `blend.size()`. |
+| `blend.runs_out_at(source)` | Returns the position just after that source's last draw, or 0 if it has none. |
 | `blend.forecast()` | Returns that for every source. |
 | `blend.reader(assignment)` | Makes one worker's reader, at the start of the stream. |
 | `reader.next()` | Returns the worker's next batch, or none at the end. Every worker gets the same number of batches, so a batch may be empty. |
 | `reader.checkpoint()` | Returns the checkpoint for where the reader is. Each batch also has the one for just after it, which is the one to save if you read ahead. |
-| `reader.restore(saved)` | Resumes. The number of workers and the batch size may have changed. It fails if the checkpoint is damaged, if the seed or the sources' numbers have changed, or if it was made with names and those have changed. |
+| `reader.restore(saved)` | Resumes. The number of workers and the batch size may have changed. It fails if the checkpoint is damaged, if the seed, the first sources' numbers or a change before it is different, or if it was made with names and those are. |
 | `reader.forecast()` | Returns how many more steps each source will last. |
 
 Weights are whole numbers that needn't add up to anything, so for 0.875 and 0.125, write 875 and 125.
@@ -63,6 +66,79 @@ The whole stream still has to fit in 2^63 - 1 draws, so don't use `Int.max_value
 
 demo/main.stet is a whole job that changes its number of workers. To build it, run
 `stet build demo/main.stet -o tmp/demo`.
+
+## Changing the blend
+A change gives a position, and the whole list of sources from there on. Say that the job above has
+been stopped. First find its checkpoint's position, with the mixture that it has been running:
+
+```stet
+import io
+import data/mixture { Assignment, Change, Mixture, Source }
+
+const web = Source { name: "web", size: 1000, weight: 7 }
+const books = Source { name: "books", size: 50, weight: 3, passes: 4 }
+const changes: List<Change> = []   // None so far.
+
+fn main() {
+  blend = Mixture.with_changes([web, books], 42, changes)
+  var reader = blend.reader(Assignment { worker: 0, workers: 1, global_batch_size: 1 })
+  reader.restore(io.read("job.checkpoint"))
+  Console.print("stopped at {reader.position}, after {blend.counts_at(reader.position)} draws")
+}
+```
+
+Say that it prints `stopped at 320, after [224, 96] draws`. Add a change there, and resume from the
+same checkpoint:
+
+```stet
+import io
+import data/mixture { Assignment, Change, Mixture, Source }
+
+const web = Source { name: "web", size: 1000, weight: 7 }
+const books = Source { name: "books", size: 50, weight: 3, passes: 4 }
+const code = Source { name: "code", size: 10, weight: 1, passes: 2 }
+
+// Every worker needs this same list at every restart, so the positions are written down.
+const changes: List<Change> = [
+  Change { position: 320, sources: [web, Source { ..books, weight: 0 }, code] },   // Pull "books".
+  Change { position: 800, sources: [web, Source { ..books, passes: 5 }, code] },   // Planned ahead.
+]
+
+fn main() {
+  blend = Mixture.with_changes([web, books], 42, changes)
+  var reader = blend.reader(Assignment { worker: 0, workers: 4, global_batch_size: 64 })
+  reader.restore(io.read("job.checkpoint"))
+
+  while reader.next() is some(batch) {
+    for draw in batch.draws { Console.print("source {draw.source}, record {draw.record}") }
+
+    // Wait here until every worker has finished this step. Then one of them saves.
+    io.save("job.checkpoint", batch.checkpoint)
+  }
+}
+```
+
+**Keep the first sources, and each change that the job has passed, just as they were.** A checkpoint
+depends on those and on the seed, and is refused as `other_mixture` if one has been edited, moved,
+added or left out, even one that alters nothing. Changes at or after its position are yours to edit.
+Each is a whole list, so if you pull a source now, pull it from any changes that you've planned too.
+
+- Weights and limits may change, and new sources may join at the end. Every earlier source keeps its
+  place, size and name, and goes on with its next record.
+- Weight 0 pauses a source, and a later change may bring it back.
+- A limit counts passes from the start of the job. Raising it revives a source that ran out, and a
+  source that has already reached a lowered one stops at once.
+- Proportions are counted afresh from each change, and steps run straight across it. If changes are
+  only a few draws apart, keep the sum of the weights under 2^56. NOTES.md says why.
+- Positions must rise strictly, from 0 up to the stream's length under the earlier changes. A change
+  at that end extends a finished job.
+- The length and the forecasts take in every change. The counts and the forecasts cover every source
+  in the last list.
+
+The first bad change is refused with a `ChangeError`, which has its number from 0 as `change`, and a
+`reason`. That's `wrong_position`, `missing_source(source)`, `other_size(source)`,
+`other_name(source)`, or `bad_sources(error)` with any `SourceError` that `Mixture.new` can give.
+There `too_long` means that the stream would be, if no later change came.
 
 ## Names
 **Name your sources, and list them in a fixed order.** Numbers alone can't tell equal shards apart,
@@ -74,7 +150,9 @@ none, and can be mixed with named ones. Two sources can't share a name, and
 `repeated_name(source, earlier)` says which two do. Names change no draw, share or forecast.
 
 A running job can take up names. A checkpoint made with no names at all is accepted by any mixture
-with the same seed and numbers, whose checkpoints from then on have its own names.
+with the same seed and numbers, whose checkpoints from then on have its own names. If the job has
+changes, give the names in every list. That only works while none of the lists before the checkpoint
+has a name, so name the old sources before you add a named one.
 
 A swap still goes unnoticed:
 - among sources that have the same numbers and no names
@@ -82,42 +160,48 @@ A swap still goes unnoticed:
 - where the data behind a name is replaced.
 
 ## What's proved
-These hold for all sources, seeds and teams. The claims are in mixture.stet, laws.stet,
-checkpoint.stet and schedule.stet, and the numbers are those of the rules in NOTES.md.
-- A source that has any weight deals each of its records once in each pass, for exactly its number
-  of passes. No record comes again until the whole pass has been dealt. (1)
+These hold for all sources, seeds, changes and teams. The claims are in mixture.stet, changes.stet,
+laws.stet and checkpoint.stet, and the numbers are those of the rules in NOTES.md.
+- Across any changes, a source deals each of its records once in each pass, and skips none. No
+  record comes again until the whole pass has been dealt. (1)
+- A source is never dealt while it's paused or has reached its limit. If it has any weight in the
+  last list, it deals all of that list's passes. (1)
+- A change alters no draw before its position. (11)
 - A mixture has one order. However it's cut into batches, each position has the same draw. (2)
 - Each draw of a step goes to exactly one worker, and each step starts where the last one ended. The
   shares differ by at most one draw, and the last worker has one of the larger ones. (2)
-- At every point, any two sources that haven't run out have been dealt in the ratio of their weights,
-  give or take one record each. That's still so after others run out. It's true of the team's whole
-  stream, and not of one worker's part. (3)
+- At every point, any two sources that haven't run out have been dealt in the ratio of their
+  weights, give or take one record each, counting from the latest change. That's still so after
+  others run out. It's true of the team's whole stream, and not of one worker's part. (3)
 - A checkpoint takes any reader to the position where it was made, even if the mixture was made
-  again from the same sources and seed. (4)
+  again from the same sources, seed and earlier changes, with any others at or after it. (4)
 - A checkpoint with a changed byte or the wrong length is refused, and a refusal leaves the reader
   where it was. (5)
-- A checkpoint holds a hash of every bit of the seed and of the sources' numbers and names. A mixture
-  with another seed or other numbers refuses it. If it was made with any names, so does one with a
-  different name, or lack of one, at any place. The only exception is where two different inputs
-  have the same 64-bit hash. (5, 8)
+- A checkpoint holds a hash of every bit of the seed, the first sources and the changes before it. A
+  mixture with another seed, or other numbers or positions in those, refuses it. If it was made with
+  any names, so does one with a different name, or lack of one, at any place in those lists. So a
+  mixture that accepts it has every earlier draw in the same place. The only exception is where two
+  different inputs have the same 64-bit hash. (5, 8)
 - Names change no draw or forecast, and nor do they change the stream's length, which decides the
   workers' shares. (9)
-- A checkpoint made with no names takes a reader with the same seed and numbers to its position,
-  whatever that reader's names are. (10)
-- Sources that share a name are refused. That's only given as the reason if their numbers are fine,
-  and it gives the first source that repeats a name, and the one that it repeats.
-- Both forecasts are exact. (6)
+- A checkpoint made with no names takes a reader with the same seed, numbers and earlier changes to
+  its position, whatever that reader's names are. (10)
+- Sources that share a name are refused. `Mixture.new` only gives that as the reason if their
+  numbers are fine, and it gives the first source that repeats a name, and the one that it repeats.
+- A list of changes is refused just if one of them breaks the rules above, and the refusal gives the
+  first that does. Its reason and its source are only tested.
+- The length, the counts and both forecasts are exact. (6)
 - The order and a checkpoint's bytes are exactly those that version_1.stet defines, from just the
-  sources and the seed. If there are names, version_1_names.stet defines the bytes. Those files call
-  none of the package's code, so a change to the code that moves even one draw of one mixture fails
-  the proof. (7, 10)
-- A source's own order doesn't depend on the weights or on the other sources.
+  sources and the seed. If there are names, version_1_names.stet defines the bytes, and after a
+  change, version_1_changes.stet defines both. Those files call none of the package's code, so an
+  edit to the code that moves even one draw of one mixture fails the proof. (7, 10)
+- A source's own order doesn't depend on the weights, the changes or the other sources.
 - No two passes of a source are shuffled by the same key, and the key for a pass differs with the
   source and with the seed. Two keys can still give one order, as they must for a tiny source.
 - A jump to any position works through at most three earlier draws for each source.
 - Every call that makes or reads a mixture ends, and nothing overflows or panics, short of running
-  out of memory. The exception is a range for `draws` or a source for `runs_out_at` that doesn't
-  exist, which is checked on every call and panics.
+  out of memory. The exception is a range for `draws`, a position for `counts_at` or a source for
+  `runs_out_at` that doesn't exist, which is checked on every call and panics.
 
 The proofs trust the compiler, and the claims of Stet's own libraries. They stop at the package's
 edge, so saving a checkpoint safely, and only once the whole team has finished a step, is up to you.
@@ -127,6 +211,7 @@ edge, so saving a checkpoint safely, and only once the whole team has finished a
   and the code take from Stet. tests/pinned.tests has the first version's draws for every size below
   300, for sizes, seeds and weights around each power of 2 and of 10, for late passes and for 70,000
   sources. It also has saved checkpoints, and tests/names.tests has some for version_1_names.stet.
+  For version_1_changes.stet, tests/pinned.tests has draws and checkpoints after changes.
 - That different mixtures get different hashes. The tests flip each bit of a seed, a size, a weight
   and a number of passes, and try every way to give a few similar names to three sources. A match by
   chance is very unlikely, but one is easy to make on purpose.
@@ -134,9 +219,12 @@ edge, so saving a checkpoint safely, and only once the whole team has finished a
   in one checkpoint. Neither the CRC nor the hash stops a deliberate forgery.
 - That the shuffles and the blend look random, and that different keys give different shuffles. They
   aren't cryptographic.
+- That frequent changes don't starve a small source. That rests on chance, since each change starts
+  the blend afresh with new random numbers.
 - Which reason a refusal gives, beyond what's said above, and its wording.
-- That finding where to jump or a repeated name is quick, and that many sources, names or workers
-  don't slow a reader's steps. The tests only show that these are done within their time limit.
+- That finding where to jump or a repeated name is quick, and that many sources, names, changes
+  or workers don't slow a reader's steps. The tests only show that these are done within their time
+  limit.
 
 ## Speed
 These are bench/main.stet's times on one core, for sources of up to a trillion records, none of
@@ -149,8 +237,11 @@ which has run out.
 | 1,000 | 0.21 ms | 0.40 ms | 25 ms |
 | 10,000 | 0.25 ms | 2.8 ms | 2.9 s |
 
-Each call of `draws` is a jump. A reader only jumps when it's made, after a restore, or when the
-rest of its team takes more draws in a step than there are sources.
+Each call of `draws` or `counts_at` is a jump. A reader only jumps when it's made, after a restore,
+at a change, or when the rest of its team takes more draws in a step than there are sources.
+
+Making a mixture takes time and memory for each source in each change, however far apart they are.
+100 changes to 3 sources take 0.3 ms, and 1,000 changes to 1,000 sources take 0.4 s.
 
 Both forecasts are worked out afresh on each call, in a time that grows with the square of the
 number of sources. So with thousands of sources, call `blend.forecast()` once, and compare its

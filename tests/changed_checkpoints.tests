@@ -62,6 +62,21 @@ test "a finished job resumes into its extension" {
   expect_resume(blend_with([extension()]), checkpoint_at(1200, blend_with([])), 1200)
 }
 
+test "a stopped job finds its position, adds a change there and resumes, as in README.md" {
+  saved = checkpoint_at(320, blend_with([]))
+  var reader = reader_at(0, blend_with([]))
+  reader.restore(saved)
+  expect blend_with([]).counts_at(reader.position) == [224, 96]
+
+  blend = blend_with([
+    change_at(reader.position, [web, Source { ..books, weight: 0 }, code]),
+    change_at(800, [web, Source { ..books, passes: 5 }, code]),
+  ])
+
+  expect_resume(blend, saved, 320)
+  expect blend.counts_at(800) == [684, 96, 20] and blend.size() == 1270
+}
+
 fn saved_at_200() -> List<u8> { checkpoint_at(200, blend_with([equal_weights_at(100)])) }
 
 test "a checkpoint is accepted whatever changes come at or after it" {
