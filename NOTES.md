@@ -1,29 +1,34 @@
 # Notes
 
 ## Open questions about the spec
-- **Is this enough for "frequent changes mustn't starve a small source"?** Each change starts the
-  blend afresh with new random numbers. With changes 100 draws apart, a source of weight 1 against
-  999 gets its share on average. It gets about 90% of that if they're 10 apart, and half if there's
-  one at every position. But if the weights add up to well over 2^56, the blend has little room for
-  chance (see the last rule below), and a source can be passed over at every change. With two of
-  weight 2^62 and a change at every position, the second waits until the changes stop. Smaller
-  weights in the same ratio avoid that. Mending it would take a finer clock after a change, and so
-  another order, which would have to be settled before any job saves a checkpoint after a change.
+- **What should a new seed do to a pass that's under way?** The ticket's cases only give one between
+  passes. Shuffling the whole pass again would repeat some records and skip others, against rule 1,
+  and waiting for the next pass would bring the same records next. So the new seed shuffles just the
+  records that the pass has left. The price is one more shuffle for each draw in the rest of that
+  pass, for each new seed. Rule 7 fixes this order once a job has saved a checkpoint in it.
 
 ## Rules that must always hold
-1. Across any changes, no source skips a record, or repeats one before its pass is fully dealt. A
-   source goes on until it reaches its limit, which counts passes from the start of the job, or
-   until a change pauses it or lowers that limit to what it has already dealt.
+1. Across any changes and new seeds, no source skips a record, or repeats one before its pass is
+   fully dealt. A source goes on until it reaches its limit, which counts passes from the start of
+   the job, or until a change pauses it or lowers that limit to what it has already dealt.
 2. The combined order is the same for any number of workers. No record goes to two workers, and
    none is left out.
 3. Sources that still have records are dealt in proportion to their weights, at every point in the
    stream, counting from the latest change. So when one runs out, its share passes proportionally to
-   the rest, and nothing catches up in a burst. Frequent changes don't starve a small source.
+   the rest, and nothing catches up in a burst. Frequent changes don't starve a small source,
+   within these limits, which the owner has accepted:
+   - Each change starts the blend afresh with new random numbers. With changes 100 draws apart, a
+     source of weight 1 against 999 gets its share on average. It gets about 90% of that if they're
+     10 apart, and half if there's one at every position.
+   - If the weights add up to well over 2^56, the blend has little room for chance (see the last
+     rule below), and a source can be passed over at every change. With two of weight 2^62 and a
+     change at every position, the second waits until the changes stop. Smaller weights in the same
+     ratio avoid that.
 4. A job that resumes from a checkpoint goes on with exactly the next record, whatever changes it
    has at or after that position.
 5. A checkpoint is accepted only if everything dealt before it is the same. It's refused if it's
    damaged, or came from another seed, from first sources with other numbers, or from other changes
-   before its position.
+   before its position. A new seed is part of its change.
 6. A source runs out exactly where the forecast says, and the length and the counts are exact.
 7. The same sources, seed and changes give the same order and checkpoints on every machine and in
    every later version, since saved checkpoints depend on it. The files whose names begin with
@@ -34,7 +39,10 @@
 10. Every checkpoint saved before sources had names still resumes with exactly the next record. A
     mixture with no names writes those same bytes, and any mixture with the same seed and numbers
     accepts them, named or not, unless it has a change before their position.
-11. A change never alters a draw before its position.
+11. A change never alters a draw before its position, even if it gives a new seed.
+12. From a new seed's position on, it interleaves the sources, and shuffles every record that's yet
+    to be dealt. It stays in force until a change gives another. Giving the seed in force is the
+    same as giving none, for the draws and for the checkpoints.
 
 ## Other rules
 - Two sources can't share a name, even if one deals nothing. That's only the reason for a refusal if
@@ -54,8 +62,12 @@
   checkpoint means that every worker has finished the step.
 - Every source has a finite limit on passes. A large one costs nothing, but the whole stream has to
   fit in 2^63 - 1 draws, so `passes: Int.max_value()` is usually refused as too long.
-- A source's own order depends on the seed, its size and its place in the list, and not on any
-  weight or change, or on the other sources.
+- A source's own order depends on the seeds, its size and its place in the list, and on how many
+  draws it had given at each new seed. Weights, changes and other sources have no other say in it.
+- A new seed shuffles what a paused or stopped source has left of its pass too, in case it comes
+  back.
+- Going back to an earlier seed is a new seed like any other. It shuffles the rest of a pass again,
+  and only later passes have the order that they'd have had with that seed all along.
 - The last step is as short as it has to be. Nothing is dropped or padded.
 - Where a step doesn't divide evenly, the shares differ by one draw, and the last worker has one of
   the larger ones. The same workers get those at every full step, so if a step has fewer draws than
@@ -67,7 +79,7 @@
 - If a change has several faults, its position comes first, then the first earlier source that's
   missing or has another size or name, and then the reasons that any sources are refused for.
 - A change can't name a source that had no name.
-- After a change at 0, the draws are those of a mixture that starts with its sources.
+- After a change at 0, the draws are those of a mixture that starts with its sources and its seed.
 - Weights above about 2^56 leave less room for chance in the blend, and ties go to the source that's
   listed first. The team's proportions still hold. But two sources of weight 2^62 simply take turns,
   so two workers who take one draw each would each see only one of them.
