@@ -13,7 +13,8 @@ Error is Shown {
     match self {
       :damaged => "the checkpoint is damaged, or isn't a checkpoint"
       :other_version => "the checkpoint is from another version of the mixture package"
-      :other_mixture => "the checkpoint was made with other sources or another seed"
+      :other_mixture =>
+        "the checkpoint was made with other sources or another seed, or different earlier changes"
     }
   }
 }

@@ -418,4 +418,5 @@ test "a refusal says what's wrong" {
   expect "{CheckpointError.damaged}".contains("damaged")
   expect "{CheckpointError.other_version}".contains("another version")
   expect "{CheckpointError.other_mixture}".contains("other sources or another seed")
+  expect "{CheckpointError.other_mixture}".contains("earlier changes")
 }
