@@ -3,7 +3,10 @@ part of mixture
 
 // The whole list of sources from this position on. Every earlier source keeps its place, size and
 // name, and new ones join at the end. A limit on passes counts from the start of the job.
-pub data Change { position: Int, sources: List<Source> }
+//
+// A new `seed` interleaves the sources from here on, and shuffles the records that are yet to be
+// dealt. With none, or with the one that's in force, that one stays.
+pub data Change { position: Int, sources: List<Source>, seed: Int? = none }
 
 // The first change that's refused, counting from 0, and why.
 pub data ChangeError { change: Int, reason: ChangeReason }
@@ -69,12 +72,14 @@ fn Mixture.apply(edit self, change: Change) fails ChangeReason {
   proof end_is_in_stage(@timeline.last(), @stage(@plan.size - 1))
   if not @can_change_at(change.position) { fail :wrong_position }
   check_kept(@sources, change.sources)
-  phase = @phase_for(change) catch error { fail :bad_sources(error) }
+  seeding = @seeding_after(change)
+  phase = @phase_for(change, seeding.seed) catch error { fail :bad_sources(error) }
 
   earlier = @fingerprints[@fingerprints.size - 1]
-  fingerprint = earlier.after(change, @seed)
+  fingerprint = earlier.after(change, seeding.seed)
   proof next_fingerprint(@plan, @seed, change, earlier, fingerprint)
   @fingerprints.push(fingerprint)
+  @seedings.push(seeding)
   @timeline.add(phase)
   @decks.append(decks_for(change.sources[@sources.size..]))
   @sources = change.sources
@@ -96,7 +101,7 @@ fn check_kept(earlier: [Source], sources: [Source]) fails ChangeReason {
   }
 }
 
-fn Mixture.phase_for(self, change: Change) -> Phase fails SourceError {
+fn Mixture.phase_for(self, change: Change, seed: Int) -> Phase fails SourceError {
   proved require @timeline.last().start <= change.position <= @size()
   proved require keeps(@sources, change.sources)
 
@@ -110,7 +115,7 @@ fn Mixture.phase_for(self, change: Change) -> Phase fails SourceError {
   proof phase_is_from_list(self, @plan.size - 1, 0)
   proof next_stage(self, change)
   proof limits_fit(self, change)
-  limits = paces_for(change.sources, @seed, change.position)
+  limits = paces_for(change.sources, seed, change.position)
   phase = @timeline.next_phase(change.position, limits) else fail :too_long
   check_names(change.sources)
   phase

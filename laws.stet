@@ -368,7 +368,11 @@ pub proof fn each_pass_has_its_own_key(mixture: Mixture, source: Int, early: Int
   require 0 <= source < mixture.sources.size, 0 <= early < late < mixture.sources[source].passes
   claim mixture.key_for(source, early) != mixture.key_for(source, late)
 
-  chance.indexes_differ(version_1.bits(mixture.shuffle_key, source), early, late)
+  chance.indexes_differ(
+    version_1.bits(version_1.bits(u64.wrap(mixture.seed), 1), source),
+    early,
+    late,
+  )
 }
 
 // Nor do two sources have the same key for a pass.
@@ -376,10 +380,10 @@ pub proof fn each_source_has_its_own_key(mixture: Mixture, a: Int, b: Int, pass:
   require 0 <= a < b < mixture.sources.size, 0 <= pass < mixture.sources[a].passes
   claim mixture.key_for(a, pass) != mixture.key_for(b, pass)
 
-  chance.indexes_differ(mixture.shuffle_key, a, b)
+  chance.indexes_differ(version_1.bits(u64.wrap(mixture.seed), 1), a, b)
   chance.keys_differ(
-    version_1.bits(mixture.shuffle_key, a),
-    version_1.bits(mixture.shuffle_key, b),
+    version_1.bits(version_1.bits(u64.wrap(mixture.seed), 1), a),
+    version_1.bits(version_1.bits(u64.wrap(mixture.seed), 1), b),
     pass,
   )
 }
@@ -390,10 +394,14 @@ pub proof fn each_seed_has_its_own_keys(a: Mixture, b: Mixture, source: Int, pas
   claim a.key_for(source, pass) != b.key_for(source, pass)
 
   chance.keys_differ(u64.wrap(a.seed), u64.wrap(b.seed), 1)
-  chance.keys_differ(a.shuffle_key, b.shuffle_key, source)
   chance.keys_differ(
-    version_1.bits(a.shuffle_key, source),
-    version_1.bits(b.shuffle_key, source),
+    version_1.bits(u64.wrap(a.seed), 1),
+    version_1.bits(u64.wrap(b.seed), 1),
+    source,
+  )
+  chance.keys_differ(
+    version_1.bits(version_1.bits(u64.wrap(a.seed), 1), source),
+    version_1.bits(version_1.bits(u64.wrap(b.seed), 1), source),
     pass,
   )
 }

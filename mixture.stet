@@ -18,7 +18,7 @@ import ./version_1
 import ./version_1_changes { Stage }
 import ./version_1_names
 
-part changes, laws, proofs/changes, proofs/mixture
+part changes, seeds, laws, proofs/changes, proofs/mixture
 
 // A collection of `size` records, each of which is dealt `passes` times. Its share of the stream is
 // its weight divided by the weights of all the sources that haven't run out. A source with a 0 in
@@ -53,20 +53,19 @@ SourceError is Shown {
   }
 }
 
-// `sources` is the last change's list, if there are any changes.
+// `sources` is the last change's list, if there are any changes. `seed` is the job's first.
 pub type Mixture {
   pub readonly sources: List<Source>,
   seed: Int,
   plan: ProofOnly<List<Change>>,  // The first sources, as a change at 0, and then the changes.
   timeline: Timeline,
   decks: List<Deck>,
-  shuffle_key: u64,
-  fingerprints: List<Fingerprint>,  // There's one for each of the timeline's phases.
+  seedings: List<Seeding>,          // There's one of these for each of the timeline's phases.
+  fingerprints: List<Fingerprint>,  // And one of these.
 }
-  claim @plan.size == @timeline.phases.size == @fingerprints.size
+  claim @plan.size == @timeline.phases.size == @seedings.size == @fingerprints.size
   claim @plan.size > 0 and @sources == @plan[@plan.size - 1].sources
   claim @decks.size == @sources.size and every i, deck in @decks { deck.size == @sources[i].size }
-  claim @shuffle_key == version_1.bits(u64.wrap(@seed), 1)
   claim every change in @plan {
     keeps(change.sources, @sources) and not has_negative(change.sources)
   }
@@ -99,7 +98,7 @@ pub fn Mixture.new(sources: [Source], seed: Int) -> Mixture fails SourceError {
     plan: proof_only([Change { position: 0, sources }]),
     timeline: Timeline.new(schedule),
     decks: decks_for(sources),
-    shuffle_key: chance.bits(u64.wrap(seed), 1),
+    seedings: [Seeding.new(seed, 0)],
     fingerprints: [Fingerprint { named: xxh.xxh64(settings), unnamed }],
   }
 }
@@ -240,18 +239,8 @@ fn Mixture.draw_for(self, turn: Turn) -> Draw {
   claim result.source == turn.source and @has(result) and @turn_of(result) == turn.number
 
   proof turn_is_allowed(self, turn.source, turn.number)
-  deck = @decks[turn.source]
-  pass = turn.number / deck.size
-  place = turn.number % deck.size
-  key = @key_for(turn.source, pass)
-  proof place_is_found(deck, key, place)
-  Draw { source: turn.source, record: deck.record_at(key, place), pass }
-}
-
-fn Mixture.key_for(self, source: Int, pass: Int) -> u64 {
-  claim result == version_1.pass_key(@seed, source, pass)
-
-  chance.bits(chance.bits(@shuffle_key, source), pass)
+  pass = turn.number / @decks[turn.source].size
+  Draw { source: turn.source, record: @record_of(turn.source, turn.number), pass }
 }
 
 // Returns how many draws each source has given before this position.
@@ -447,6 +436,10 @@ pub spec fn Mixture.has_record(self, draw: Draw) -> Bool {
   0 <= draw.source < @sources.size
     and 0 <= draw.record < @sources[draw.source].size
     and draw.pass >= 0
+}
+
+spec fn Mixture.key_for(self, source: Int, pass: Int) -> u64 {
+  version_1.pass_key(@seed, source, pass)
 }
 
 // How many draws its source gives before this one.

@@ -1,33 +1,10 @@
 // Which checkpoints a mixture with changes accepts.
 import codec
-import mixture { Assignment, Change, Mixture, Reader, Source }
+import mixture { Change, Mixture, Source }
+import ./checkpoints { checkpoint_at, expect_refusal, expect_resume, reader_at }
 import ./plans { blend_with, books, change_at, code, equal_weights_at, pause_books_then_web, web }
 
-fn reader_at(position: Int, blend: Mixture) -> Reader {
-  var reader = blend.reader(Assignment { worker: 0, workers: 1, global_batch_size: 1 })
-  for _ in 0..position { _ = reader.next() }
-  reader
-}
-
-fn checkpoint_at(position: Int, blend: Mixture) -> List<u8> {
-  reader_at(position, blend).checkpoint()
-}
-
 fn from_hex(hex: Str) -> List<u8> { codec.from_hex(hex) else panic("it's hex") }
-
-fn expect_resume(blend: Mixture, saved: [u8], position: Int) {
-  var reader = reader_at(7, blend)
-  reader.restore(saved)
-  expect reader.position == position
-  expect reader.next()?.draws == blend.draws(position, position + 1)
-}
-
-fn expect_refusal(blend: Mixture, saved: [u8]) {
-  var reader = reader_at(7, blend)
-  expect reader.restore(saved) fails :other_mixture
-  expect reader.position == 7
-  expect reader.next()?.draws == blend.draws(7, 8)
-}
 
 // These were saved before there were changes.
 const named_at_100 = "4d49583193ad749a6a6d42c7000000000000006403a0ef7c"
