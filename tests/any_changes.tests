@@ -5,11 +5,13 @@ type Few = Int where 0 <= it <= 8
 type Passes = Int where 0 <= it <= 3
 type Weight = Int where it >= 0
 type Count = Int where 1 <= it <= 5
+type SeedPick = Int where 0 <= it <= 2
 data Shape { size: Few, weight: Weight, passes: Passes, is_named: Bool }
 
 // A new list of sources, for `gap` draws after the earliest place that a change could be. A source
-// that's there already keeps its size and name, and one that has no shape is left alone.
-data Edit { gap: Few, shapes: List<Shape> } where shapes.size <= 4
+// that's there already keeps its size and name, and one that has no shape is left alone. Seeds
+// are picked from just three, of which 0 is the job's own, so that they often come again.
+data Edit { gap: Few, shapes: List<Shape>, pick: SeedPick? } where shapes.size <= 4
 data Job { seed: Int, first: Edit, edits: List<Edit> } where edits.size <= 6
 
 fn Edit.applied_to(self, earlier: [Source]) -> List<Source> {
@@ -43,10 +45,22 @@ fn Job.changes(self) -> List<Change> {
     earliest = (changes.last()?.position else -1) + 1
     if earliest > so_far.size() { break }
     position = min(earliest + next.gap, so_far.size())
-    changes.push(Change { position, sources: next.applied_to(so_far.sources) })
+    seed = next.pick.map(pick => @seed ^ pick)
+    changes.push(Change { position, sources: next.applied_to(so_far.sources), seed })
   }
 
   changes
+}
+
+// Writes the seed that's in force into each change.
+fn Job.spelled_out(self, changes: [Change]) -> List<Change> {
+  var spelled = List<Change>(), seed = @seed
+  for change in changes {
+    seed = change.seed else seed
+    spelled.push(Change { ..change, seed })
+  }
+
+  spelled
 }
 
 fn everything(blend: Mixture) -> List<Draw> { blend.draws(0, blend.size()) }
@@ -84,13 +98,77 @@ test "each draw is one that the list at its position allows, in proportion since
   for number, source in sources { expect not can_deal(source, counts[number]) }
 }
 
-test "each source goes through the records that it would with no changes" (job: Job) {
-  blend = job.blend(job.changes())
+test "with no new seed, each source goes through the records that it would with no changes" (
+  job: Job,
+) {
+  blend = job.blend(without_seeds(job))
   plain = Mixture.new(blend.sources.map(s => Source { ..s, weight: 1, passes: 3 }), job.seed)
   for source in 0..blend.sources.size {
     dealt = everything(blend).filter(draw => draw.source == source)
     expect dealt == everything(plain).filter(draw => draw.source == source)[..dealt.size]
   }
+}
+
+fn without_seeds(job: Job) -> List<Change> {
+  Job { ..job, edits: job.edits.map(next => Edit { ..next, pick: none }) }.changes()
+}
+
+test "whatever the seeds, no record comes again until its pass is fully dealt" (job: Job) {
+  blend = job.blend(job.changes())
+  for number, source in blend.sources {
+    var seen = Set<Int>(), pass = 0
+    for draw in everything(blend).filter(draw => draw.source == number) {
+      expect draw.pass == pass and 0 <= draw.record < source.size and not seen.has(draw.record)
+      seen.add(draw.record)
+      if seen.size == source.size {
+        seen = Set()
+        pass += 1
+      }
+    }
+  }
+}
+
+// Puts some records in the order that a job with this seed gives a pass of that many.
+fn shuffled(records: [Int], seed: Int, source: Int, pass: Int) -> List<Int> {
+  idle = List.filled(source, Source { size: 0, weight: 0 })
+  blend = Mixture.new(idle + [Source { size: records.size, weight: 1, passes: pass + 1 }], seed)
+  blend.draws(pass * records.size, blend.size()).map(draw => records[draw.record])
+}
+
+// The plain version keeps a list of the records that a source has left in its pass.
+fn plain_records(job: Job, source: Int, size: Int) -> List<Int> {
+  changes = job.changes()
+  var records = List<Int>(), left = List<Int>(), seed = job.seed
+  for position, draw in everything(job.blend(changes)) {
+    change = changes.first_where(change => change.position == position)
+    if change is some(given) and given.seed is some(new_seed) and new_seed != seed {
+      seed = new_seed
+      if not left.is_empty() { left = shuffled(left, seed, source, records.size / size) }
+    }
+
+    if draw.source != source { continue }
+    if left.is_empty() {
+      left = shuffled(List.filled_by(size, record => record), seed, source, records.size / size)
+    }
+
+    records.push(left.remove(0))
+  }
+
+  records
+}
+
+test "a new seed shuffles what's left of each pass, and all of the later ones" (job: Job) {
+  blend = job.blend(job.changes())
+  for number, source in blend.sources {
+    expect everything(blend).filter(draw => draw.source == number).map(draw => draw.record)
+      == plain_records(job, number, source.size)
+  }
+}
+
+test "giving the seed in force alters no draw or checkpoint" (job: Job) {
+  changes = job.changes()
+  expect job.blend(job.spelled_out(changes)).reader(alone).list()
+    == job.blend(changes).reader(alone).list()
 }
 
 test "no change alters a draw before its position" (job: Job) {
@@ -159,7 +237,8 @@ test "a checkpoint is accepted just if the changes before it are the same" (
   var reader = other.blend(theirs).reader(alone)
   for batch in job.blend(ours).reader(alone) {
     position = batch.start + 1
-    (our_past, their_past) = (before(position, ours), before(position, theirs))
+    our_past = job.spelled_out(before(position, ours))
+    their_past = job.spelled_out(before(position, theirs))
     is_unnamed = (our_past.last()?.sources else job.sources()).all(source => source.name == "")
     if our_past == their_past or (is_unnamed and our_past == without_names(their_past)) {
       reader.restore(batch.checkpoint)

@@ -87,3 +87,20 @@ test "a step after a change doesn't cost more for there being many sources" {
   blend = Mixture.with_changes(sources, 1, [Change { position: 1000, sources }])
   expect_many_steps(blend, Assignment { worker: each(0, 3), workers: 4, global_batch_size: 4 })
 }
+
+// Gives a new seed every `gap` draws.
+fn reseeded(sources: [Source], changes: Int, gap: Int) -> Mixture {
+  plan = List.filled_by(changes, n => Change { position: (n + 1) * gap, sources, seed: n })
+  Mixture.with_changes(sources, 42, plan)
+}
+
+test "nothing is replayed to read a pass that has had many new seeds" {
+  billion = 1_000_000_000
+  blend = reseeded(weighted([5, 3, 2]), 100, billion)
+  expect Set.of(blend.draws(100 * billion - 512, 100 * billion + 512)).size == 1024
+}
+
+test "a worker's step doesn't cost more for the seeds of earlier passes" {
+  blend = reseeded([Source { size: 700, weight: 1, passes: 200_000 }], 100_000, 1000)
+  expect_many_steps(blend, Assignment { worker: 0, workers: 1, global_batch_size: 4 })
+}

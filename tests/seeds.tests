@@ -121,3 +121,46 @@ test "a new seed partway through a pass brings other records next, and loses non
   // By chance, about 7 of the next 70 from "web" are the same, and 14 of the next 30 from "books".
   expect Set.of(after.draws(320, 420)).intersection(Set.of(before.draws(320, 420))).size < 35
 }
+
+test "a job of seven huge sources gets none of the records that would have come next" {
+  sources = List.filled_by(7, n => Source { size: (n + 1) * trillion, weight: n + 1 })
+  streams = [42, 7, 8].map(seed => {
+    blend = Mixture.with_changes(sources, 42, [Change { position: 5000, sources, seed }])
+    blend.draws(5000, 5000 + 10_240)
+  })
+
+  expect Set.of(streams.join([])).size == 3 * 10_240
+  expect Set.of(streams.map(draws => draws.map(draw => draw.source))).size == 3
+}
+
+test "each order of the records that a pass has left is as likely as another" {
+  sources = [Source { size: 1000, weight: 1 }]
+  var times = Map<List<Draw>, Int>()
+  for seed in 0..2400 {
+    times.increment(
+      Mixture.with_changes(sources, -1, [Change { position: 996, sources, seed }]).draws(996, 1000)
+    )
+  }
+
+  expect times.size == 24 and times.values().all(count => 60 <= count <= 140)
+}
+
+test "a source that's paused at a new seed comes back to the rest of its pass, in a new order" {
+  pause = Change { position: 50, sources: [web, Source { ..books, weight: 0 }] }
+  seed: Int? = 7
+  passes = [none, seed].map(given => {
+    blend = blend_with([pause, Change { ..pause, position: 60, seed: given }, seed_at(70, none)])
+    everything(blend).filter(draw => draw.source == 1 and draw.pass == 0)
+  })
+
+  expect passes[0][..15] == passes[1][..15] and passes[0][15..20] != passes[1][15..20]
+  expect Set.of(passes[0]) == Set.of(passes[1])
+}
+
+test "two seeds that take turns at every position lose no record, and don't go in step" {
+  sources = [Source { size: 300, weight: 1 }]
+  changes = List.filled_by(300, position => Change { position, sources, seed: position % 2 })
+  records = everything(Mixture.with_changes(sources, 42, changes)).map(draw => draw.record)
+  expect records.sorted() == List.filled_by(300, record => record)
+  expect Set.of(List.filled_by(299, at => records[at + 1] - records[at])).size > 180
+}
