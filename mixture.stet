@@ -231,16 +231,20 @@ fn Mixture.deal(self, edit cursor: Cursor, start: Int, end: Int) -> List<Draw> {
   claim result.size == end - start
   claim every i, draw in result { @has(draw) and @position_of(draw) == start + i }
 
-  @timeline.deal(edit cursor, start, end).map(turn => @draw_for(turn))
+  turns = @timeline.deal(edit cursor, start, end)
+  if @seedings[@seedings.size - 1].since == 0 {
+    return turns.map(turn => @draw_for(@first_seed_slot(turn)))
+  }
+
+  // In a loop of their own, the compiler runs several draws' shuffles side by side. Calling
+  // `slot_of` in that same loop takes 30% longer.
+  slots = turns.map(turn => @slot_of(turn))
+  slots.map(slot => @draw_for(slot))
 }
 
-fn Mixture.draw_for(self, turn: Turn) -> Draw {
-  proved require @timeline.has(turn.source, turn.number)
-  claim result.source == turn.source and @has(result) and @turn_of(result) == turn.number
-
-  proof turn_is_allowed(self, turn.source, turn.number)
-  pass = turn.number / @decks[turn.source].size
-  Draw { source: turn.source, record: @record_of(turn.source, turn.number), pass }
+fn Mixture.draw_for(self, slot: Slot) -> Draw {
+  record = @decks[slot.source].record_at(slot.key, slot.place)
+  Draw { source: slot.source, record, pass: slot.pass }
 }
 
 // Returns how many draws each source has given before this position.

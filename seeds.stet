@@ -1,4 +1,4 @@
-// Which seed is in force, and which record it gives each of a source's turns.
+// Which seed is in force, and where it puts each of a source's turns in the shuffle.
 part of mixture
 
 // The seed that's in force in a phase. `since` is the number of the phase where it took over.
@@ -20,32 +20,31 @@ fn Mixture.seeding_after(self, change: Change) -> Seeding {
   if seed == latest.seed { latest } else { Seeding.new(seed, @seedings.size) }
 }
 
-// Returns the seeding that deals this turn. Only a turn from before the latest needs a search.
-fn Mixture.seeding_of(self, source: Int, turn: Int) -> Seeding {
-  latest = @seedings[@seedings.size - 1]
-  if @dealt_before(latest, source) <= turn { return latest }
-  @seedings[@timeline.phase_of(source, turn)]
+// A turn, as a place in the shuffle that began its pass.
+type Slot { source: Int, pass: Int, key: u64, place: Int }
+
+// Does what `slot_of` does, but faster, for a mixture that has no new seed.
+fn Mixture.first_seed_slot(self, turn: Turn) -> Slot {
+  size = @decks[turn.source].size
+  pass = turn.number / size
+  key = @seedings[0].key_for(turn.source, pass)
+  Slot { source: turn.source, pass, key, place: turn.number % size }
 }
 
-// Returns how many turns a source had had when this seed took over.
-fn Mixture.dealt_before(self, seeding: Seeding, source: Int) -> Int {
-  @timeline.phases[seeding.since].dealt_by(source)
-}
-
-// Returns the record that a source deals at this turn.
-//
 // A seed that takes over partway through a pass can't shuffle the whole deck, since some records
 // would come again and others never would. It shuffles the places that the earlier order had yet to
 // reach. So this works back, a seed at a time, to the one that began the pass.
-fn Mixture.record_of(self, source: Int, turn: Int) -> Int {
-  deck = @decks[source]
-  pass = turn / deck.size
-  var place = turn % deck.size, seeding = @seeding_of(source, turn)
+fn Mixture.slot_of(self, turn: Turn) -> Slot {
+  source = turn.source
+  size = @decks[source].size
+  pass = turn.number / size
+  var place = turn.number % size, at = @timeline.phase_of(source, turn.number)
   loop {
+    seeding = @seedings[at]
     key = seeding.key_for(source, pass)
-    dealt = @dealt_before(seeding, source) - pass * deck.size
-    if dealt <= 0 { return deck.record_at(key, place) }
-    place = dealt + Deck.new(deck.size - dealt).record_at(key, place - dealt)
-    seeding = @seedings[seeding.since - 1]
+    dealt = @timeline.phases[seeding.since].dealt_by(source) - pass * size
+    if dealt <= 0 { return Slot { source, pass, key, place } }
+    place = dealt + Deck.new(size - dealt).record_at(key, place - dealt)
+    at = seeding.since - 1
   }
 }
