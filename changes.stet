@@ -103,9 +103,9 @@ fn check_kept(earlier: [Source], sources: [Source]) fails ChangeReason {
 
 fn Mixture.phase_for(self, change: Change, seed: Int) -> Phase fails SourceError {
   proved require @timeline.last().start <= change.position <= @size()
-  proved require keeps(@sources, change.sources)
+  proved require keeps(@sources, change.sources), seed == seed_of(@plan + [change], @seed)
 
-  spec stage = version_1_changes.stage(@plan + [change], @seed)
+  spec stage = version_1_seeds.stage(@plan + [change], @seed)
   claim fails
     == (has_negative(change.sources)
       or stage.end() > Int.max_value()
@@ -162,11 +162,11 @@ spec fn is_allowed(plan: [Change], seed: Int, change: Change) -> Bool {
   require plan.size > 0
 
   last = plan[plan.size - 1]
-  0 <= change.position <= version_1_changes.stage(plan, seed).end()
+  0 <= change.position <= version_1_seeds.stage(plan, seed).end()
     and (plan.size == 1 or change.position > last.position)
     and keeps(last.sources, change.sources)
     and not has_negative(change.sources)
-    and version_1_changes.stage(plan + [change], seed).end() <= Int.max_value()
+    and version_1_seeds.stage(plan + [change], seed).end() <= Int.max_value()
     and have_own_names(change.sources)
 }
 
@@ -177,11 +177,18 @@ spec fn keeps(earlier: [Source], sources: [Source]) -> Bool {
   }
 }
 
-// Whether two plans differ in nothing but their names.
-pub spec fn are_same_but_for_names(a: [Change], b: [Change]) -> Bool {
+// Whether two plans differ in nothing but their names, and in whether they give a seed that's in
+// force already. Both begin with this seed.
+pub spec fn are_same_but_for_names(a: [Change], b: [Change], seed: Int) -> Bool {
   a.size == b.size and every at in 0..a.size {
-    a[at].position == b[at].position and have_same_numbers(a[at].sources, b[at].sources)
+    a[at].position == b[at].position
+      and have_same_numbers(a[at].sources, b[at].sources)
+      and seed_of(a[..at + 1], seed) == seed_of(b[..at + 1], seed)
   }
+}
+
+pub spec fn have_same_lists(a: [Change], b: [Change]) -> Bool {
+  a.size == b.size and every at in 0..a.size { a[at].sources == b[at].sources }
 }
 
 pub spec fn have_no_names(plan: [Change]) -> Bool {

@@ -16,10 +16,26 @@ pub proof fn there_is_one_order(mixture: Mixture, a: Draw, b: Draw) {
   )
 }
 
-// The draw at each position is the one that version_1_changes.stet defines. With no changes, it's
-// the one that version_1.stet defines.
+// The draw at each position is the one that version_1_seeds.stet defines.
 pub proof fn the_order_never_changes(mixture: Mixture, draw: Draw) {
   require mixture.has(draw)
+
+  spec pass = mixture.pass(draw.source, draw.pass)
+  spec turn = mixture.turn_of(draw)
+  claim mixture.position_of(draw)
+    == version_1_seeds.position_of(mixture.plan, mixture.seed, draw.source, turn)
+  claim draw.pass == turn / pass.size
+  claim draw.record == version_1_seeds.record_at(mixture.plan, mixture.seed, pass, turn % pass.size)
+
+  position_is_version_1(mixture, draw.source, turn, mixture.plan.size - 1)
+  prove mixture.plan[..mixture.plan.size] == mixture.plan
+  prove turn % pass.size == place_of(mixture.plan, mixture.seed, pass, draw.record)
+}
+
+// With no new seed, it's the one that version_1_changes.stet defines. With no changes, it's the one
+// that version_1.stet defines.
+pub proof fn one_seed_keeps_its_order(mixture: Mixture, draw: Draw) {
+  require mixture.has(draw), has_one_seed(mixture.plan, mixture.seed)
 
   spec size = mixture.sources[draw.source].size
   spec turn = mixture.turn_of(draw)
@@ -30,28 +46,45 @@ pub proof fn the_order_never_changes(mixture: Mixture, draw: Draw) {
       == version_1.position_of(mixture.sources, mixture.seed, draw.source, turn)
   }
 
-  claim draw.pass == turn / size
   claim draw.record == version_1.record_of(size, mixture.seed, draw.source, turn)
 
-  position_is_version_1(mixture, draw.source, turn, mixture.plan.size - 1)
-  prove mixture.plan[..mixture.plan.size] == mixture.plan
+  the_order_never_changes(mixture, draw)
+  one_seed_keeps_positions(mixture.plan, mixture.seed, draw.source, turn)
   phase_is_from_list(mixture, 0, 0)
   if mixture.plan.size == 1 {
     first_stage_is_version_1(mixture.plan, mixture.seed, draw.source, turn)
   }
 
-  spec place = turn - draw.pass * size
-  shuffle.order_is_version_1(
-    mixture.decks[draw.source],
-    mixture.key_for(draw.source, draw.pass),
-    place,
-  )
+  pass_has_one_seed(mixture, 0, draw)
 }
 
-// A mixture that's made again from the same numbers, seed and changes has each draw in the same
+// If no later change gives another seed, a pass that a source begins at or after a change is in the
+// order that a job made with that change's seed would give it.
+pub proof fn a_new_seed_takes_over(mixture: Mixture, at: Int, draw: Draw) {
+  require mixture.has(draw), 0 <= at < mixture.plan.size
+  require has_one_seed(mixture.plan[at..], mixture.seed_at(at))
+  require 0 <= mixture.plan[at].position <= mixture.size()
+
+  spec size = mixture.sources[draw.source].size
+  spec count = mixture.counts_at(mixture.plan[at].position)[draw.source]
+  claim if count <= draw.pass * size {
+    draw.record
+      == version_1.record_of(size, mixture.seed_at(at), draw.source, mixture.turn_of(draw))
+  }
+
+  phase_is_from_list(mixture, at, draw.source)
+  if draw.source < mixture.plan[at].sources.size {
+    timeline.count_at_start(mixture.timeline, at, draw.source, count)
+  }
+
+  if count <= draw.pass * size { pass_has_one_seed(mixture, at, draw) }
+}
+
+// A mixture that's made again from the same numbers, seeds and changes has each draw in the same
 // place, whatever its names are.
 pub proof fn it_can_be_made_again(first: Mixture, again: Mixture, draw: Draw) {
-  require are_same_but_for_names(first.plan, again.plan), first.seed == again.seed, first.has(draw)
+  require are_same_but_for_names(first.plan, again.plan, first.seed)
+  require first.seed == again.seed, first.has(draw)
   claim again.has(draw) and again.position_of(draw) == first.position_of(draw)
 
   draw_is_shared(first, again, first.plan.size - 1, draw)
@@ -59,7 +92,7 @@ pub proof fn it_can_be_made_again(first: Mixture, again: Mixture, draw: Draw) {
 
 // Changes at or after a position alter no draw before it, and nor do they end the stream before it.
 pub proof fn a_change_alters_no_earlier_draw(a: Mixture, b: Mixture, position: Int, draw: Draw) {
-  require are_same_but_for_names(a.past(position), b.past(position)), a.seed == b.seed
+  require are_same_but_for_names(a.past(position), b.past(position), a.seed), a.seed == b.seed
   claim if a.has(draw) and a.position_of(draw) < position {
     b.has(draw) and b.position_of(draw) == a.position_of(draw)
   }
@@ -89,7 +122,7 @@ pub proof fn the_past_is_what_came_before(mixture: Mixture, position: Int, at: I
 
 // Names don't change the stream's length, which decides the workers' shares, or any forecast.
 pub proof fn names_change_no_forecast(a: Mixture, b: Mixture) {
-  require are_same_but_for_names(a.plan, b.plan), a.seed == b.seed
+  require are_same_but_for_names(a.plan, b.plan, a.seed), a.seed == b.seed
   claim a.size() == b.size()
   claim every source in 0..a.sources.size { a.runs_out_at(source) == b.runs_out_at(source) } by {
     ends_are_shared(a, b, source)
@@ -98,17 +131,24 @@ pub proof fn names_change_no_forecast(a: Mixture, b: Mixture) {
   phase_is_shared(a, b, a.plan.size - 1)
 }
 
-// No weight, limit on passes, change or other source alters the order of a source's own records.
+// With no new seed, no weight, limit on passes, change or other source alters the order of a
+// source's own records.
 pub proof fn a_source_has_its_own_order(a: Mixture, b: Mixture, draw: Draw) {
   require a.has_record(draw), b.has_record(draw)
   require a.seed == b.seed, a.sources[draw.source].size == b.sources[draw.source].size
+  require has_one_seed(a.plan, a.seed), has_one_seed(b.plan, b.seed)
   claim a.turn_of(draw) == b.turn_of(draw)
 
-  spec key = a.key_for(draw.source, draw.pass)
-  spec place = place_of(a.decks[draw.source], key, draw.record)
-  shuffle.order_is_version_1(a.decks[draw.source], key, place)
-  shuffle.order_is_version_1(b.decks[draw.source], key, place)
-  place_is_found(b.decks[draw.source], key, place)
+  spec pass = a.pass(draw.source, draw.pass)
+  pass_has_one_seed(a, 0, draw)
+  pass_has_one_seed(b, 0, draw)
+  shuffled_places_stay_apart(
+    0,
+    pass.size,
+    version_1.pass_key(a.seed, draw.source, draw.pass),
+    place_of(a.plan, a.seed, pass, draw.record),
+    place_of(b.plan, b.seed, pass, draw.record),
+  )
 }
 
 // Every record of every pass that the last list calls for is somewhere in the stream.
@@ -241,12 +281,18 @@ pub proof fn forecast_is_not_late(mixture: Mixture, source: Int, draw: Draw) {
   }
 }
 
-// A checkpoint's bytes are the ones that version_1_changes.stet defines. With no change before it,
-// they're the ones that version_1_names.stet defines, and with no names either, version_1.stet's.
+// A checkpoint's bytes are the ones that version_1_seeds.stet defines. With no new seed before it,
+// they're version_1_changes.stet's. With no change before it, they're version_1_names.stet's, and
+// with no names either, version_1.stet's.
 pub proof fn checkpoints_never_change(mixture: Mixture, saved: [u8], position: Int) {
   spec first = mixture.plan[0].sources
   claim mixture.is_checkpoint(saved, position)
-    == version_1_changes.is_checkpoint(saved, mixture.plan, mixture.seed, position)
+    == version_1_seeds.is_checkpoint(saved, mixture.plan, mixture.seed, position)
+  claim if has_one_seed(mixture.past(position), mixture.seed) {
+    mixture.is_checkpoint(saved, position)
+      == version_1_changes.is_checkpoint(saved, mixture.plan, mixture.seed, position)
+  }
+
   claim if mixture.past(position).size == 1 {
     mixture.is_checkpoint(saved, position)
       == version_1_names.is_checkpoint(saved, first, mixture.seed, position)
@@ -255,6 +301,11 @@ pub proof fn checkpoints_never_change(mixture: Mixture, saved: [u8], position: I
   claim if mixture.past(position).size == 1 and version_1_names.are_unnamed(first) {
     mixture.is_checkpoint(saved, position)
       == version_1.is_checkpoint(saved, first, mixture.seed, position)
+  }
+
+  fingerprint_is_of_past(mixture, position)
+  if has_one_seed(mixture.past(position), mixture.seed) {
+    one_seed_is_version_1(mixture.past(position), mixture.seed)
   }
 }
 
@@ -277,30 +328,36 @@ pub proof fn a_changed_job_can_take_up_names(
   position: Int,
 ) {
   require before.is_checkpoint(saved, position), have_no_names(before.past(position))
-  require are_same_but_for_names(before.past(position), now.past(position)), before.seed == now.seed
+  require are_same_but_for_names(before.past(position), now.past(position), now.seed)
+  require before.seed == now.seed
   claim now.accepts(saved, position)
 
   unnamed_plans_hash_alike(before.past(position), now.past(position), now.seed)
 }
 
 // A mixture that's made again with the same seed and past has the first one's checkpoint, whatever
-// changes come later.
+// changes come later, and whether or not its own give a seed that's in force already.
 pub proof fn a_checkpoint_outlives_its_mixture(
   first: Mixture,
   again: Mixture,
   saved: [u8],
   position: Int,
 ) {
-  require first.past(position) == again.past(position), first.seed == again.seed
+  require are_same_but_for_names(first.past(position), again.past(position), first.seed)
+  require have_same_lists(first.past(position), again.past(position)), first.seed == again.seed
   claim if position <= first.size() { position <= again.size() }
   claim again.is_checkpoint(saved, position) == first.is_checkpoint(saved, position)
 
+  pasts_agree(first, again, position)
   size_is_shared(first, again, position)
+  fingerprint_is_of_past(first, position)
+  fingerprint_is_of_past(again, position)
+  same_plans_hash_alike(first.past(position), again.past(position), first.seed)
 }
 
-// Every bit of the seed, and of the past's positions, numbers and names, is hashed. Say that `b`
-// accepts a checkpoint of `a`'s, though they differ in more than `b` having taken up names where
-// `a` had none at all. Then the hash has given one answer for two different inputs.
+// Every bit of the seed, and of the past's positions, numbers, seeds and names, is hashed. Say that
+// `b` accepts a checkpoint of `a`'s, though they differ in more than `b` having taken up names
+// where `a` had none at all. Then the hash has given one answer for two different inputs.
 pub proof fn only_a_collision_fools_a_reader(
   a: Mixture,
   b: Mixture,
@@ -312,8 +369,8 @@ pub proof fn only_a_collision_fools_a_reader(
   spec theirs = b.past(b_position)
 
   require a.seed != b.seed
-    or not are_same_but_for_names(ours, theirs)
-    or (ours != theirs and not have_no_names(ours))
+    or not are_same_but_for_names(ours, theirs, a.seed)
+    or (not have_same_lists(ours, theirs) and not have_no_names(ours))
   require a.is_checkpoint(saved, a_position), b.accepts(saved, b_position)
 
   claim collide(ours, a.seed, theirs, b.seed, b.is_checkpoint(saved, b_position))
@@ -346,7 +403,8 @@ pub proof fn an_accepted_checkpoint_has_the_same_past(
     b.has(draw) and b.position_of(draw) == a.position_of(draw)
   }
 
-  if a.seed != b.seed or not are_same_but_for_names(a.past(a_position), b.past(b_position)) {
+  if a.seed != b.seed
+      or not are_same_but_for_names(a.past(a_position), b.past(b_position), a.seed) {
     only_a_collision_fools_a_reader(a, b, saved, a_position, b_position)
   }
 
@@ -357,51 +415,38 @@ pub proof fn an_accepted_checkpoint_has_the_same_past(
 // as many changes are taken off the end of each.
 pub spec fn collide(a: [Change], a_seed: Int, b: [Change], b_seed: Int, b_has_names: Bool) -> Bool {
   if a.size == 0 or b.size == 0 { return false }
-  a_input = version_1_changes.settings(a, a_seed, true)
-  b_input = version_1_changes.settings(b, b_seed, b_has_names)
+  a_input = version_1_seeds.settings(a, a_seed, true)
+  b_input = version_1_seeds.settings(b, b_seed, b_has_names)
   (a_input != b_input and xxh.xxh64_spec(a_input, 0) == xxh.xxh64_spec(b_input, 0))
     or collide(a[..a.size - 1], a_seed, b[..b.size - 1], b_seed, b_has_names)
 }
 
-// No two passes of a source are shuffled by the same key, however many there are.
-pub proof fn each_pass_has_its_own_key(mixture: Mixture, source: Int, early: Int, late: Int) {
-  require 0 <= source < mixture.sources.size, 0 <= early < late < mixture.sources[source].passes
-  claim mixture.key_for(source, early) != mixture.key_for(source, late)
+// No seed shuffles two passes of a source by the same key, however many there are.
+pub proof fn each_pass_has_its_own_key(seed: Int, source: Int, early: Int, late: Int) {
+  require 0 <= early < late <= Int.max_value()
+  claim version_1.pass_key(seed, source, early) != version_1.pass_key(seed, source, late)
 
-  chance.indexes_differ(
-    version_1.bits(version_1.bits(u64.wrap(mixture.seed), 1), source),
-    early,
-    late,
-  )
+  chance.indexes_differ(version_1.bits(version_1.bits(u64.wrap(seed), 1), source), early, late)
 }
 
-// Nor do two sources have the same key for a pass.
-pub proof fn each_source_has_its_own_key(mixture: Mixture, a: Int, b: Int, pass: Int) {
-  require 0 <= a < b < mixture.sources.size, 0 <= pass < mixture.sources[a].passes
-  claim mixture.key_for(a, pass) != mixture.key_for(b, pass)
+// Nor does it give two sources the same key for a pass.
+pub proof fn each_source_has_its_own_key(seed: Int, a: Int, b: Int, pass: Int) {
+  require 0 <= a < b <= Int.max_value()
+  claim version_1.pass_key(seed, a, pass) != version_1.pass_key(seed, b, pass)
 
-  chance.indexes_differ(version_1.bits(u64.wrap(mixture.seed), 1), a, b)
-  chance.keys_differ(
-    version_1.bits(version_1.bits(u64.wrap(mixture.seed), 1), a),
-    version_1.bits(version_1.bits(u64.wrap(mixture.seed), 1), b),
-    pass,
-  )
+  spec key = version_1.bits(u64.wrap(seed), 1)
+  chance.indexes_differ(key, a, b)
+  chance.keys_differ(version_1.bits(key, a), version_1.bits(key, b), pass)
 }
 
 // Any change of seed changes the key of every pass.
-pub proof fn each_seed_has_its_own_keys(a: Mixture, b: Mixture, source: Int, pass: Int) {
-  require a.seed != b.seed, 0 <= source < a.sources.size, 0 <= pass < a.sources[source].passes
-  claim a.key_for(source, pass) != b.key_for(source, pass)
+pub proof fn each_seed_has_its_own_keys(a: Int, b: Int, source: Int, pass: Int) {
+  require Int.min_value() <= a < b <= Int.max_value()
+  claim version_1.pass_key(a, source, pass) != version_1.pass_key(b, source, pass)
 
-  chance.keys_differ(u64.wrap(a.seed), u64.wrap(b.seed), 1)
-  chance.keys_differ(
-    version_1.bits(u64.wrap(a.seed), 1),
-    version_1.bits(u64.wrap(b.seed), 1),
-    source,
-  )
-  chance.keys_differ(
-    version_1.bits(version_1.bits(u64.wrap(a.seed), 1), source),
-    version_1.bits(version_1.bits(u64.wrap(b.seed), 1), source),
-    pass,
-  )
+  spec a_key = version_1.bits(u64.wrap(a), 1)
+  spec b_key = version_1.bits(u64.wrap(b), 1)
+  chance.keys_differ(u64.wrap(a), u64.wrap(b), 1)
+  chance.keys_differ(a_key, b_key, source)
+  chance.keys_differ(version_1.bits(a_key, source), version_1.bits(b_key, source), pass)
 }

@@ -17,8 +17,9 @@ import ./timeline { Cursor, Phase, Timeline }
 import ./version_1
 import ./version_1_changes { Stage }
 import ./version_1_names
+import ./version_1_seeds { Pass, record_at, seed_of, shuffled_from }
 
-part changes, seeds, laws, proofs/changes, proofs/mixture
+part changes, seeds, laws, proofs/changes, proofs/mixture, proofs/seeds
 
 // A collection of `size` records, each of which is dealt `passes` times. Its share of the stream is
 // its weight divided by the weights of all the sources that haven't run out. A source with a 0 in
@@ -70,8 +71,9 @@ pub type Mixture {
     keeps(change.sources, @sources) and not has_negative(change.sources)
   }
   claim every at in 0..@plan.size {
-    is_stage(@timeline.phases[at], version_1_changes.stage(@plan[..at + 1], @seed))
+    is_stage(@timeline.phases[at], version_1_seeds.stage(@plan[..at + 1], @seed))
   }
+  claim every at in 0..@plan.size { @seedings[at].is_of(@plan[..at + 1], @seed) }
   claim every at in 0..@plan.size { @fingerprints[at].is_of(@plan[..at + 1], @seed) }
 
 // A hash of all that a phase and those before it depend on, and what that would be with no names.
@@ -243,6 +245,17 @@ fn Mixture.deal(self, edit cursor: Cursor, start: Int, end: Int) -> List<Draw> {
 }
 
 fn Mixture.draw_for(self, slot: Slot) -> Draw {
+  proved require @has_slot(slot)
+  claim result.source == slot.source and @has(result) and @turn_of(result) == slot.turn
+
+  prove @plan[..@plan.size] == @plan
+  proof shuffle.order_is_version_1(@decks[slot.source], slot.key, slot.place)
+  proof place_is_found(
+    @plan,
+    @seed,
+    @pass(slot.source, slot.pass),
+    slot.turn % @decks[slot.source].size,
+  )
   record = @decks[slot.source].record_at(slot.key, slot.place)
   Draw { source: slot.source, record, pass: slot.pass }
 }
@@ -442,10 +455,6 @@ pub spec fn Mixture.has_record(self, draw: Draw) -> Bool {
     and draw.pass >= 0
 }
 
-spec fn Mixture.key_for(self, source: Int, pass: Int) -> u64 {
-  version_1.pass_key(@seed, source, pass)
-}
-
 // How many draws its source gives before this one.
 pub spec fn Mixture.turn_of(self, draw: Draw) -> Int {
   require @has_record(draw)
@@ -453,8 +462,8 @@ pub spec fn Mixture.turn_of(self, draw: Draw) -> Int {
     <= result
     < (draw.pass + 1) * @sources[draw.source].size
 
-  deck = @decks[draw.source]
-  draw.pass * deck.size + place_of(deck, @key_for(draw.source, draw.pass), draw.record)
+  pass = @pass(draw.source, draw.pass)
+  draw.pass * pass.size + place_of(@plan, @seed, pass, draw.record)
 }
 
 // Where a draw is in the stream. No worker, batch or checkpoint has any say in it.

@@ -1,6 +1,6 @@
 part of mixture
 
-// Whether a phase is the one that version_1_changes.stet calls for.
+// Whether a phase is the one that version_1_seeds.stet calls for.
 spec fn is_stage(phase: Phase, stage: Stage) -> Bool {
   opaque
 
@@ -18,8 +18,8 @@ spec fn Fingerprint.is_of(self, plan: [Change], seed: Int) -> Bool {
   opaque
 
   plan.size > 0
-    and @named == version_1.hash(version_1_changes.settings(plan, seed, true))
-    and @unnamed == version_1.hash(version_1_changes.settings(plan, seed, false))
+    and @named == version_1.hash(version_1_seeds.settings(plan, seed, true))
+    and @unnamed == version_1.hash(version_1_seeds.settings(plan, seed, false))
 }
 
 spec fn linked(settings: [u8], position: Int, earlier: u64) -> [u8] {
@@ -29,7 +29,7 @@ spec fn linked(settings: [u8], position: Int, earlier: u64) -> [u8] {
 spec fn Mixture.stage(self, at: Int) -> Stage {
   require 0 <= at < @plan.size
 
-  version_1_changes.stage(@plan[..at + 1], @seed)
+  version_1_seeds.stage(@plan[..at + 1], @seed)
 }
 
 // What a phase has from its own list of sources.
@@ -113,9 +113,10 @@ proof fn count_is_in_stage(
 // The stage that a change begins takes each source on from where the last phase has got to.
 proof fn next_stage(mixture: Mixture, change: Change) {
   spec last = mixture.timeline.last()
-  spec stage = version_1_changes.stage(mixture.plan + [change], mixture.seed)
+  spec stage = version_1_seeds.stage(mixture.plan + [change], mixture.seed)
   claim stage.start == change.position and stage.limits.size == change.sources.size
-  claim stage.key == version_1.bits(u64.wrap(mixture.seed), -change.position)
+  claim stage.key
+    == version_1.bits(u64.wrap(seed_of(mixture.plan + [change], mixture.seed)), -change.position)
   claim every i, source in change.sources {
     stage.weight(i) == source.weight
       and stage.had(i) == last.count(i, change.position)
@@ -143,7 +144,7 @@ proof fn next_stage(mixture: Mixture, change: Change) {
 proof fn limits_fit(mixture: Mixture, change: Change) {
   require mixture.timeline.last().start <= change.position <= mixture.size()
 
-  spec stage = version_1_changes.stage(mixture.plan + [change], mixture.seed)
+  spec stage = version_1_seeds.stage(mixture.plan + [change], mixture.seed)
   claim every i, source in change.sources { source.turns() <= stage.end() } by {
     timeline.count_is_at_most_position(mixture.timeline, i, change.position)
   }
@@ -158,13 +159,16 @@ proof fn next_fingerprint(
   earlier: Fingerprint,
   next: Fingerprint,
 ) {
+  spec in_force = seed_of(plan + [change], seed)
+
   require earlier.is_of(plan, seed)
   require next.named == version_1.hash(
-    linked(version_1_names.settings(change.sources, seed), change.position, earlier.named)
+    linked(version_1_names.settings(change.sources, in_force), change.position, earlier.named)
   )
   require next.unnamed == version_1.hash(
-    linked(version_1.settings(change.sources, seed), change.position, earlier.unnamed)
+    linked(version_1.settings(change.sources, in_force), change.position, earlier.unnamed)
   )
+
   claim next.is_of(plan + [change], seed)
 }
 
@@ -212,11 +216,28 @@ proof fn list_of_turn(mixture: Mixture, source: Int, number: Int) {
   )
 }
 
-proof fn stages_ignore_names(a: [Change], b: [Change], seed: Int) {
-  require a.size > 0, are_same_but_for_names(a, b)
-  claim version_1_changes.stage(a, seed) == version_1_changes.stage(b, seed)
+proof fn earlier_plans_agree(a: [Change], b: [Change], seed: Int) {
+  require a.size > 0, a.size == b.size
 
   spec last = a.size - 1
+  claim are_same_but_for_names(a, b, seed)
+    == (are_same_but_for_names(a[..last], b[..last], seed)
+      and a[last].position == b[last].position
+      and have_same_numbers(a[last].sources, b[last].sources)
+      and seed_of(a, seed) == seed_of(b, seed))
+
+  prove a[..last + 1] == a and b[..last + 1] == b
+  prove every at in 0..last {
+    a[..last][..at + 1] == a[..at + 1] and b[..last][..at + 1] == b[..at + 1]
+  }
+}
+
+proof fn stages_ignore_names(a: [Change], b: [Change], seed: Int) {
+  require a.size > 0, are_same_but_for_names(a, b, seed)
+  claim version_1_seeds.stage(a, seed) == version_1_seeds.stage(b, seed)
+
+  spec last = a.size - 1
+  earlier_plans_agree(a, b, seed)
   if last > 0 { stages_ignore_names(a[..last], b[..last], seed) }
 }
 
@@ -225,6 +246,16 @@ spec fn agree_up_to(a: Mixture, b: Mixture, at: Int) -> Bool {
   a.seed == b.seed and 0 <= at < a.plan.size and at < b.plan.size and every i in 0..at + 1 {
     a.plan[i].position == b.plan[i].position
       and have_same_numbers(a.plan[i].sources, b.plan[i].sources)
+      and a.seed_at(i) == b.seed_at(i)
+  }
+}
+
+proof fn plans_agree(a: Mixture, b: Mixture, at: Int) {
+  require a.seed == b.seed, 0 <= at < a.plan.size, at < b.plan.size
+  claim agree_up_to(a, b, at) == are_same_but_for_names(a.plan[..at + 1], b.plan[..at + 1], a.seed)
+
+  prove every i in 0..at + 1 {
+    a.plan[..at + 1][..i + 1] == a.plan[..i + 1] and b.plan[..at + 1][..i + 1] == b.plan[..i + 1]
   }
 }
 
@@ -234,6 +265,7 @@ proof fn phase_is_shared(a: Mixture, b: Mixture, at: Int) {
     and is_stage(b.timeline.phases[at], a.stage(at))
   claim a.timeline.phases[at].end() == b.timeline.phases[at].end()
 
+  plans_agree(a, b, at)
   stages_ignore_names(a.plan[..at + 1], b.plan[..at + 1], a.seed)
   end_is_in_stage(a.timeline.phases[at], a.stage(at))
   end_is_in_stage(b.timeline.phases[at], a.stage(at))
@@ -276,8 +308,20 @@ proof fn draw_is_shared(a: Mixture, b: Mixture, last: Int, draw: Draw) {
   require last == b.plan.size - 1 or a.position_of(draw) < b.plan[last + 1].position
   claim b.has(draw) and b.position_of(draw) == a.position_of(draw)
 
-  turn_is_shared(a, b, last, draw.source, a.turn_of(draw))
-  a_source_has_its_own_order(a, b, draw)
+  spec turn = a.turn_of(draw)
+  spec pass = a.pass(draw.source, draw.pass)
+  spec place = place_of(a.plan, a.seed, pass, draw.record)
+  turn_is_shared(a, b, last, draw.source, turn)
+  record_is_settled(a, last, pass, place)
+  timeline.turn_is_in_stream(b.timeline, draw.source, turn)
+  timeline.position_tells_phase(b.timeline, last, draw.source, turn)
+  if last + 1 < b.plan.size { phase_is_from_list(b, last + 1, 0) }
+  record_is_settled(b, last, pass, place)
+  plans_agree(a, b, last)
+  orders_ignore_names(a.plan[..last + 1], b.plan[..last + 1], a.seed, pass, place)
+  place_is_found(b.plan, b.seed, pass, place)
+  prove b.pass(draw.source, draw.pass) == pass
+  prove b.turn_of(draw) == turn
 }
 
 proof fn ends_are_shared(a: Mixture, b: Mixture, source: Int) {
@@ -296,8 +340,10 @@ proof fn ends_are_shared(a: Mixture, b: Mixture, source: Int) {
 }
 
 proof fn pasts_agree(a: Mixture, b: Mixture, position: Int) {
-  require are_same_but_for_names(a.past(position), b.past(position)), a.seed == b.seed
+  require are_same_but_for_names(a.past(position), b.past(position), a.seed), a.seed == b.seed
   claim a.latest(position) == b.latest(position) and agree_up_to(a, b, a.latest(position))
+
+  plans_agree(a, b, a.latest(position))
 }
 
 proof fn size_is_shared(a: Mixture, b: Mixture, position: Int) {
@@ -313,8 +359,8 @@ proof fn fingerprint_is_of_past(mixture: Mixture, position: Int) {
   spec past = mixture.past(position)
   spec fingerprint = mixture.fingerprints[mixture.latest(position)]
   claim past[0].position == 0
-  claim fingerprint.named == version_1.hash(version_1_changes.settings(past, mixture.seed, true))
-  claim fingerprint.unnamed == version_1.hash(version_1_changes.settings(past, mixture.seed, false))
+  claim fingerprint.named == version_1.hash(version_1_seeds.settings(past, mixture.seed, true))
+  claim fingerprint.unnamed == version_1.hash(version_1_seeds.settings(past, mixture.seed, false))
   claim every change in past {
     not has_negative(change.sources) and change.sources.size <= Int.max_value()
   }
@@ -323,12 +369,22 @@ proof fn fingerprint_is_of_past(mixture: Mixture, position: Int) {
 }
 
 proof fn unnamed_plans_hash_alike(a: [Change], b: [Change], seed: Int) {
-  require a.size > 0, have_no_names(a), are_same_but_for_names(a, b)
-  claim version_1_changes.settings(a, seed, true) == version_1_changes.settings(b, seed, false)
+  require a.size > 0, have_no_names(a), are_same_but_for_names(a, b, seed)
+  claim version_1_seeds.settings(a, seed, true) == version_1_seeds.settings(b, seed, false)
 
   spec last = a.size - 1
+  earlier_plans_agree(a, b, seed)
   if last > 0 { unnamed_plans_hash_alike(a[..last], b[..last], seed) }
-  settings_ignore_names(a[last].sources, b[last].sources, seed)
+  settings_ignore_names(a[last].sources, b[last].sources, seed_of(a, seed))
+}
+
+proof fn same_plans_hash_alike(a: [Change], b: [Change], seed: Int) {
+  require a.size > 0, have_same_lists(a, b), are_same_but_for_names(a, b, seed)
+  claim version_1_seeds.settings(a, seed, true) == version_1_seeds.settings(b, seed, true)
+
+  spec last = a.size - 1
+  earlier_plans_agree(a, b, seed)
+  if last > 0 { same_plans_hash_alike(a[..last], b[..last], seed) }
 }
 
 proof fn list_settings_say_everything(
@@ -405,36 +461,40 @@ proof fn hashes_say_everything(
     not has_negative(change.sources) and change.sources.size <= Int.max_value()
   }
 
-  spec a_input = version_1_changes.settings(a, a_seed, true)
-  spec b_input = version_1_changes.settings(b, b_seed, with_names)
+  spec a_input = version_1_seeds.settings(a, a_seed, true)
+  spec b_input = version_1_seeds.settings(b, b_seed, with_names)
 
   require version_1.hash(a_input) == version_1.hash(b_input)
 
   claim collide(a, a_seed, b, b_seed, with_names)
     or (a_seed == b_seed
-      and are_same_but_for_names(a, b)
-      and if with_names { a == b } else { have_no_names(a) })
+      and are_same_but_for_names(a, b, a_seed)
+      and if with_names { have_same_lists(a, b) } else { have_no_names(a) })
 
   if a_input == b_input {
     spec ours = a[a.size - 1]
     spec theirs = b[b.size - 1]
-    spec a_own = version_1_changes.list_settings(ours.sources, a_seed, true)
-    spec b_own = version_1_changes.list_settings(theirs.sources, b_seed, with_names)
+    spec our_seed = seed_of(a, a_seed)
+    spec their_seed = seed_of(b, b_seed)
+    spec a_own = version_1_changes.list_settings(ours.sources, our_seed, true)
+    spec b_own = version_1_changes.list_settings(theirs.sources, their_seed, with_names)
     if a.size > 1 and b.size > 1 {
-      spec a_earlier = version_1.hash(version_1_changes.settings(a[..a.size - 1], a_seed, true))
-      spec b_earlier =
-        version_1.hash(version_1_changes.settings(b[..b.size - 1], b_seed, with_names))
+      spec a_earlier = version_1.hash(version_1_seeds.settings(a[..a.size - 1], a_seed, true))
+      spec b_earlier = version_1.hash(version_1_seeds.settings(b[..b.size - 1], b_seed, with_names))
       links_say_everything(a_own, ours.position, a_earlier, b_own, theirs.position, b_earlier)
       hashes_say_everything(a[..a.size - 1], a_seed, b[..b.size - 1], b_seed, with_names)
     } else if a.size > 1 {
-      spec earlier = version_1.hash(version_1_changes.settings(a[..a.size - 1], a_seed, true))
-      a_change_shows(theirs.sources, b_seed, with_names, a_own, ours.position, earlier)
+      spec earlier = version_1.hash(version_1_seeds.settings(a[..a.size - 1], a_seed, true))
+      a_change_shows(theirs.sources, their_seed, with_names, a_own, ours.position, earlier)
     } else if b.size > 1 {
       // Either plan may be the one that has a change.
-      spec earlier = version_1.hash(version_1_changes.settings(b[..b.size - 1], b_seed, with_names))
-      a_change_shows(ours.sources, a_seed, true, b_own, theirs.position, earlier)
+      spec earlier = version_1.hash(version_1_seeds.settings(b[..b.size - 1], b_seed, with_names))
+      a_change_shows(ours.sources, our_seed, true, b_own, theirs.position, earlier)
     }
 
-    list_settings_say_everything(ours.sources, a_seed, theirs.sources, b_seed, with_names)
+    seed_fits(a, a_seed)
+    seed_fits(b, b_seed)
+    if a.size == b.size { earlier_plans_agree(a, b, a_seed) }
+    list_settings_say_everything(ours.sources, our_seed, theirs.sources, their_seed, with_names)
   }
 }

@@ -1,33 +1,11 @@
 part of mixture
 
-// Where a record is in the order that the key picks.
-spec fn place_of(deck: Deck, key: u64, record: Int) -> Int {
-  opaque
-
-  require 0 <= record < deck.size
-  claim 0 <= result < deck.size and deck.order(key)[result] == record
-
-  proof shuffle.no_record_is_missed(deck, key, record)
-
-  deck.order(key).find(record) else 0
-}
-
-proof fn place_is_found(deck: Deck, key: u64, place: Int) {
-  require 0 <= place < deck.size
-
-  spec record = deck.order(key)[place]
-  claim 0 <= record < deck.size and place_of(deck, key, record) == place
-
-  spec found = place_of(deck, key, record)
-  if found != place { shuffle.no_record_is_repeated(deck, key, found, place) }
-}
-
 proof fn position_is_version_1(mixture: Mixture, source: Int, turn: Int, at: Int) {
   require mixture.timeline.has(source, turn)
   require mixture.timeline.phase_of(source, turn) <= at < mixture.plan.size
   decreases at
   claim mixture.timeline.position_of(source, turn)
-    == version_1_changes.position_of(mixture.plan[..at + 1], mixture.seed, source, turn)
+    == version_1_seeds.position_of(mixture.plan[..at + 1], mixture.seed, source, turn)
 
   spec own = mixture.timeline.phase_of(source, turn)
   spec phase = mixture.timeline.phases[at]
