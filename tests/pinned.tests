@@ -100,7 +100,7 @@ test "a checkpoint for many sources never changes" {
     == "4d495831a582403a6ad6b0720000000000000000fc351ec5"
 }
 
-// The rest is what the first version that had changes dealt and saved.
+// Next is what the first version that had changes dealt and saved.
 
 // One change pauses a source and adds another, and the next brings it back and lowers a limit.
 fn changed_at(position: Int, weight: Int, name: Text) -> Mixture {
@@ -126,15 +126,16 @@ test "the order after a change never changes, wherever it is and whatever the we
   expect digest(landmarks().map(weight => around_changes(1000, weight))) == 0x18f6_f05e
 }
 
+fn checkpoint_after(step: Int, blend: Mixture) -> Text {
+  var reader = blend.reader(Assignment { worker: 0, workers: most, global_batch_size: step })
+  _ = reader.next()
+  codec.hex(reader.checkpoint())
+}
+
 // Lists the checkpoints for just after each of those changes.
 fn checkpoints_after_changes(name: Text) -> List<Text> {
   position = 5_000_000_000_000
-  [position + 1, position + 21].map(step => {
-    team = Assignment { worker: 0, workers: most, global_batch_size: step }
-    var reader = changed_at(position, 5, name).reader(team)
-    _ = reader.next()
-    codec.hex(reader.checkpoint())
-  })
+  [1, 21].map(gap => checkpoint_after(position + gap, changed_at(position, 5, name)))
 }
 
 test "a checkpoint after a change never changes" {
@@ -145,5 +146,47 @@ test "a checkpoint after a change never changes" {
   expect checkpoints_after_changes("code") == [
     "4d4958310f45a212e1962ff40000048c273950018d12c93d",
     "4d495831d358791adb850a500000048c273950157457ad7f",
+  ]
+}
+
+// The rest is what the first version that had new seeds dealt and saved.
+
+// The first new seed comes partway through a pass of each source, one of which is then paused. A
+// change keeps that seed, the next goes back to the job's first, and the last gives it again.
+fn reseeded_at(position: Int, size: Int, seed: Int) -> Mixture {
+  a = Source { size, weight: 5, passes: most / 2 / size }
+  b = Source { size: 1000, weight: 4, passes: 1 << 40 }
+  c = Source { name: "code", size: 7, weight: 5, passes: 9 }
+  changes = [
+    Change { position, sources: [a, Source { ..b, weight: 0 }], seed },
+    Change { position: position + 10, sources: [a, Source { ..b, weight: 0 }, c] },
+    Change { position: position + 20, sources: [a, b, c], seed: -7 },
+    Change { position: position + 30, sources: [a, b, c], seed },
+  ]
+
+  Mixture.with_changes([a, b], -7, changes)
+}
+
+fn around_seeds(position: Int, size: Int, seed: Int) -> Text {
+  blend = reseeded_at(position, size, seed)
+  "{blend.size()} {blend.forecast()}\n{listed(blend, max(position - 8, 0), position + 80)}"
+}
+
+test "the order after a new seed never changes, for any position, size or seed" {
+  places = landmarks().filter(number => number < most / 4)
+  seeds = landmarks().flat_map(seed => [seed, ~seed]) + [0, -1]
+  expect digest(([0] + places).map(position => around_seeds(position, most / 4, 7))) == 0x4581_3cd9
+  expect digest(places.map(size => around_seeds(1000, size, 7))) == 0x30f4_bdc6
+  expect digest(seeds.map(seed => around_seeds(1000, 600, seed))) == 0xc776_e93e
+}
+
+test "a checkpoint after a new seed never changes" {
+  position = 5_000_000_000_000
+  blend = reseeded_at(position, 600, 7)
+  expect [1, 11, 21, 31].map(gap => checkpoint_after(position + gap, blend)) == [
+    "4d495831f485e2875fd5f1cd0000048c2739500189eacce3",
+    "4d49583196cb35fa89c4a89a0000048c2739500b43f0766e",
+    "4d49583104e0729e1576a24d0000048c2739501531fc7c7b",
+    "4d49583185e3287ba3ec3fdd0000048c2739501f2ae0ca96",
   ]
 }
