@@ -112,7 +112,6 @@ fn Mixture.phase_for(self, change: Change, seed: Int) -> Phase fails SourceError
       or not have_own_names(change.sources))
   claim if succeeds { is_stage(result, stage) and result.follows(@timeline.last()) }
 
-  proof phase_is_from_list(self, @plan.size - 1, 0)
   proof next_stage(self, change)
   proof limits_fit(self, change)
   limits = paces_for(change.sources, seed, change.position)

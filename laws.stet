@@ -28,8 +28,6 @@ pub proof fn the_order_never_changes(mixture: Mixture, draw: Draw) {
   claim draw.record == version_1_seeds.record_at(mixture.plan, mixture.seed, pass, turn % pass.size)
 
   position_is_version_1(mixture, draw.source, turn, mixture.plan.size - 1)
-  prove mixture.plan[..mixture.plan.size] == mixture.plan
-  prove turn % pass.size == place_of(mixture.plan, mixture.seed, pass, draw.record)
 }
 
 // With no new seed, it's the one that version_1_changes.stet defines. With no changes, it's the one
@@ -100,7 +98,6 @@ pub proof fn a_change_alters_no_earlier_draw(a: Mixture, b: Mixture, position: I
   claim if position <= a.size() { position <= b.size() }
 
   spec last = a.latest(position)
-  pasts_agree(a, b, position)
   size_is_shared(a, b, position)
   if a.has(draw) and a.position_of(draw) < position {
     spec at = a.timeline.phase_of(draw.source, a.turn_of(draw))
@@ -227,7 +224,6 @@ pub proof fn weights_are_kept(mixture: Mixture, draw: Draw, other: Int) {
   spec at = mixture.timeline.phase_of(draw.source, turn)
   spec phase = mixture.timeline.phases[at]
   list_of_turn(mixture, draw.source, turn)
-  timeline.turn_is_in_stream(mixture.timeline, draw.source, turn)
   phase_is_from_list(mixture, at, draw.source)
   phase_is_from_list(mixture, at, other)
   if 0 <= other < change.sources.size
@@ -303,7 +299,6 @@ pub proof fn checkpoints_never_change(mixture: Mixture, saved: [u8], position: I
       == version_1.is_checkpoint(saved, first, mixture.seed, position)
   }
 
-  fingerprint_is_of_past(mixture, position)
   if has_one_seed(mixture.past(position), mixture.seed) {
     one_seed_is_version_1(mixture.past(position), mixture.seed)
   }
@@ -348,10 +343,7 @@ pub proof fn a_checkpoint_outlives_its_mixture(
   claim if position <= first.size() { position <= again.size() }
   claim again.is_checkpoint(saved, position) == first.is_checkpoint(saved, position)
 
-  pasts_agree(first, again, position)
   size_is_shared(first, again, position)
-  fingerprint_is_of_past(first, position)
-  fingerprint_is_of_past(again, position)
   same_plans_hash_alike(first.past(position), again.past(position), first.seed)
 }
 

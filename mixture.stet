@@ -248,7 +248,6 @@ fn Mixture.draw_for(self, slot: Slot) -> Draw {
   proved require @has_slot(slot)
   claim result.source == slot.source and @has(result) and @turn_of(result) == slot.turn
 
-  prove @plan[..@plan.size] == @plan
   proof shuffle.order_is_version_1(@decks[slot.source], slot.key, slot.place)
   proof place_is_found(
     @plan,

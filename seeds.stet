@@ -20,8 +20,6 @@ fn Seeding.key_for(self, source: Int, pass: Int) -> u64 {
 fn Mixture.seeding_after(self, change: Change) -> Seeding {
   claim result.seed == seed_of(@plan + [change], @seed) and result.is_of(@plan + [change], @seed)
 
-  proof seeding_is_from_plan(self, @plan.size - 1)
-  prove @plan[..@plan.size] == @plan and (@plan + [change])[..@plan.size] == @plan
   latest = @seedings[@seedings.size - 1]
   seed = change.seed else latest.seed
   if seed == latest.seed { latest } else { Seeding.new(seed, @seedings.size) }

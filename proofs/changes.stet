@@ -225,11 +225,6 @@ proof fn earlier_plans_agree(a: [Change], b: [Change], seed: Int) {
       and a[last].position == b[last].position
       and have_same_numbers(a[last].sources, b[last].sources)
       and seed_of(a, seed) == seed_of(b, seed))
-
-  prove a[..last + 1] == a and b[..last + 1] == b
-  prove every at in 0..last {
-    a[..last][..at + 1] == a[..at + 1] and b[..last][..at + 1] == b[..at + 1]
-  }
 }
 
 proof fn stages_ignore_names(a: [Change], b: [Change], seed: Int) {
@@ -250,22 +245,12 @@ spec fn agree_up_to(a: Mixture, b: Mixture, at: Int) -> Bool {
   }
 }
 
-proof fn plans_agree(a: Mixture, b: Mixture, at: Int) {
-  require a.seed == b.seed, 0 <= at < a.plan.size, at < b.plan.size
-  claim agree_up_to(a, b, at) == are_same_but_for_names(a.plan[..at + 1], b.plan[..at + 1], a.seed)
-
-  prove every i in 0..at + 1 {
-    a.plan[..at + 1][..i + 1] == a.plan[..i + 1] and b.plan[..at + 1][..i + 1] == b.plan[..i + 1]
-  }
-}
-
 proof fn phase_is_shared(a: Mixture, b: Mixture, at: Int) {
   require agree_up_to(a, b, at)
   claim is_stage(a.timeline.phases[at], a.stage(at))
     and is_stage(b.timeline.phases[at], a.stage(at))
   claim a.timeline.phases[at].end() == b.timeline.phases[at].end()
 
-  plans_agree(a, b, at)
   stages_ignore_names(a.plan[..at + 1], b.plan[..at + 1], a.seed)
   end_is_in_stage(a.timeline.phases[at], a.stage(at))
   end_is_in_stage(b.timeline.phases[at], a.stage(at))
@@ -313,15 +298,10 @@ proof fn draw_is_shared(a: Mixture, b: Mixture, last: Int, draw: Draw) {
   spec place = place_of(a.plan, a.seed, pass, draw.record)
   turn_is_shared(a, b, last, draw.source, turn)
   record_is_settled(a, last, pass, place)
-  timeline.turn_is_in_stream(b.timeline, draw.source, turn)
   timeline.position_tells_phase(b.timeline, last, draw.source, turn)
-  if last + 1 < b.plan.size { phase_is_from_list(b, last + 1, 0) }
   record_is_settled(b, last, pass, place)
-  plans_agree(a, b, last)
   orders_ignore_names(a.plan[..last + 1], b.plan[..last + 1], a.seed, pass, place)
   place_is_found(b.plan, b.seed, pass, place)
-  prove b.pass(draw.source, draw.pass) == pass
-  prove b.turn_of(draw) == turn
 }
 
 proof fn ends_are_shared(a: Mixture, b: Mixture, source: Int) {
@@ -337,13 +317,6 @@ proof fn ends_are_shared(a: Mixture, b: Mixture, source: Int) {
   spec turns = a.timeline.turns(source)
   prove b.timeline.turns(source) == turns
   if turns > 0 { turn_is_shared(a, b, last, source, turns - 1) }
-}
-
-proof fn pasts_agree(a: Mixture, b: Mixture, position: Int) {
-  require are_same_but_for_names(a.past(position), b.past(position), a.seed), a.seed == b.seed
-  claim a.latest(position) == b.latest(position) and agree_up_to(a, b, a.latest(position))
-
-  plans_agree(a, b, a.latest(position))
 }
 
 proof fn size_is_shared(a: Mixture, b: Mixture, position: Int) {
@@ -373,7 +346,6 @@ proof fn unnamed_plans_hash_alike(a: [Change], b: [Change], seed: Int) {
   claim version_1_seeds.settings(a, seed, true) == version_1_seeds.settings(b, seed, false)
 
   spec last = a.size - 1
-  earlier_plans_agree(a, b, seed)
   if last > 0 { unnamed_plans_hash_alike(a[..last], b[..last], seed) }
   settings_ignore_names(a[last].sources, b[last].sources, seed_of(a, seed))
 }
@@ -383,7 +355,6 @@ proof fn same_plans_hash_alike(a: [Change], b: [Change], seed: Int) {
   claim version_1_seeds.settings(a, seed, true) == version_1_seeds.settings(b, seed, true)
 
   spec last = a.size - 1
-  earlier_plans_agree(a, b, seed)
   if last > 0 { same_plans_hash_alike(a[..last], b[..last], seed) }
 }
 
@@ -487,14 +458,14 @@ proof fn hashes_say_everything(
       spec earlier = version_1.hash(version_1_seeds.settings(a[..a.size - 1], a_seed, true))
       a_change_shows(theirs.sources, their_seed, with_names, a_own, ours.position, earlier)
     } else if b.size > 1 {
-      // Either plan may be the one that has a change.
       spec earlier = version_1.hash(version_1_seeds.settings(b[..b.size - 1], b_seed, with_names))
+
+      // Either plan may be the one that has a change.
       a_change_shows(ours.sources, our_seed, true, b_own, theirs.position, earlier)
     }
 
     seed_fits(a, a_seed)
-    seed_fits(b, b_seed)
-    if a.size == b.size { earlier_plans_agree(a, b, a_seed) }
+    seed_fits(b, b_seed)  // Each seed is hashed as one word, so it has to fit in one.
     list_settings_say_everything(ours.sources, our_seed, theirs.sources, their_seed, with_names)
   }
 }

@@ -23,8 +23,6 @@ proof fn seeding_is_from_plan(mixture: Mixture, at: Int) {
   require 0 <= at < mixture.plan.size
   claim mixture.seedings[at].seed == mixture.seed_at(at)
   claim mixture.seedings[at].since == since_of(mixture.plan[..at + 1], mixture.seed)
-
-  prove mixture.seedings[at].is_of(mixture.plan[..at + 1], mixture.seed)
 }
 
 proof fn seed_fits(plan: [Change], seed: Int) {
@@ -61,13 +59,7 @@ proof fn seed_lasts(plan: [Change], seed: Int, at: Int) {
   claim seed_of(plan, seed) == seed_of(plan[..at + 1], seed) and since_of(plan, seed) <= at
 
   spec earlier = plan[..plan.size - 1]
-  if at < earlier.size {
-    prove earlier[..at + 1] == plan[..at + 1]
-    prove plan[at..][earlier.size - at] == plan[earlier.size]
-    seed_lasts(earlier, seed, at)
-  } else {
-    prove plan[..at + 1] == plan
-  }
+  if at < earlier.size { seed_lasts(earlier, seed, at) }
 }
 
 // The changes since the last new seed do nothing to a pass's order.
@@ -87,25 +79,14 @@ proof fn order_is_from_new_seed(plan: [Change], seed: Int, pass: Pass, place: In
   }
 
   spec earlier = plan[..plan.size - 1]
-  if since < earlier.size {
-    order_is_from_new_seed(earlier, seed, pass, place)
-    prove earlier[..since + 1] == plan[..since + 1] and earlier[..since] == plan[..since]
-  } else {
-    prove plan[..since + 1] == plan
-  }
+  if since < earlier.size { order_is_from_new_seed(earlier, seed, pass, place) }
 }
 
 proof fn had_is_dealt(mixture: Mixture, at: Int, source: Int) {
   require 0 <= at < mixture.plan.size, 0 <= source <= Int.max_value()
   claim mixture.stage(at).had(source) == mixture.timeline.phases[at].dealt_by(source) >= 0
 
-  phase_is_from_list(mixture, at, source)
-  if at > 0 {
-    phase_is_from_list(mixture, at - 1, source)
-    timeline.phases_rise(mixture.timeline, at - 1, at, source)
-    prove mixture.plan[..at + 1][..at] == mixture.plan[..at]
-    prove mixture.stage(at).dealt == mixture.stage(at - 1).counts_at(mixture.plan[at].position)
-  }
+  if at > 0 { phase_is_from_list(mixture, at - 1, source) }
 }
 
 // That's what `slot_of` works out for each seed.
@@ -133,11 +114,8 @@ proof fn order_is_from_seeding(mixture: Mixture, at: Int, pass: Pass, place: Int
   spec plan = mixture.plan[..at + 1]
   seeding_is_from_plan(mixture, at)
   order_is_from_new_seed(plan, mixture.seed, pass, place)
-  prove plan[..seeding.since + 1] == mixture.plan[..seeding.since + 1]
-  prove plan[..seeding.since] == mixture.plan[..seeding.since]
   had_is_dealt(mixture, seeding.since, pass.source)
   timeline.phases_rise(mixture.timeline, seeding.since, at, pass.source)
-  timeline.phases_rise(mixture.timeline, max(seeding.since - 1, 0), seeding.since, pass.source)
 }
 
 // No seed moves a record that was dealt before it.
@@ -153,7 +131,6 @@ proof fn dealt_records_stay(mixture: Mixture, at: Int, later: Int, pass: Pass, p
     dealt_records_stay(mixture, at, later - 1, pass, place)
     timeline.phases_rise(mixture.timeline, at + 1, later, pass.source)
     had_is_dealt(mixture, later, pass.source)
-    prove mixture.plan[..later + 1][..later] == mixture.plan[..later]
   }
 }
 
@@ -167,7 +144,6 @@ proof fn record_is_settled(mixture: Mixture, at: Int, pass: Pass, place: Int) {
   claim record_at(mixture.plan, mixture.seed, pass, place) == mixture.record_at(at, pass, place)
 
   spec own = mixture.timeline.phase_of(pass.source, turn)
-  prove mixture.plan[..mixture.plan.size] == mixture.plan
   dealt_records_stay(mixture, own, at, pass, place)
   dealt_records_stay(mixture, own, mixture.plan.size - 1, pass, place)
 }
@@ -188,13 +164,10 @@ proof fn pass_has_one_seed(mixture: Mixture, at: Int, draw: Draw) {
     == version_1.record_of(pass.size, mixture.seed_at(at), draw.source, mixture.turn_of(draw))
 
   spec last = mixture.plan.size - 1
-  prove mixture.plan[..last + 1] == mixture.plan
   seed_lasts(mixture.plan, mixture.seed, at)
   seeding_is_from_plan(mixture, last)
   order_is_from_seeding(mixture, last, pass, place)
   timeline.phases_rise(mixture.timeline, mixture.seedings[last].since, at, draw.source)
-  prove mixture.turn_of(draw) / pass.size == draw.pass
-    and mixture.turn_of(draw) % pass.size == place
 }
 
 proof fn orders_ignore_names(a: [Change], b: [Change], seed: Int, pass: Pass, place: Int) {
