@@ -6,6 +6,10 @@
   and waiting for the next pass would bring the same records next. So the new seed shuffles just the
   records that the pass has left. The price is one more shuffle for each draw in the rest of that
   pass, for each new seed. Rule 7 fixes this order once a job has saved a checkpoint in it.
+- **Is a new field near enough to "work unedited"?** `Change` has gained `seed`, which can be left
+  out when making one. But a pattern that lists every field, `Change { position, sources } = c`, now
+  needs a `..`, as the compiler will say, and a printed `Change` shows `seed: none`. Avoiding that
+  would take a second type of change and a second way to make a mixture.
 
 ## Rules that must always hold
 1. Across any changes and new seeds, no source skips a record, or repeats one before its pass is

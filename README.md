@@ -1,7 +1,7 @@
 # mixture
 Interleaves shuffled datasets in chosen proportions, and divides the stream among workers. A job
-resumes exactly from a 24-byte checkpoint, even with a different number of workers. The blend
-can change partway through a job, without losing that checkpoint.
+resumes exactly from a 24-byte checkpoint, even with a different number of workers. The blend and
+the seed can change partway through a job, without losing that checkpoint.
 
 It deals only numbers, which say what record of what source to read next. It stores no shuffled
 lists, so a source of a trillion records takes no more memory than one of ten, and resuming replays
@@ -47,7 +47,7 @@ apart, resume them all from the slowest one's checkpoint, and the others will re
 | Call | What it does |
 |-|-|
 | `Mixture.new(sources, seed)` | Makes the stream. It fails on a negative size, weight or number of passes, more than 2^63 - 1 draws, or two sources with the same name. |
-| `Mixture.with_changes(sources, seed, changes)` | The same, with a blend that changes along the way. See below. |
+| `Mixture.with_changes(sources, seed, changes)` | The same, with a blend or a seed that changes along the way. See below. |
 | `blend.size()`, `blend.sources` | The number of draws, and the latest list of sources. |
 | `blend.draws(start, end)` | Returns any stretch of the stream. A draw has a `source`, a `record` and a `pass`, all counted from 0. |
 | `blend.counts_at(position)` | Returns how many draws each source has given before that position, from 0 to `blend.size()`. |
@@ -140,6 +140,23 @@ The first bad change is refused with a `ChangeError`, which has its number from 
 `other_name(source)`, or `bad_sources(error)` with any `SourceError` that `Mixture.new` can give.
 There `too_long` means that the stream would be, if no later change came.
 
+## A new seed
+To get past an unlucky stretch of data, go back to a checkpoint and add a change at its position
+that gives a `seed`. Resume from that same checkpoint, and other records come next:
+
+```stet
+changes = [Change { position: 320, sources: [web, books], seed: 7 }]
+blend = Mixture.with_changes([web, books], 42, changes)   // The job's first seed stays as it was.
+```
+
+- From there on, the new seed interleaves and shuffles the sources. In a pass that's under way, it
+  shuffles just the records that are left, so none is repeated or skipped.
+- It can be any Int, and stays in force until a change gives another. Giving the seed in force is
+  the same as giving none.
+- It's part of its change, so a later checkpoint is refused if it's edited, added or removed.
+- Each new seed slows the rest of the passes that are under way, so don't give thousands in one
+  pass. See Speed.
+
 ## Names
 **Name your sources, and list them in a fixed order.** Numbers alone can't tell equal shards apart,
 and a job that resumes with two of them swapped repeats some records and misses others. A checkpoint
@@ -161,12 +178,14 @@ A swap still goes unnoticed:
 
 ## What's proved
 These hold for all sources, seeds, changes and teams. The claims are in mixture.stet, changes.stet,
-laws.stet and checkpoint.stet, and the numbers are those of the rules in NOTES.md.
-- Across any changes, a source deals each of its records once in each pass, and skips none. No
-  record comes again until the whole pass has been dealt. (1)
+seeds.stet, laws.stet and checkpoint.stet, and the numbers are those of the rules in NOTES.md.
+- Across any changes and new seeds, a source deals each of its records once in each pass, and skips
+  none. No record comes again until the whole pass has been dealt. (1)
 - A source is never dealt while it's paused or has reached its limit. If it has any weight in the
   last list, it deals all of that list's passes. (1)
-- A change alters no draw before its position. (11)
+- A change alters no draw before its position, even if it gives a new seed. (11)
+- A pass that begins under the last seed has the order that it would in a job made with that seed.
+  Giving the seed in force alters no draw or checkpoint. (12)
 - A mixture has one order. However it's cut into batches, each position has the same draw. (2)
 - Each draw of a step goes to exactly one worker, and each step starts where the last one ended. The
   shares differ by at most one draw, and the last worker has one of the larger ones. (2)
@@ -177,11 +196,11 @@ laws.stet and checkpoint.stet, and the numbers are those of the rules in NOTES.m
   again from the same sources, seed and earlier changes, with any others at or after it. (4)
 - A checkpoint with a changed byte or the wrong length is refused, and a refusal leaves the reader
   where it was. (5)
-- A checkpoint holds a hash of every bit of the seed, the first sources and the changes before it. A
-  mixture with another seed, or other numbers or positions in those, refuses it. If it was made with
-  any names, so does one with a different name, or lack of one, at any place in those lists. So a
-  mixture that accepts it has every earlier draw in the same place. The only exception is where two
-  different inputs have the same 64-bit hash. (5, 8)
+- A checkpoint holds a hash of every bit of the seed, the first sources and the changes before it,
+  each with the seed in force there. A mixture with other seeds, numbers or positions in those
+  refuses it. If it was made with any names, so does one with a different name, or lack of one, at
+  any place in those lists. So a mixture that accepts it has every earlier draw in the same place.
+  The only exception is where two different inputs have the same 64-bit hash. (5, 8)
 - Names change no draw or forecast, and nor do they change the stream's length, which decides the
   workers' shares. (9)
 - A checkpoint made with no names takes a reader with the same seed, numbers and earlier changes to
@@ -193,10 +212,12 @@ laws.stet and checkpoint.stet, and the numbers are those of the rules in NOTES.m
 - The length, the counts and both forecasts are exact. (6)
 - The order and a checkpoint's bytes are exactly those that version_1.stet defines, from just the
   sources and the seed. If there are names, version_1_names.stet defines the bytes, and after a
-  change, version_1_changes.stet defines both. Those files call none of the package's code, so an
-  edit to the code that moves even one draw of one mixture fails the proof. (7, 10)
-- A source's own order doesn't depend on the weights, the changes or the other sources.
-- No two passes of a source are shuffled by the same key, and the key for a pass differs with the
+  change, version_1_changes.stet defines both. After a new seed, version_1_seeds.stet does. Those
+  files call none of the package's code, so an edit to the code that moves even one draw of one
+  mixture fails the proof. (7, 10)
+- With no new seed, a source's own order doesn't depend on the weights, the changes or the other
+  sources.
+- No seed shuffles two passes of a source by the same key, and the key for a pass differs with the
   source and with the seed. Two keys can still give one order, as they must for a tiny source.
 - A jump to any position works through at most three earlier draws for each source.
 - Every call that makes or reads a mixture ends, and nothing overflows or panics, short of running
@@ -211,7 +232,8 @@ edge, so saving a checkpoint safely, and only once the whole team has finished a
   and the code take from Stet. tests/pinned.tests has the first version's draws for every size below
   300, for sizes, seeds and weights around each power of 2 and of 10, for late passes and for 70,000
   sources. It also has saved checkpoints, and tests/names.tests has some for version_1_names.stet.
-  For version_1_changes.stet, tests/pinned.tests has draws and checkpoints after changes.
+  For version_1_changes.stet and version_1_seeds.stet, tests/pinned.tests has draws and checkpoints
+  after changes and new seeds.
 - That different mixtures get different hashes. The tests flip each bit of a seed, a size, a weight
   and a number of passes, and try every way to give a few similar names to three sources. A match by
   chance is very unlikely, but one is easy to make on purpose.
@@ -219,6 +241,8 @@ edge, so saving a checkpoint safely, and only once the whole team has finished a
   in one checkpoint. Neither the CRC nor the hash stops a deliberate forgery.
 - That the shuffles and the blend look random, and that different keys give different shuffles. They
   aren't cryptographic.
+- That a new seed brings other records next. That rests on chance too, so a source with few records
+  left in its pass will have some of the same ones.
 - That frequent changes don't starve a small source. That rests on chance, since each change starts
   the blend afresh with new random numbers.
 - Which reason a refusal gives, beyond what's said above, and its wording.
@@ -242,6 +266,10 @@ at a change, or when the rest of its team takes more draws in a step than there 
 
 Making a mixture takes time and memory for each source in each change, however far apart they are.
 100 changes to 3 sources take 0.3 ms, and 1,000 changes to 1,000 sources take 0.4 s.
+
+A new seed that comes partway through a source's pass costs one more shuffle, about 0.3 µs, for each
+draw in the rest of that pass. So 1,024 draws take 4 ms after 10 new seeds in their pass, and 0.3 s
+after 1,000. The next pass starts afresh.
 
 Both forecasts are worked out afresh on each call, in a time that grows with the square of the
 number of sources. So with thousands of sources, call `blend.forecast()` once, and compare its
