@@ -178,47 +178,50 @@ A swap still goes unnoticed:
 
 ## What's proved
 These hold for all sources, seeds, changes and teams. The claims are in mixture.stet, changes.stet,
-seeds.stet, laws.stet and checkpoint.stet, and the numbers are those of the rules in NOTES.md.
+seeds.stet, laws.stet, checkpoint.stet and schedule.stet, and the numbers are those of the rules in
+NOTES.md.
 - Across any changes and new seeds, a source deals each of its records once in each pass, and skips
   none. No record comes again until the whole pass has been dealt. (1)
 - A source is never dealt while it's paused or has reached its limit. If it has any weight in the
-  last list, it deals all of that list's passes. (1)
+  job's last list of sources, it deals all the passes that it's given there. (1)
 - A change alters no draw before its position, even if it gives a new seed. (11)
-- A pass that begins under the last seed has the order that it would in a job made with that seed.
-  Giving the seed in force alters no draw or checkpoint. (12)
+- A pass that begins under the job's last seed has the order that it would in a job made with that
+  seed. (12)
+- A change that gives the seed in force has the same draws and checkpoints as one that gives none.
+  It's still a change, so it starts the blend afresh and alters later checkpoints. (12)
 - A mixture has one order. However it's cut into batches, each position has the same draw. (2)
 - Each draw of a step goes to exactly one worker, and each step starts where the last one ended. The
   shares differ by at most one draw, and the last worker has one of the larger ones. (2)
 - At every point, any two sources that haven't run out have been dealt in the ratio of their
   weights, give or take one record each, counting from the latest change. That's still so after
   others run out. It's true of the team's whole stream, and not of one worker's part. (3)
-- A checkpoint takes any reader to the position where it was made, even if the mixture was made
-  again from the same sources, seed and earlier changes, with any others at or after it. (4)
+- A checkpoint takes any reader with the same sources, seed and earlier changes to the position
+  where it was made. Changes at or after that position may differ. (4)
 - A checkpoint with a changed byte or the wrong length is refused, and a refusal leaves the reader
   where it was. (5)
-- A checkpoint holds a hash of every bit of the seed, the first sources and the changes before it,
-  each with the seed in force there. A mixture with other seeds, numbers or positions in those
-  refuses it. If it was made with any names, so does one with a different name, or lack of one, at
-  any place in those lists. So a mixture that accepts it has every earlier draw in the same place.
-  The only exception is where two different inputs have the same 64-bit hash. (5, 8)
+- A checkpoint is refused if the first seed, the first sources or the changes before it differ in
+  any number, position or seed in force. If any of those sources had a name, it's also refused if
+  the names differ. So a mixture that accepts it has every earlier draw in the same place. The only
+  exception is where two different jobs have the same 64-bit hash. (5, 8)
 - Names change no draw or forecast, and nor do they change the stream's length, which decides the
   workers' shares. (9)
 - A checkpoint made with no names takes a reader with the same seed, numbers and earlier changes to
   its position, whatever that reader's names are. (10)
 - Sources that share a name are refused. `Mixture.new` only gives that as the reason if their
   numbers are fine, and it gives the first source that repeats a name, and the one that it repeats.
-- A list of changes is refused just if one of them breaks the rules above, and the refusal gives the
-  first that does. Its reason and its source are only tested.
+- A list of changes is refused if one of them breaks the rules under "Changing the blend", and is
+  otherwise accepted. The refusal gives the first bad change. Its reason and its source are only
+  tested.
 - The length, the counts and both forecasts are exact. (6)
-- The order and a checkpoint's bytes are exactly those that version_1.stet defines, from just the
-  sources and the seed. If there are names, version_1_names.stet defines the bytes, and after a
-  change, version_1_changes.stet defines both. After a new seed, version_1_seeds.stet does. Those
-  files call none of the package's code, so an edit to the code that moves even one draw of one
-  mixture fails the proof. (7, 10)
-- With no new seed, a source's own order doesn't depend on the weights, the changes or the other
-  sources.
-- No seed shuffles two passes of a source by the same key, and the key for a pass differs with the
-  source and with the seed. Two keys can still give one order, as they must for a tiny source.
+- The order and a checkpoint's bytes are exactly those that the four version_1 files define, from
+  just the sources, the seed and the changes. Those files call none of the package's code, so an
+  edit to the code that moves even one draw for the same input fails the proof. The defaults for
+  fields that you leave out, such as one pass and no new seed, are only tested. (7, 10)
+- With no new seed, a source's own order depends only on the seed, its size and its place in the
+  list. Adding or removing a source ahead of it changes that place.
+- Each pass is shuffled by a 64-bit key, and changing just one of the pass, the source's place and
+  the seed always changes that key. Two keys can still give one order, as they must for a tiny
+  source.
 - A jump to any position works through at most three earlier draws for each source.
 - Every call that makes or reads a mixture ends, and nothing overflows or panics, short of running
   out of memory. The exception is a range for `draws`, a position for `counts_at` or a source for
@@ -226,6 +229,9 @@ seeds.stet, laws.stet and checkpoint.stet, and the numbers are those of the rule
 
 The proofs trust the compiler, and the claims of Stet's own libraries. They stop at the package's
 edge, so saving a checkpoint safely, and only once the whole team has finished a step, is up to you.
+So is giving every worker the same mixture, number of workers and batch size. A checkpoint doesn't
+check those last two, or changes at or after its position. If workers differ in them, records are
+repeated and missed with no warning.
 
 ## What's only tested
 - That version_1.stet itself stays the same, and so do the SplitMix64, XXH64 and CRC-32 that both it
