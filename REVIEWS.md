@@ -44,3 +44,51 @@ README.md or NOTES.md allows each of these, so I don't count them as bugs, but t
 
 The limits on frequent changes, which the owner has accepted, are as NOTES.md gives them, with or
 without a new seed at each change.
+
+## 2027-01-06, at e7db27b
+**No bug found.** The nearest thing to one is the slow jump, first in the list below.
+
+### What I tried
+I looked where the review above didn't, again from a separate project.
+- Other targets. All 147 tests pass as JavaScript, as Wasm and optimized, the pinned draws and
+  checkpoints among them. `stet release` passes, and the benchmark meets README's times.
+- Sixteen workers as tasks that share one mixture, across a new seed. Their million draws join up
+  into the stream.
+- Taking a stale checkpoint from a reader that a `for` loop is going through. The compiler refuses.
+- How random the shuffles are: neighbors, parity and where passes meet, in 100,000 passes each of 15
+  sizes from 7 to 1,000. Also neighbors and gaps for five sizes from a million to 2^63 - 1, after up
+  to six new seeds that go back and forth. I saw no pattern.
+- Jumps to 201 positions in each of 30 mixtures of 100,000 sources, with equal, random, ranked and
+  long-tailed sizes or weights. The slowest took 55 ms.
+- Each worker's blend in teams of 4 or 8, with steps of 64 to 1,024, most of which line up with the
+  weights. It's even.
+- A batch of ten million draws, and one that crosses a million changes. Each takes under a second.
+- A later checkpoint from a run that was given up for a new seed. It's refused.
+
+### For the owner to decide
+1. **A jump can take far longer than replaying the job.** With seed 42, take n sources of size 2
+   with the weights 1 to n, and then one of size 1,000,000 and weight 1. For n = 100,000, the first
+   batch after resuming at 200,003 takes 6.5 s, though dealing every draw up to there takes 0.09 s.
+   A change at that position adds 7 s to every restart. For a million, `counts_at(2_000_064)` takes
+   24 s, and I stopped `counts_at(2_000_003)` after 24 minutes, while 2,000,002 takes 0.6 s. The
+   resumed batch is right. I don't count it as a bug, since I built these sources to be slow, and
+   only about 1,000 positions are. But README's "at most three earlier draws for each source" is no
+   limit on a jump's time.
+2. **Huge weights can starve sources even when changes are far apart.** Take 10,000 sources of a
+   million records and weight 10^18, with seed 42, and a change that alters nothing at every 1,000th
+   position. After a million draws, 1,132 sources have had none. With weights of 1, each has had 65
+   to 139. NOTES.md allows that, but README only warns of changes "a few draws apart".
+3. **A worker with an old team size isn't told, and comparing checkpoints won't show it.** README's
+   job resumes at 320 with three workers and steps of 64, but the last still has `workers: 4`. Of
+   the 880 draws left, 138 come twice and 220 never come. Its checkpoints match the first worker's
+   at every step.
+4. **A change that leaves out `passes` can stop a source.** In README's job, a change at 320 lists
+   `Source { name: "books", size: 50, weight: 5 }`, meaning to raise its share. Its limit falls to
+   the default of one pass, so it stops at once, 104 draws short, with no warning.
+5. **A planned change brings back a source that was pulled.** Pause "books" at 320, and leave a
+   change at 800 that still gives it weight 3. Its other 104 draws are all dealt. README warns of it.
+6. **Old sources can't be named once a named one has joined.** Two equal, unnamed sources are joined
+   by "code" at 100. Naming them in both lists gets the checkpoint at 101 refused, so that job can
+   never be protected from a swap of the two. README warns of this too.
+7. **Each reader has its own copy of the mixture.** With 1,000 changes to 1,000 sources, a process
+   with one reader takes 125 MB, and one with 64 takes 3 GB. README doesn't say so.
