@@ -1,0 +1,61 @@
+// How a team finds out that its workers disagree.
+import mixture { Assignment, Change, Mixture, Reader, Source }
+import ./checkpoints { checkpoint_at, token_of }
+import ./plans { blend_with, books, web }
+
+// Resumes from a checkpoint of the job with no changes.
+fn resumed(position: Int, assignment: Assignment, changes: [Change] = []) -> Reader {
+  var reader = blend_with(changes).reader(assignment)
+  reader.restore(checkpoint_at(position, blend_with([])))
+  reader
+}
+
+fn one_of(workers: Int, worker: Int) -> Assignment {
+  Assignment { worker, workers, global_batch_size: 64 }
+}
+
+test "a team that agrees has one token when it resumes, and after each step" {
+  var team = List.filled_by(3, worker => resumed(320, one_of(3, worker)))
+  loop {
+    expect team.all(reader => token_of(reader) == token_of(team[0]))
+    expect token_of(team[0]).size <= 24
+    if team[0].position == 1200 { break }
+    for edit reader in team { _ = reader.next() }
+  }
+}
+
+test "a worker with another team size, batch size or position has another token" {
+  (position, assignment) = each(
+    (320, one_of(4, 2)),
+    (320, Assignment { ..one_of(3, 2), global_batch_size: 32 }),
+    (0, one_of(3, 2)),
+    (384, one_of(3, 2)),
+  )
+
+  expect token_of(resumed(position, assignment)) != token_of(resumed(320, one_of(3, 0)))
+}
+
+test "a worker with another team size still accepts the checkpoint, and writes the same bytes" {
+  expect resumed(320, one_of(4, 2)).checkpoint() == checkpoint_at(320, blend_with([]))
+}
+
+fn seed_at(position: Int, seed: Int?) -> Change { Change { position, sources: [web, books], seed } }
+
+test "a worker that lacks a change has another token, even if it's only planned" {
+  change = seed_at(each(320, 800, 1200), 7)
+  expect token_of(resumed(320, one_of(2, 0))) != token_of(resumed(320, one_of(2, 1), [change]))
+}
+
+test "giving the seed in force gives the same token as giving none" {
+  expect token_of(resumed(320, one_of(2, 0), [seed_at(320, 42)]))
+    == token_of(resumed(320, one_of(2, 1), [seed_at(320, none)]))
+}
+
+fn token_of_shards(names: [Text]) -> List<u8> {
+  shards = names.map(name => Source { name, size: 1000, weight: 1 })
+  token_of(Mixture.new(shards, 42).reader(one_of(2, 0)))
+}
+
+test "a worker whose equal shards are swapped, or have no names, has another token" {
+  expect token_of_shards(["a", "b"]) != token_of_shards(each(["b", "a"], ["", ""]))
+}
