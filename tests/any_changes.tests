@@ -1,5 +1,6 @@
 // Checks jobs with generated changes against the rules, one draw at a time.
-import mixture { Assignment, Change, Draw, Mixture, Source }
+import mixture { Assignment, Change, Draw, Mixture, Reader, Source }
+import ./checkpoints { checkpoint_at, token_of }
 
 type Few = Int where 0 <= it <= 8
 type Passes = Int where 0 <= it <= 3
@@ -259,4 +260,89 @@ fn without_names(changes: [Change]) -> List<Change> {
     ..change,
     sources: change.sources.map(s => Source { ..s, name: "" }),
   })
+}
+
+// What one worker has been told. It starts at `position`, or at the end if that comes first.
+data Setup { job: Job, prefix: Text = "", workers: Count, global_batch_size: Count, position: Few }
+
+// A way for one worker's setup to differ from the others'. It may happen to alter nothing.
+type Slip =
+  | workers(Count)
+  | global_batch_size(Count)
+  | position(Few)
+  | prefix(Text)
+  | seed(SeedPick)
+  | first(Edit)
+  | later_edits(kept: Few, others: List<Edit>)
+
+fn Setup.after(self, slip: Slip) -> Setup {
+  match slip {
+    :workers(workers) => Setup { ..self, workers }
+    :global_batch_size(global_batch_size) => Setup { ..self, global_batch_size }
+    :position(position) => Setup { ..self, position }
+    :prefix(prefix) => Setup { ..self, prefix }
+    :seed(pick) => Setup { ..self, job: Job { ..@job, seed: @job.seed ^ pick } }
+    :first(first) => Setup { ..self, job: Job { ..@job, first } }
+    :later_edits(kept, others) => {
+      edits = (@job.edits.first_items(kept) + others).first_items(6)
+      Setup { ..self, job: Job { ..@job, edits } }
+    }
+  }
+}
+
+// Returns the first sources and seed as a change at 0, and then the changes, with the prefix before
+// every name.
+fn Setup.plan(self) -> List<Change> {
+  var plan = [Change { position: 0, sources: @job.sources(), seed: @job.seed }] + @job.changes()
+  for edit change in plan {
+    for edit source in change.sources {
+      if source.name != "" { source.name = @prefix + source.name }
+    }
+  }
+
+  plan
+}
+
+fn Setup.blend(self) -> Mixture {
+  plan = @plan()
+  Mixture.with_changes(plan[0].sources, @job.seed, plan[1..])
+}
+
+fn Setup.reader(self, worker: Int) -> Reader {
+  blend = @blend()
+  var reader =
+    blend.reader(Assignment { worker, workers: @workers, global_batch_size: @global_batch_size })
+  reader.restore(checkpoint_at(@position, blend))
+  reader
+}
+
+test "two tokens are equal just if the mixture, team size, batch size and position are" (
+  ours: Setup,
+  slip: Slip,
+) {
+  theirs = ours.after(slip)
+  (a, b) = (ours.reader(0), theirs.reader(theirs.workers - 1))
+  expect (token_of(a) == token_of(b))
+    == (ours.job.spelled_out(ours.plan()) == theirs.job.spelled_out(theirs.plan())
+      and ours.workers == theirs.workers
+      and ours.global_batch_size == theirs.global_batch_size
+      and a.position == b.position)
+}
+
+test "a team whose tokens are equal repeats and misses no draw" (
+  usual: Setup,
+  slip: Slip?,
+  pick: Few,
+) {
+  odd = slip.map(given => usual.after(given)) else usual
+  odd_worker = pick % min(usual.workers, odd.workers)
+  team = List.filled_by(usual.workers, worker => {
+    if worker == odd_worker { odd.reader(worker) } else { usual.reader(worker) }
+  })
+
+  leader = usual.reader(0)
+  if team.all(reader => token_of(reader) == token_of(leader)) {
+    batches = team.flat_map(reader => (copy reader).list()).sorted_by(batch => batch.start)
+    expect batches.flat_map(batch => batch.draws) == everything(usual.blend())[leader.position..]
+  }
 }
