@@ -1,15 +1,7 @@
 # Notes
 
 ## Open questions about the spec
-- **What should a new seed do to a pass that's under way?** The ticket's cases only give one between
-  passes. Shuffling the whole pass again would repeat some records and skip others, against rule 1,
-  and waiting for the next pass would bring the same records next. So the new seed shuffles just the
-  records that the pass has left. The price is one more shuffle for each draw in the rest of that
-  pass, for each new seed. Rule 7 fixes this order once a job has saved a checkpoint in it.
-- **Is a new field near enough to "work unedited"?** `Change` has gained `seed`, which can be left
-  out when making one. But a pattern that lists every field, `Change { position, sources } = c`, now
-  needs a `..`, as the compiler will say, and a printed `Change` shows `seed: none`. Avoiding that
-  would take a second type of change and a second way to make a mixture.
+None.
 
 ## Rules that must always hold
 1. Across any changes and new seeds, no source skips a record, or repeats one before its pass is
@@ -47,6 +39,10 @@
 12. From a new seed's position on, it interleaves the sources, and shuffles every record that's yet
     to be dealt. It stays in force until a change gives another. Giving the seed in force is the
     same as giving none, for the draws and for the checkpoints.
+13. Workers with equal tokens, one for each number in the team, deal the rest of the stream between
+    them, with no draw repeated or missed. Two tokens are equal if the readers have the same
+    mixture, number of workers, batch size and position, on any machine, and otherwise only by a
+    match of 64-bit hashes. Names count, and so does every change, past or planned.
 
 ## Other rules
 - Two sources can't share a name, even if one deals nothing. That's only the reason for a refusal if

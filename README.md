@@ -27,6 +27,8 @@ fn main() {
   var reader = blend.reader(Assignment { worker: 0, workers: 4, global_batch_size: 64 })
   if io.exists("job.checkpoint") { reader.restore(io.read("job.checkpoint")) }
 
+  // Compare `reader.token()` with every other worker's here, and stop if any differs.
+
   while reader.next() is some(batch) {
     for draw in batch.draws { Console.print("source {draw.source}, record {draw.record}") }
 
@@ -57,6 +59,7 @@ apart, resume them all from the slowest one's checkpoint, and the others will re
 | `reader.next()` | Returns the worker's next batch, or none at the end. Every worker gets the same number of batches, so a batch may be empty. |
 | `reader.checkpoint()` | Returns the checkpoint for where the reader is. Each batch also has the one for just after it, which is the one to save if you read ahead. |
 | `reader.restore(saved)` | Resumes. The number of workers and the batch size may have changed. It fails if the checkpoint is damaged, if the seed, the first sources' numbers or a change before it is different, or if it was made with names and those are. |
+| `reader.token()` | Returns a few bytes, which are equal for workers that agree. See below. |
 | `reader.forecast()` | Returns how many more steps each source will last. |
 
 Weights are whole numbers that needn't add up to anything, so for 0.875 and 0.125, write 875 and 125.
@@ -66,6 +69,31 @@ The whole stream still has to fit in 2^63 - 1 draws, so don't use `Int.max_value
 
 demo/main.stet is a whole job that changes its number of workers. To build it, run
 `stet build demo/main.stet -o tmp/demo`.
+
+## Checking that a team agrees
+Workers that differ in their mixture, number of workers, batch size or position repeat some records
+and miss others, even though each may accept the checkpoint. So **at every start, compare the
+workers' tokens after `restore` and before the first `next`.** Gather them in whatever way your
+workers talk to each other, and have each one check:
+
+```stet
+import data/mixture { Reader }
+
+type TeamDisagrees {}
+
+// `tokens` has each worker's `reader.token()`.
+fn check_team(reader: Reader, tokens: [List<u8>]) {
+  if tokens.any(token => token != reader.token()) { fail TeamDisagrees {} }
+}
+```
+
+- Tokens are equal if all four of those are, on any machine, and otherwise only by a match of 64-bit
+  hashes. Names count, and so does every change, past or planned. Giving the seed in force is the
+  same as giving none.
+- A worker's own number has no say, so **tokens don't show a missing worker, or two with the same
+  number.** Check for yourself that each number from 0 to `workers - 1` is there once.
+- A token has at most 24 bytes, and takes no longer to get with more sources or changes. Don't save
+  one, since later versions of this package may alter it.
 
 ## Changing the blend
 A change gives a position, and the whole list of sources from there on. Say that the job above has
@@ -108,6 +136,8 @@ fn main() {
   blend = Mixture.with_changes([web, books], 42, changes)
   var reader = blend.reader(Assignment { worker: 0, workers: 4, global_batch_size: 64 })
   reader.restore(io.read("job.checkpoint"))
+
+  // Compare `reader.token()` with every other worker's here, and stop if any differs.
 
   while reader.next() is some(batch) {
     for draw in batch.draws { Console.print("source {draw.source}, record {draw.record}") }
@@ -229,9 +259,8 @@ NOTES.md.
 
 The proofs trust the compiler, and the claims of Stet's own libraries. They stop at the package's
 edge, so saving a checkpoint safely, and only once the whole team has finished a step, is up to you.
-So is giving every worker the same mixture, number of workers and batch size. A checkpoint doesn't
-check those last two, or changes at or after its position. If workers differ in them, records are
-repeated and missed with no warning.
+So is comparing the workers' tokens, and having one worker for each number. A checkpoint doesn't
+check the number of workers, the batch size, or changes at or after its position.
 
 ## What's only tested
 - That version_1.stet itself stays the same, and so do the SplitMix64, XXH64 and CRC-32 that both it

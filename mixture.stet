@@ -418,6 +418,25 @@ pub fn Reader.restore(edit self, saved: [u8]) fails CheckpointError {
   }
 }
 
+// Returns a few bytes for a team's workers to compare before they deal anything. Two tokens are
+// equal if the readers have the same mixture, number of workers, batch size and position, and
+// otherwise only by a match of 64-bit hashes. Don't save one, since later versions may alter it.
+pub fn Reader.token(self) -> List<u8> {
+  claim terminates
+  claim result.size == 8 and result.load_be64(0) == version_1.hash(@team_settings())
+
+  // The last fingerprint takes in every change, where a checkpoint's leaves out the planned ones.
+  var settings = List<u8>()
+  settings.put_be64(@mixture.fingerprints[@mixture.fingerprints.size - 1].named)
+  for number in [@assignment.workers, @assignment.global_batch_size, @position] {
+    settings.put_be64(u64(number))
+  }
+
+  var token = List<u8>()
+  token.put_be64(xxh.xxh64(settings))
+  token
+}
+
 // Returns, for each source, how many more steps the team will take before that source has run out.
 // It's 0 for one that already has.
 pub fn Reader.forecast(self) -> List<Int> {
@@ -491,6 +510,14 @@ pub spec fn Mixture.is_checkpoint(self, saved: [u8], position: Int) -> Bool {
 pub spec fn Mixture.accepts(self, saved: [u8], position: Int) -> Bool {
   @is_checkpoint(saved, position)
     or checkpoint.holds(saved, @fingerprints[@latest(position)].unnamed, position)
+}
+
+// What a token hashes.
+pub spec fn Reader.team_settings(self) -> [u8] {
+  version_1.word(Int(@mixture.fingerprints[@mixture.plan.size - 1].named))
+    + version_1.word(@assignment.workers)
+    + version_1.word(@assignment.global_batch_size)
+    + version_1.word(@position)
 }
 
 // The one worker that gets the draw at this offset in a step.

@@ -1,6 +1,6 @@
 // Checks jobs with generated changes against the rules, one draw at a time.
 import mixture { Assignment, Change, Draw, Mixture, Reader, Source }
-import ./checkpoints { checkpoint_at, token_of }
+import ./checkpoints { checkpoint_at }
 
 type Few = Int where 0 <= it <= 8
 type Passes = Int where 0 <= it <= 3
@@ -322,7 +322,7 @@ test "two tokens are equal just if the mixture, team size, batch size and positi
 ) {
   theirs = ours.after(slip)
   (a, b) = (ours.reader(0), theirs.reader(theirs.workers - 1))
-  expect (token_of(a) == token_of(b))
+  expect (a.token() == b.token())
     == (ours.job.spelled_out(ours.plan()) == theirs.job.spelled_out(theirs.plan())
       and ours.workers == theirs.workers
       and ours.global_batch_size == theirs.global_batch_size
@@ -341,7 +341,7 @@ test "a team whose tokens are equal repeats and misses no draw" (
   })
 
   leader = usual.reader(0)
-  if team.all(reader => token_of(reader) == token_of(leader)) {
+  if team.all(reader => reader.token() == leader.token()) {
     batches = team.flat_map(reader => (copy reader).list()).sorted_by(batch => batch.start)
     expect batches.flat_map(batch => batch.draws) == everything(usual.blend())[leader.position..]
   }

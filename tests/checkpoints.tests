@@ -24,6 +24,3 @@ pub fn expect_refusal(blend: Mixture, saved: [u8]) {
   expect reader.position == 7
   expect reader.next()?.draws == blend.draws(7, 8)
 }
-
-// What a team's workers compare to find out whether they agree. A checkpoint is all that they have.
-pub fn token_of(reader: Reader) -> List<u8> { reader.checkpoint() }

@@ -88,6 +88,18 @@ test "a step after a change doesn't cost more for there being many sources" {
   expect_many_steps(blend, Assignment { worker: each(0, 3), workers: 4, global_batch_size: 4 })
 }
 
+test "a token doesn't cost more for there being many sources or changes" {
+  blend = if each(true, false) { Mixture.new(many_named(), 1) } else { seesaw(100_000, 1000) }
+  var reader = blend.reader(Assignment { worker: 0, workers: 1, global_batch_size: 1 })
+  var tokens = Set<List<u8>>()
+  for _ in 0..50_000 {
+    tokens.add(reader.token())
+    _ = reader.next()
+  }
+
+  expect tokens.size == 50_000
+}
+
 // Gives a new seed every `gap` draws.
 fn reseeded(sources: [Source], changes: Int, gap: Int) -> Mixture {
   plan = List.filled_by(changes, n => Change { position: (n + 1) * gap, sources, seed: n })

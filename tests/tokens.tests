@@ -1,6 +1,6 @@
 // How a team finds out that its workers disagree.
 import mixture { Assignment, Change, Mixture, Reader, Source }
-import ./checkpoints { checkpoint_at, token_of }
+import ./checkpoints { checkpoint_at }
 import ./plans { blend_with, books, web }
 
 // Resumes from a checkpoint of the job with no changes.
@@ -17,8 +17,8 @@ fn one_of(workers: Int, worker: Int) -> Assignment {
 test "a team that agrees has one token when it resumes, and after each step" {
   var team = List.filled_by(3, worker => resumed(320, one_of(3, worker)))
   loop {
-    expect team.all(reader => token_of(reader) == token_of(team[0]))
-    expect token_of(team[0]).size <= 24
+    expect team.all(reader => reader.token() == team[0].token())
+    expect team[0].token().size <= 24
     if team[0].position == 1200 { break }
     for edit reader in team { _ = reader.next() }
   }
@@ -32,7 +32,7 @@ test "a worker with another team size, batch size or position has another token"
     (384, one_of(3, 2)),
   )
 
-  expect token_of(resumed(position, assignment)) != token_of(resumed(320, one_of(3, 0)))
+  expect resumed(position, assignment).token() != resumed(320, one_of(3, 0)).token()
 }
 
 test "a worker with another team size still accepts the checkpoint, and writes the same bytes" {
@@ -43,17 +43,17 @@ fn seed_at(position: Int, seed: Int?) -> Change { Change { position, sources: [w
 
 test "a worker that lacks a change has another token, even if it's only planned" {
   change = seed_at(each(320, 800, 1200), 7)
-  expect token_of(resumed(320, one_of(2, 0))) != token_of(resumed(320, one_of(2, 1), [change]))
+  expect resumed(320, one_of(2, 0)).token() != resumed(320, one_of(2, 1), [change]).token()
 }
 
 test "giving the seed in force gives the same token as giving none" {
-  expect token_of(resumed(320, one_of(2, 0), [seed_at(320, 42)]))
-    == token_of(resumed(320, one_of(2, 1), [seed_at(320, none)]))
+  expect resumed(320, one_of(2, 0), [seed_at(320, 42)]).token()
+    == resumed(320, one_of(2, 1), [seed_at(320, none)]).token()
 }
 
 fn token_of_shards(names: [Text]) -> List<u8> {
   shards = names.map(name => Source { name, size: 1000, weight: 1 })
-  token_of(Mixture.new(shards, 42).reader(one_of(2, 0)))
+  Mixture.new(shards, 42).reader(one_of(2, 0)).token()
 }
 
 test "a worker whose equal shards are swapped, or have no names, has another token" {
