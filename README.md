@@ -222,6 +222,9 @@ NOTES.md.
 - A mixture has one order. However it's cut into batches, each position has the same draw. (2)
 - Each draw of a step goes to exactly one worker, and each step starts where the last one ended. The
   shares differ by at most one draw, and the last worker has one of the larger ones. (2)
+- Readers with the same mixture, number of workers, batch size and position have equal tokens, and
+  any others have different ones, unless two different inputs have the same 64-bit hash. So workers
+  with equal tokens divide the same steps of the same stream, as above. (13)
 - At every point, any two sources that haven't run out have been dealt in the ratio of their
   weights, give or take one record each, counting from the latest change. That's still so after
   others run out. It's true of the team's whole stream, and not of one worker's part. (3)

@@ -341,6 +341,19 @@ proof fn fingerprint_is_of_past(mixture: Mixture, position: Int) {
   prove fingerprint.is_of(past, mixture.seed)
 }
 
+proof fn fingerprint_is_of_plan(mixture: Mixture) {
+  spec plan = mixture.plan
+  spec fingerprint = mixture.fingerprints[plan.size - 1]
+  claim plan[0].position == 0
+  claim fingerprint.named == version_1.hash(version_1_seeds.settings(plan, mixture.seed, true))
+  claim every change in plan {
+    not has_negative(change.sources) and change.sources.size <= Int.max_value()
+  }
+
+  phase_is_from_list(mixture, 0, 0)
+  prove fingerprint.is_of(plan, mixture.seed)
+}
+
 proof fn unnamed_plans_hash_alike(a: [Change], b: [Change], seed: Int) {
   require a.size > 0, have_no_names(a), are_same_but_for_names(a, b, seed)
   claim version_1_seeds.settings(a, seed, true) == version_1_seeds.settings(b, seed, false)
