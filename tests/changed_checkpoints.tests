@@ -1,10 +1,8 @@
 // Which checkpoints a mixture with changes accepts.
 import codec
 import mixture { Change, Mixture, Source }
-import ./checkpoints { checkpoint_at, expect_refusal, expect_resume, reader_at }
+import ./checkpoints { checkpoint_at, expect_refusal, expect_resume, from_hex, reader_at }
 import ./plans { blend_with, books, change_at, code, equal_weights_at, pause_books_then_web, web }
-
-fn from_hex(hex: Str) -> List<u8> { codec.from_hex(hex) else panic("it's hex") }
 
 // These were saved before there were changes.
 const named_at_100 = "4d49583193ad749a6a6d42c7000000000000006403a0ef7c"

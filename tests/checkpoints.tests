@@ -1,5 +1,8 @@
 // The helpers that the tests of checkpoints after changes share.
+import codec
 import mixture { Assignment, Mixture, Reader }
+
+pub fn from_hex(hex: Str) -> List<u8> { codec.from_hex(hex) else panic("it's hex") }
 
 pub fn reader_at(position: Int, blend: Mixture) -> Reader {
   var reader = blend.reader(Assignment { worker: 0, workers: 1, global_batch_size: 1 })
