@@ -169,10 +169,10 @@ spec fn is_allowed(plan: [Change], seed: Int, change: Change) -> Bool {
     and have_own_names(change.sources)
 }
 
-// Whether every earlier source still has its place, size and name.
+// Whether every earlier source still has its place and size, and its name if it had one.
 spec fn keeps(earlier: [Source], sources: [Source]) -> Bool {
   earlier.size <= sources.size and every i, source in earlier {
-    sources[i].size == source.size and sources[i].name == source.name
+    sources[i].size == source.size and (source.name == "" or sources[i].name == source.name)
   }
 }
 

@@ -10,7 +10,7 @@ type SeedPick = Int where 0 <= it <= 2
 data Shape { size: Few, weight: Weight, passes: Passes, is_named: Bool }
 
 // A new list of sources, for `gap` draws after the earliest place that a change could be. A source
-// that's there already keeps its size and name, and one that has no shape is left alone. Seeds
+// that's there already keeps its size and any name, and one that has no shape is left alone. Seeds
 // are picked from just three, of which 0 is the job's own, so that they often come again.
 data Edit { gap: Few, shapes: List<Shape>, pick: SeedPick? } where shapes.size <= 4
 data Job { seed: Int, first: Edit, edits: List<Edit> } where edits.size <= 6
@@ -18,14 +18,8 @@ data Job { seed: Int, first: Edit, edits: List<Edit> } where edits.size <= 6
 fn Edit.applied_to(self, earlier: [Source]) -> List<Source> {
   var sources = copy earlier
   for number, shape in @shapes {
-    if number == sources.size {
-      sources.push(Source {
-        name: if shape.is_named { "{number}" } else { "" },
-        size: shape.size,
-        weight: 0,
-      })
-    }
-
+    if number == sources.size { sources.push(Source { size: shape.size, weight: 0 }) }
+    if shape.is_named { sources[number].name = "{number}" }
     sources[number].weight = shape.weight
     sources[number].passes = shape.passes
   }
@@ -249,6 +243,34 @@ test "a checkpoint is accepted just if the changes before it are the same" (
       expect reader.restore(batch.checkpoint) fails :other_mixture
     }
   }
+}
+
+test "a name from a change alters no draw, and each later checkpoint needs it" (job: Job) {
+  ours = job.changes()
+  for source in 0..job.blend(ours).sources.size {
+    if has_name(job.sources(), source) { continue }
+    naming = ours.first_where(change => has_name(change.sources, source)) else continue
+    for name in ["", "other"] {
+      var theirs = copy ours
+      for edit change in theirs {
+        if has_name(change.sources, source) { change.sources[source].name = name }
+      }
+
+      expect everything(job.blend(theirs)) == everything(job.blend(ours))
+      var reader = job.blend(theirs).reader(alone)
+      for batch in job.blend(ours).reader(alone) {
+        if batch.start < naming.position {
+          expect reader.restore(batch.checkpoint) succeeds
+        } else {
+          expect reader.restore(batch.checkpoint) fails :other_mixture
+        }
+      }
+    }
+  }
+}
+
+fn has_name(sources: [Source], number: Int) -> Bool {
+  sources.get(number) is some(source) and source.name != ""
 }
 
 fn before(position: Int, changes: [Change]) -> List<Change> {
