@@ -31,7 +31,8 @@ None.
    version_1 define them, and must never change.
 8. A checkpoint made with names, in the first sources or in a change before it, is refused if any
    name in those lists has changed, moved, come or gone.
-9. Names never change what's dealt.
+9. Names never change what's dealt. A change may name any source that has no name yet, and every
+   later change has to keep that name.
 10. Every checkpoint saved before sources had names still resumes with exactly the next record. A
     mixture with no names writes those same bytes, and any mixture with the same seed and numbers
     accepts them, named or not, unless it has a change before their position.
@@ -77,8 +78,8 @@ None.
 - The first sources are checked before any change, and must be fine by themselves, even if a change
   at 0 replaces them.
 - If a change has several faults, its position comes first, then the first earlier source that's
-  missing or has another size or name, and then the reasons that any sources are refused for.
-- A change can't name a source that had no name.
+  missing, has another size or has lost the name that it had, and then the reasons that any sources
+  are refused for.
 - After a change at 0, the draws are those of a mixture that starts with its sources and its seed.
 - Weights above about 2^56 leave less room for chance in the blend, and ties go to the source that's
   listed first. The team's proportions still hold. But two sources of weight 2^62 simply take turns,

@@ -154,7 +154,7 @@ added or left out, even one that alters nothing. Changes at or after its positio
 Each is a whole list, so if you pull a source now, pull it from any changes that you've planned too.
 
 - Weights and limits may change, and new sources may join at the end. Every earlier source keeps its
-  place, size and name, and goes on with its next record.
+  place, size and any name, and goes on with its next record. One with no name may be given one.
 - Weight 0 pauses a source, and a later change may bring it back.
 - A limit counts passes from the start of the job. Raising it revives a source that ran out, and a
   source that has already reached a lowered one stops at once.
@@ -196,14 +196,17 @@ A name is any text, and is compared byte for byte. A source whose name is left o
 none, and can be mixed with named ones. Two sources can't share a name, and
 `repeated_name(source, earlier)` says which two do. Names change no draw, share or forecast.
 
-A running job can take up names. A checkpoint made with no names at all is accepted by any mixture
-with the same seed and numbers, whose checkpoints from then on have its own names. If the job has
-changes, give the names in every list. That only works while none of the lists before the checkpoint
-has a name, so name the old sources before you add a named one.
+A running job can take up names in two ways:
+- **Add a change that names any sources that have no name yet,** at the checkpoint's position. From
+  then on those names are kept and checked like any others, so give them in any changes that you've
+  planned too. The names alter no draw, but the change starts the blend afresh, as any does.
+- **If none of the lists before the checkpoint has a name, give the names in every list.** A
+  checkpoint made with no names at all is accepted by any mixture with the same seed and numbers,
+  whose checkpoints from then on have its own names.
 
 A swap still goes unnoticed:
 - among sources that have the same numbers and no names
-- on that one resume where a job takes up names
+- on that one resume where a job takes up names, in either way
 - where the data behind a name is replaced.
 
 ## What's proved

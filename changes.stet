@@ -2,7 +2,8 @@
 part of mixture
 
 // The whole list of sources from this position on. Every earlier source keeps its place, size and
-// name, and new ones join at the end. A limit on passes counts from the start of the job.
+// any name, and new ones join at the end. One that has no name yet may be given one. A limit on
+// passes counts from the start of the job.
 //
 // A new `seed` interleaves the sources from here on, and shuffles the records that are yet to be
 // dealt. With none, or with the one that's in force, that one stays.
@@ -97,7 +98,7 @@ fn check_kept(earlier: [Source], sources: [Source]) fails ChangeReason {
   for number, before in earlier {
     source = sources.get(number) else fail :missing_source(number)
     if source.size != before.size { fail :other_size(number) }
-    if source.name != before.name { fail :other_name(number) }
+    if not before.name.is_empty() and source.name != before.name { fail :other_name(number) }
   }
 }
 
