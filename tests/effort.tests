@@ -8,17 +8,18 @@ test "a reader's small steps aren't slowed by many sources" {
   expect reader.map(batch => batch.draws).join([]) == blend.draws(0, blend.size())
 }
 
+// Gets there in one step, of which this worker has no share.
+fn checkpoint_after(draws: Int, blend: Mixture) -> List<u8> {
+  var reader =
+    blend.reader(Assignment { worker: 0, workers: Int.max_value(), global_batch_size: draws })
+  _ = reader.next()
+  reader.checkpoint()
+}
+
 // Resumes halfway through the stream, and expects each of many steps to give the worker its share.
 fn expect_many_steps(blend: Mixture, assignment: Assignment) {
-  var first_half = blend.reader(Assignment {
-    worker: 0,
-    workers: Int.max_value(),
-    global_batch_size: blend.size() / 2,
-  })
-
-  _ = first_half.next()
   var reader = blend.reader(assignment)
-  reader.restore(first_half.checkpoint())
+  reader.restore(checkpoint_after(blend.size() / 2, blend))
   for _ in 0..10_000 {
     batch = reader.next() else panic("the stream is longer than that")
     expect batch.draws.size == assignment.global_batch_size / assignment.workers
@@ -115,4 +116,26 @@ test "nothing is replayed to read a pass that has had many new seeds" {
 test "a worker's step doesn't cost more for the seeds of earlier passes" {
   blend = reseeded([Source { size: 700, weight: 1, passes: 200_000 }], 100_000, 1000)
   expect_many_steps(blend, Assignment { worker: 0, workers: 1, global_batch_size: 4 })
+}
+
+// Small sources that run out one after another, and a large one that's left when they all have.
+fn staircase(count: Int) -> List<Source> {
+  List.filled_by(count, n => Source { size: 2, weight: n + 1 })
+    + [Source { size: 1_000_000, weight: 1 }]
+}
+
+test "a job resumes quickly just after many sources have run out, one by one" {
+  blend = Mixture.new(staircase(100_000), 42)
+  var reader = blend.reader(Assignment { worker: 0, workers: 1, global_batch_size: 64 })
+  reader.restore(checkpoint_after(200_003, blend))
+  batch = reader.next() else panic("the stream is longer than that")
+  expect batch.draws[..3].map(draw => (draw.source, draw.record))
+    == [(100_000, 90_201), (100_000, 533_307), (100_000, 788_480)]
+}
+
+test "the counts are quick there too, and so is a change" {
+  sources = staircase(100_000)
+  changes: List<Change> = each([], [Change { position: 200_003, sources }])
+  expect Mixture.with_changes(sources, 42, changes).counts_at(200_003)
+    == List.filled(100_000, 2) + [3]
 }
