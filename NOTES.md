@@ -44,6 +44,8 @@ None.
     them, with no draw repeated or missed. Two tokens are equal if the readers have the same
     mixture, number of workers, batch size and position, on any machine, and otherwise only by a
     match of 64-bit hashes. Names count, and so does every change, past or planned.
+14. At every position, for any sizes and weights, a jump's time grows about in step with the number
+    of sources, and never with its square. That goes for draws, counts, resuming and changes.
 
 ## Other rules
 - Two sources can't share a name, even if one deals nothing. That's only the reason for a refusal if

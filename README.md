@@ -258,15 +258,17 @@ NOTES.md.
 - Each pass is shuffled by a 64-bit key, and changing just one of the pass, the source's place and
   the seed always changes that key. Two keys can still give one order, as they must for a tiny
   source.
-- A jump to any position works through at most three earlier draws for each source.
+- A jump to any position, for any sizes and weights, takes at most a fixed number of steps for each
+  source to land shortly before it. From there it works through at most three earlier draws for each
+  source. The time that those draws take is only tested. (14)
 - Every call that makes or reads a mixture ends, and nothing overflows or panics, short of running
   out of memory. The exception is a range for `draws`, a position for `counts_at` or a source for
   `runs_out_at` that doesn't exist, which is checked on every call and panics.
 
-The proofs trust the compiler, and the claims of Stet's own libraries. They stop at the package's
-edge, so saving a checkpoint safely, and only once the whole team has finished a step, is up to you.
-So is comparing the workers' tokens, and having one worker for each number. A checkpoint doesn't
-check the number of workers, the batch size, or changes at or after its position.
+The proofs trust the compiler, its count of steps, and the claims of Stet's own libraries. They stop
+at the package's edge, so saving a checkpoint safely, and only once the whole team has finished a
+step, is up to you. So is comparing the workers' tokens, and having one worker for each number. A
+checkpoint doesn't check the number of workers, the batch size, or changes at or after its position.
 
 ## What's only tested
 - That version_1.stet itself stays the same, and so do the SplitMix64, XXH64 and CRC-32 that both it
@@ -287,9 +289,9 @@ check the number of workers, the batch size, or changes at or after its position
 - That frequent changes don't starve a small source. That rests on chance, since each change starts
   the blend afresh with new random numbers.
 - Which reason a refusal gives, beyond what's said above, and its wording.
-- That finding where to jump or a repeated name is quick, and that many sources, names, changes
-  or workers don't slow a reader's steps. The tests only show that these are done within their time
-  limit.
+- That a whole jump is quick, and so is finding a repeated name, and that many sources, names,
+  changes or workers don't slow a reader's steps or its token. The tests only show that these are
+  done within their time limit.
 
 ## Speed
 These are bench/main.stet's times on one core, for sources of up to a trillion records, none of
@@ -303,7 +305,10 @@ which has run out.
 | 10,000 | 0.25 ms | 2.8 ms | 2.9 s |
 
 Each call of `draws` or `counts_at` is a jump. A reader only jumps when it's made, after a restore,
-at a change, or when the rest of its team takes more draws in a step than there are sources.
+at a change, or when the rest of its team takes more draws in a step than there are sources. A
+jump's time grows about in step with the number of sources. The slowest that's known comes just
+after many small sources have run out one by one, and takes about 0.06 s for 100,000 and 1.3 s for a
+million.
 
 Making a mixture takes time and memory for each source in each change, however far apart they are.
 100 changes to 3 sources take 0.3 ms, and 1,000 changes to 1,000 sources take 0.4 s.

@@ -420,3 +420,12 @@ test "a refusal says what's wrong" {
   expect "{CheckpointError.other_mixture}".contains("other sources or another seed")
   expect "{CheckpointError.other_mixture}".contains("earlier changes")
 }
+
+test "a jump is right even where the search for it is stopped before it settles" (seed: Int) {
+  small = List.filled_by(600, n => Source { size: 2, weight: n + 1 })
+  mixture = Mixture.new(small + [Source { size: 1000, weight: 1 }], seed)
+  stream = mixture.everything()
+  for start in 1200..1210 {
+    expect mixture.draws(start, start + 1) == stream[start..start + 1]
+  }
+}

@@ -107,6 +107,17 @@ pub proof fn taken_keeps_up(pace: Pace, time: Int) {
   claim if time >= pace.end { pace.taken(time) == pace.turns }
 }
 
+// The turns that a source would have had by this time, times `cycle`, if they came in a steady
+// flow.
+pub spec fn Pace.ideal(self, time: Int) -> Int {
+  if @end <= time { cycle * @turns } else { time * @weight }
+}
+
+pub proof fn taken_is_near_ideal(pace: Pace, time: Int) {
+  require time >= 0
+  claim pace.ideal(time) <= cycle * (pace.taken(time) + 1)
+}
+
 pub proof fn earlier_is_in_proportion(a: Pace, a_turn: Int, b: Pace, b_turn: Int) {
   require 0 <= a_turn < a.turns, 0 <= b_turn < b.turns, a.time(a_turn) <= b.time(b_turn)
   claim a_turn * b.weight < (b_turn + 1) * a.weight

@@ -3,7 +3,7 @@
 import cost
 import ./pace {
   Pace, cycle, earlier_is_in_proportion, is_taken, taken_is_bounded, taken_is_turns_before,
-  taken_keeps_up, taken_never_falls, times_rise,
+  taken_is_near_ideal, taken_keeps_up, taken_never_falls, times_rise,
 }
 
 part proofs/schedule
@@ -155,11 +155,16 @@ pub fn Schedule.position_after(self, source: Int, number: Int) -> Int {
   taken
 }
 
+// Each estimate cuts a distance of less than 4^128 to a quarter. proofs/schedule.stet defines it.
+const max_estimates = 128
+
 // Returns a time by which no more than `position` turns have been taken, and at most three fewer
 // for each source.
 //
 // Each estimate supposes that the sources that are still running never stop. If some do, it falls
-// short, and the next one leaves them out. That's Newton's method, so it takes few rounds.
+// short, and the next one leaves them out. That's Newton's method, which is always close enough
+// after `max_estimates` rounds. It may not have settled by then, but from there it can creep on by
+// just one source in each round, so it's quicker to deal the turns that are left.
 fn Schedule.time_shortly_before(self, position: Int) -> i128 {
   require position >= 0
   claim cost.steps() <= 200 * (@paces.size + 1)
@@ -167,20 +172,26 @@ fn Schedule.time_shortly_before(self, position: Int) -> i128 {
   claim @is_close(result, position)
 
   var time: i128 = 0
-  loop {
-    decreases cycle * cycle - time
+  proof first_distance_fits(self, position)
+  for round in 0..max_estimates {
+    invariant time >= 0 and @total(Cut { time, source: 0 }) <= position
+    invariant @distance(time, position) < power_of_4(max_estimates - round)
 
     estimate = @estimate_time(position, time)
     if estimate <= time { return time }
+    proof distance_is_quartered(self, position, time, estimate)
     time = estimate
   }
+
+  proof no_distance_is_close(self, position, time)
+  time
 }
 
 fn Schedule.estimate_time(self, position: Int, now: i128) -> i128 {
   require position >= 0, now >= 0
   claim result < cycle * cycle
   claim result == 0 or @total(Cut { time: result, source: 0 }) <= position
-  claim if result <= now { @is_close(now, position) }
+  claim if result <= now { @is_close(now, position) } else { @makes_up(now, result, position) }
 
   var spare = position, running_weight: i128 = 0
   for at, pace in @paces {
@@ -200,6 +211,7 @@ fn Schedule.estimate_time(self, position: Int, now: i128) -> i128 {
   if spare <= 0 or running_weight == 0 { return 0 }
   time = cycle * spare / running_weight
   proof total_is_bounded(self, now, time, @paces.size)
+  proof ideal_is_close(self, now, @paces.size)
   time
 }
 

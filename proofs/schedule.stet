@@ -163,6 +163,105 @@ proof fn total_keeps_up(schedule: Schedule, now: Int, sources: Int) {
   }
 }
 
+spec fn Schedule.ideal(self, time: Int, sources: Int) -> Int {
+  require 0 <= sources <= @paces.size
+
+  @paces[..sources].sum(pace => pace.ideal(time))
+}
+
+// How far a steady flow is from being within two turns for each source of the position.
+spec fn Schedule.shortfall(self, time: Int, position: Int) -> Int {
+  cycle * (position - 2 * @paces.size) - @ideal(time, @paces.size)
+}
+
+// Whether the shortfall would be made up by `later`, if no source stopped after `now`.
+spec fn Schedule.makes_up(self, now: Int, later: Int, position: Int) -> Bool {
+  (later - now) * @running_weight(now, @paces.size) >= @shortfall(now, position)
+}
+
+// An estimate only leaves much of the shortfall if much of the weight stops. So their product falls
+// to a quarter or less in each round.
+spec fn Schedule.distance(self, time: Int, position: Int) -> Int {
+  max(@shortfall(time, position), 0) * @running_weight(time, @paces.size)
+}
+
+spec fn power_of_4(exponent: Int) -> Int {
+  claim result >= 1
+
+  if exponent <= 0 { 1 } else { 4 * power_of_4(exponent - 1) }
+}
+
+proof fn ideal_is_close(schedule: Schedule, now: Int, sources: Int) {
+  require now >= 0, 0 <= sources <= schedule.paces.size
+
+  spec taken = range_list(0, sources).sum(j => schedule.taken(j, Cut { time: now, source: 0 }))
+  spec weight = schedule.running_weight(now, sources)
+  spec ideal = schedule.ideal(now, sources)
+  claim 0 <= ideal <= cycle * (taken + sources)
+  claim cycle * schedule.reserved(now, sources) + (now + 1) * weight <= ideal + 2 * cycle * sources
+  claim 0 <= weight <= cycle * sources
+
+  if sources > 0 {
+    ideal_is_close(schedule, now, sources - 1)
+    taken_is_near_ideal(schedule.paces[sources - 1], now)
+  }
+}
+
+// The sources that are still running later have been flowing all the while.
+proof fn ideal_rises(schedule: Schedule, now: Int, later: Int, sources: Int) {
+  require 0 <= now <= later, 0 <= sources <= schedule.paces.size
+  claim schedule.ideal(later, sources)
+    >= schedule.ideal(now, sources) + (later - now) * schedule.running_weight(later, sources)
+
+  if sources > 0 { ideal_rises(schedule, now, later, sources - 1) }
+}
+
+proof fn first_distance_fits(schedule: Schedule, position: Int) {
+  require position <= Int.max_value(), schedule.paces.size <= Int.max_value()
+  claim schedule.distance(0, position) < power_of_4(max_estimates)
+
+  ideal_is_close(schedule, 0, schedule.paces.size)
+  prove power_of_4(max_estimates) == 1 << 256
+}
+
+proof fn distance_is_quartered(schedule: Schedule, position: Int, now: Int, later: Int) {
+  require 0 <= now <= later, schedule.makes_up(now, later, position)
+  claim 4 * schedule.distance(later, position) <= schedule.distance(now, position)
+
+  spec sources = schedule.paces.size
+  ideal_is_close(schedule, now, sources)
+  ideal_is_close(schedule, later, sources)
+  ideal_rises(schedule, now, later, sources)
+  product_is_quartered(
+    later - now,
+    schedule.shortfall(now, position),
+    schedule.running_weight(now, sources),
+    schedule.shortfall(later, position),
+    schedule.running_weight(later, sources),
+  )
+}
+
+proof fn product_is_quartered(step: Int, gap: Int, weight: Int, next_gap: Int, next_weight: Int) {
+  require step >= 0, weight >= 0, next_weight >= 0
+  require gap <= step * weight, next_gap <= gap - step * next_weight
+  claim 4 * (max(next_gap, 0) * next_weight) <= max(gap, 0) * weight
+
+  if next_gap > 0 {
+    spec made_up = step * next_weight
+    prove (gap - 2 * made_up) * (gap - 2 * made_up) >= 0
+    prove 4 * next_gap * made_up <= gap * gap
+    prove gap * gap <= gap * weight * step
+  }
+}
+
+proof fn no_distance_is_close(schedule: Schedule, position: Int, time: Int) {
+  require time >= 0, schedule.distance(time, position) < 1
+  claim schedule.is_close(time, position)
+
+  ideal_is_close(schedule, time, schedule.paces.size)
+  total_keeps_up(schedule, time, schedule.paces.size)
+}
+
 // Positions are in order of time, and then of source.
 proof fn earlier_comes_first(schedule: Schedule, a: Int, a_number: Int, b: Int, b_number: Int) {
   require schedule.has(a, a_number), schedule.has(b, b_number)
