@@ -57,6 +57,8 @@ None.
   step, which shows if its share is tiny and the step lines up with the weights. With weights of 1
   and 9 and ten workers who take one draw each, the first and last workers get 5% from the small
   source, and the rest 11%.
+- A mixture and a reader can be constants, and a reader can outlive its mixture. That's why each
+  reader has its own copy, at the cost that README.md gives.
 - A record may come twice in a row where passes meet, since each is shuffled on its own, and so a
   batch may hold it twice. That happens at one in n boundaries, for a source of n records.
 - The forecast is exact, and so it compares every pair of sources. That takes 3 s for 10,000, and

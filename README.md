@@ -55,7 +55,7 @@ apart, resume them all from the slowest one's checkpoint, and the others will re
 | `blend.counts_at(position)` | Returns how many draws each source has given before that position, from 0 to `blend.size()`. |
 | `blend.runs_out_at(source)` | Returns the position just after that source's last draw, or 0 if it has none. |
 | `blend.forecast()` | Returns that for every source. |
-| `blend.reader(assignment)` | Makes one worker's reader, at the start of the stream. |
+| `blend.reader(assignment)` | Makes one worker's reader, at the start of the stream. It has its own copy of the mixture. See Memory. |
 | `reader.next()` | Returns the worker's next batch, or none at the end. Every worker gets the same number of batches, so a batch may be empty. |
 | `reader.checkpoint()` | Returns the checkpoint for where the reader is. Each batch also has the one for just after it, which is the one to save if you read ahead. |
 | `reader.restore(saved)` | Resumes. The number of workers and the batch size may have changed. It fails if the checkpoint is damaged, if the seed, the first sources' numbers or a change before it is different, or if it was made with names and those are. |
@@ -79,7 +79,7 @@ workers talk to each other, and have each one check:
 ```stet
 import data/mixture { Reader }
 
-type TeamDisagrees {}
+data TeamDisagrees {}
 
 // `tokens` has each worker's `reader.token()`.
 fn check_team(reader: Reader, tokens: [List<u8>]) {
@@ -320,3 +320,25 @@ after 1,000. The next pass starts afresh.
 Both forecasts are worked out afresh on each call, in a time that grows with the square of the
 number of sources. So with thousands of sources, call `blend.forecast()` once, and compare its
 answers with `reader.position`.
+
+## Memory
+**Each reader has its own copy of the mixture,** which takes about 48 bytes for each source in each
+change. With 1,000 changes to 1,000 sources, a process with one reader takes 95 MB, and one with 64
+takes 3 GB. Readers can't share it, since then a mixture couldn't be a `const`, or a reader couldn't
+outlive its mixture.
+
+So if a process runs many workers, **give it one reader, and divide each batch among them.** Count
+processes where the assignment says workers. That takes 95 MB for all 64:
+
+```stet
+var reader = blend.reader(Assignment { worker: process, workers: processes, global_batch_size })
+while reader.next() is some(batch) {
+  size = batch.draws.size
+  for worker in 0..64 {
+    hand_to(worker, batch.draws[size * worker / 64..size * (worker + 1) / 64])
+  }
+}
+```
+
+The steps and the checkpoints are the same as with a reader for each worker. Restore and compare
+tokens as usual, but once for each process, and have every process count in the same way.

@@ -318,6 +318,9 @@ pub data Batch { start: Int, draws: List<Draw>, checkpoint: List<u8> }
 //
 // `cursor` is where this worker's last batch ended. It only saves work, and may be anywhere in the
 // stream without changing what's dealt.
+//
+// Each reader has its own copy of the mixture. Sharing it through a Frozen would break programs
+// that keep a mixture in a constant, and borrowing it would break those whose readers outlive it.
 pub type Reader {
   mixture: Mixture,
   assignment: Assignment,

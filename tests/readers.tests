@@ -1,0 +1,39 @@
+// What programs rely on a reader's own copy of its mixture for, and how to get by with one reader.
+import mixture { Assignment, Mixture, Reader }
+import ./plans { blend_with, pause_books_then_web }
+
+const alone = Assignment { worker: 0, workers: 1, global_batch_size: 64 }
+
+// These wouldn't compile if readers shared their mixture through a Frozen.
+const constant_blend: Mixture = blend_with(pause_books_then_web())
+const constant_reader: Reader = constant_blend.reader(alone)
+
+// And this wouldn't if they borrowed it.
+fn new_reader() -> Reader { blend_with(pause_books_then_web()).reader(alone) }
+
+test "a mixture and a reader can be constants, and a reader can outlive its mixture" {
+  expect (copy constant_reader).list() == new_reader().list()
+  expect new_reader().map(batch => batch.draws).join([]) == constant_blend.draws(0, 470)
+}
+
+type Count = Int where 1 <= it <= 8
+type BatchSize = Int where 1 <= it <= 100
+
+test "one reader for a process gets the draws of all that process's workers" (
+  processes: Count,
+  workers_each: Count,
+  global_batch_size: BatchSize,
+) {
+  for process in 0..processes {
+    whole = Assignment { worker: process, workers: processes, global_batch_size }
+    team = List.filled_by(workers_each, own => {
+      worker = process * workers_each + own
+      constant_blend.reader(Assignment { ..whole, worker, workers: processes * workers_each })
+        .list()
+    })
+
+    for step, batch in constant_blend.reader(whole).list() {
+      expect batch.draws == team.flat_map(batches => batches[step].draws)
+    }
+  }
+}
