@@ -438,7 +438,6 @@ pub proof fn only_a_collision_fools_a_team(a: Reader, b: Reader) {
   claim agree(a, b) or tokens_collide(a, b)
 
   if a.team_settings() == b.team_settings() {
-    team_settings_say_everything(a, b)
     fingerprint_is_of_plan(a.mixture)
     fingerprint_is_of_plan(b.mixture)
     hashes_say_everything(a.mixture.plan, a.mixture.seed, b.mixture.plan, b.mixture.seed, true)

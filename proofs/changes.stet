@@ -350,7 +350,6 @@ proof fn fingerprint_is_of_plan(mixture: Mixture) {
     not has_negative(change.sources) and change.sources.size <= Int.max_value()
   }
 
-  phase_is_from_list(mixture, 0, 0)
   prove fingerprint.is_of(plan, mixture.seed)
 }
 

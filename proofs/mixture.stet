@@ -84,11 +84,3 @@ proof fn names_say_every_name(a: [Source], b: [Source]) {
     names_say_every_name(a[..last], b[..last])
   }
 }
-
-proof fn team_settings_say_everything(a: Reader, b: Reader) {
-  require a.team_settings() == b.team_settings()
-  claim a.mixture.fingerprints[a.mixture.plan.size - 1].named
-    == b.mixture.fingerprints[b.mixture.plan.size - 1].named
-  claim a.assignment.workers == b.assignment.workers and a.position == b.position
-  claim a.assignment.global_batch_size == b.assignment.global_batch_size
-}

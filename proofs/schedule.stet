@@ -229,8 +229,6 @@ proof fn distance_is_quartered(schedule: Schedule, position: Int, now: Int, late
   claim 4 * schedule.distance(later, position) <= schedule.distance(now, position)
 
   spec sources = schedule.paces.size
-  ideal_is_close(schedule, now, sources)
-  ideal_is_close(schedule, later, sources)
   ideal_rises(schedule, now, later, sources)
   product_is_quartered(
     later - now,
@@ -249,6 +247,8 @@ proof fn product_is_quartered(step: Int, gap: Int, weight: Int, next_gap: Int, n
   if next_gap > 0 {
     spec made_up = step * next_weight
     prove (gap - 2 * made_up) * (gap - 2 * made_up) >= 0
+
+    // Two parts of the gap have the largest product when each is half of it.
     prove 4 * next_gap * made_up <= gap * gap
     prove gap * gap <= gap * weight * step
   }
