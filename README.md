@@ -258,9 +258,10 @@ NOTES.md.
 - Each pass is shuffled by a 64-bit key, and changing just one of the pass, the source's place and
   the seed always changes that key. Two keys can still give one order, as they must for a tiny
   source.
-- A jump to any position, for any sizes and weights, takes at most a fixed number of steps for each
-  source to land shortly before it. From there it works through at most three earlier draws for each
-  source. The time that those draws take is only tested. (14)
+- For any sizes and weights, a jump takes at most a fixed number of steps for each source to get
+  from the latest change to shortly before its position. From there it works through at most three
+  earlier draws for each source. The time that it takes to find that change, and to work through
+  those draws, is only tested. (14)
 - Every call that makes or reads a mixture ends, and nothing overflows or panics, short of running
   out of memory. The exception is a range for `draws`, a position for `counts_at` or a source for
   `runs_out_at` that doesn't exist, which is checked on every call and panics.
