@@ -258,18 +258,16 @@ NOTES.md.
 - Each pass is shuffled by a 64-bit key, and changing just one of the pass, the source's place and
   the seed always changes that key. Two keys can still give one order, as they must for a tiny
   source.
-- For any sizes and weights, a jump takes at most a fixed number of steps for each source to get
-  from the latest change to shortly before its position. From there it works through at most three
-  earlier draws for each source. The time that it takes to find that change, and to work through
-  those draws, is only tested. (14)
+- A jump to any position works through at most three earlier draws for each source, even though its
+  search for where to land is stopped after 128 looks at the sources. Its time is only tested. (14)
 - Every call that makes or reads a mixture ends, and nothing overflows or panics, short of running
   out of memory. The exception is a range for `draws`, a position for `counts_at` or a source for
   `runs_out_at` that doesn't exist, which is checked on every call and panics.
 
-The proofs trust the compiler, its count of steps, and the claims of Stet's own libraries. They stop
-at the package's edge, so saving a checkpoint safely, and only once the whole team has finished a
-step, is up to you. So is comparing the workers' tokens, and having one worker for each number. A
-checkpoint doesn't check the number of workers, the batch size, or changes at or after its position.
+The proofs trust the compiler, and the claims of Stet's own libraries. They stop at the package's
+edge, so saving a checkpoint safely, and only once the whole team has finished a step, is up to you.
+So is comparing the workers' tokens, and having one worker for each number. A checkpoint doesn't
+check the number of workers, the batch size, or changes at or after its position.
 
 ## What's only tested
 - That version_1.stet itself stays the same, and so do the SplitMix64, XXH64 and CRC-32 that both it

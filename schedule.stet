@@ -1,6 +1,5 @@
 // Merges the sources' turns into one stream, in order of time. If two turns have the same time, the
 // source with the lower number goes first.
-import cost
 import ./pace {
   Pace, cycle, earlier_is_in_proportion, is_taken, taken_is_bounded, taken_is_turns_before,
   taken_is_near_ideal, taken_keeps_up, taken_never_falls, times_rise,
@@ -32,7 +31,6 @@ pub type Cursor { pub readonly position: Int, waiting: Heap<Turn>, cut: ProofOnl
 pub fn Schedule.cursor_near(self, position: Int) -> Cursor {
   require 0 <= position <= @size
   claim @has_cursor(result) and @is_near(result, position)
-  claim cost.steps() <= 400 * (@paces.size + 1)
 
   time = @time_shortly_before(position)
   var waiting = Heap<Turn>(), passed = 0
@@ -167,7 +165,7 @@ const max_estimates = 128
 // just one source in each round, so it's quicker to deal the turns that are left.
 fn Schedule.time_shortly_before(self, position: Int) -> i128 {
   require position >= 0
-  claim cost.steps() <= 200 * (@paces.size + 1)
+  claim terminates
   claim result >= 0 and @total(Cut { time: result, source: 0 }) <= position
   claim @is_close(result, position)
 

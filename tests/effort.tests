@@ -139,3 +139,19 @@ test "the counts are quick there too, and so is a change" {
   expect Mixture.with_changes(sources, 42, changes).counts_at(200_003)
     == List.filled(100_000, 2) + [3]
 }
+
+// With these weights, each source that runs out lets the search for where to jump get just past the
+// next one. That's the worst case for a search that goes on until it settles.
+test "no jump is slow around the point where many small sources have run out" {
+  size = each(2, 3, 4)
+  small = List.filled_by(100_000, n => {
+    weight = (1e6 * F64(n + 1).pow(1.0 / F64(size - 1))).to_int() else panic("it's under 2^63")
+    Source { size, weight }
+  })
+
+  blend = Mixture.new(small + [Source { size: 1_000_000, weight: 1 }], 42)
+  for past in [-1, 0, 1, 2, 3, 5, 10, 100, 1000] {
+    counts = blend.counts_at(size * small.size + past)
+    expect counts.sum() == size * small.size + past and counts[small.size] == max(past, 0)
+  }
+}
