@@ -1,8 +1,5 @@
 # Notes
 
-## Open questions about the spec
-None.
-
 ## Rules that must always hold
 1. Across any changes and new seeds, no source skips a record, or repeats one before its pass is
    fully dealt. A source goes on until it reaches its limit, which counts passes from the start of
@@ -16,75 +13,55 @@ None.
    - Each change starts the blend afresh with new random numbers. With changes 100 draws apart, a
      source of weight 1 against 999 gets its share on average. It gets about 90% of that if they're
      10 apart, and half if there's one at every position.
-   - If the weights add up to well over 2^56, the blend has little room for chance (see the last
-     rule below), and a source can be passed over at every change. With two of weight 2^62 and a
-     change at every position, the second waits until the changes stop. Smaller weights in the same
-     ratio avoid that.
+   - If the weights add up to well over 2^56, the blend has little room for chance, and ties go to
+     the source that's listed first. So a source can be passed over at every change. With two of
+     weight 2^62 and a change at every position, the second waits until the changes stop.
 4. A job that resumes from a checkpoint goes on with exactly the next record, whatever changes it
-   has at or after that position.
+   has at or after that position. A checkpoint made with no names, however old, does so in any
+   mixture with the same seed, numbers and earlier changes, named or not.
 5. A checkpoint is accepted only if everything dealt before it is the same. It's refused if it's
    damaged, or came from another seed, from first sources with other numbers, or from other changes
-   before its position. A new seed is part of its change.
+   before its position. A new seed is part of its change. If the first sources or those changes had
+   any names, it's also refused if a name in them has changed, moved, come or gone.
 6. A source runs out exactly where the forecast says, and the length and the counts are exact.
 7. The same sources, seed and changes give the same order and checkpoints on every machine and in
    every later version, since saved checkpoints depend on it. The files whose names begin with
    version_1 define them, and must never change.
-8. A checkpoint made with names, in the first sources or in a change before it, is refused if any
-   name in those lists has changed, moved, come or gone.
-9. Names never change what's dealt. A change may name any source that has no name yet, and every
+8. Names never change what's dealt. A change may name any source that has no name yet, and every
    later change has to keep that name.
-10. Every checkpoint saved before sources had names still resumes with exactly the next record. A
-    mixture with no names writes those same bytes, and any mixture with the same seed and numbers
-    accepts them, named or not, unless it has a change before their position.
-11. A change never alters a draw before its position, even if it gives a new seed.
-12. From a new seed's position on, it interleaves the sources, and shuffles every record that's yet
+9. A change never alters a draw before its position, even if it gives a new seed.
+10. From a new seed's position on, it interleaves the sources, and shuffles every record that's yet
     to be dealt. It stays in force until a change gives another. Giving the seed in force is the
     same as giving none, for the draws and for the checkpoints.
-13. Workers with equal tokens, one for each number in the team, deal the rest of the stream between
+11. Workers with equal tokens, one for each number in the team, deal the rest of the stream between
     them, with no draw repeated or missed. Two tokens are equal if the readers have the same
     mixture, number of workers, batch size and position, on any machine, and otherwise only by a
     match of 64-bit hashes. Names count, and so does every change, past or planned.
-14. At every position, for any sizes and weights, a jump's time grows about in step with the number
+12. At every position, for any sizes and weights, a jump's time grows about in step with the number
     of sources, and never with its square. That goes for draws, counts, resuming and changes.
 
 ## Other rules
-- Two sources can't share a name, even if one deals nothing. That's only the reason for a refusal if
-  nothing else is wrong, so a negative number in any source, or too long a stream, comes first.
-- The blend is steady, and isn't made of independent picks. The seed decides how the sources
-  interleave, but any two stay in the ratio of their weights, give or take a record each. Those add
-  up, so a source with half the weight, among 1,000 others, may be some 30 records off its half.
-- The proportions are the team's, and shares don't rotate. A worker always takes the same part of a
-  step, which shows if its share is tiny and the step lines up with the weights. With weights of 1
-  and 9 and ten workers who take one draw each, the first and last workers get 5% from the small
-  source, and the rest 11%.
-- A mixture and a reader can be constants, and a reader can outlive its mixture. That's why each
-  reader has its own copy, at the cost that README.md gives.
+- The blend is steady, and isn't made of independent picks. But the slack between each two sources
+  adds up, so a source with half the weight, among 1,000 others, may be some 30 records off its half.
 - A record may come twice in a row where passes meet, since each is shuffled on its own, and so a
   batch may hold it twice. That happens at one in n boundaries, for a source of n records.
-- The forecast is exact, and so it compares every pair of sources. That takes 3 s for 10,000, and
-  would take minutes for 100,000.
-- The batch size is the team's, so each step covers the same records with any number of workers. A
-  checkpoint means that every worker has finished the step.
-- Every source has a finite limit on passes. A large one costs nothing, but the whole stream has to
-  fit in 2^63 - 1 draws, so `passes: Int.max_value()` is usually refused as too long.
-- A source's own order depends on the seeds, its size and its place in the list, and on how many
-  draws it had given at each new seed. Weights, changes and other sources have no other say in it.
+- The last step is as short as it has to be. Nothing is dropped or padded.
+- Shares don't rotate, so a worker takes the same part of every full step:
+  - If a step has fewer draws than there are workers, the same ones are always idle.
+  - A tiny share can have a blend of its own, if the step lines up with the weights. With weights of
+    1 and 9 and ten workers who take one draw each, the first and last workers get 5% from the small
+    source, and the rest 11%. Two sources of weight 2^62 simply take turns, so two such workers
+    would each see only one of them.
+- After a change at 0, the draws are those of a mixture that starts with its sources and its seed.
+- With new seeds, a source's own order also depends on each of them, and on how many draws it had
+  given at each. Weights, changes and other sources have no other say in it.
 - A new seed shuffles what a paused or stopped source has left of its pass too, in case it comes
   back.
 - Going back to an earlier seed is a new seed like any other. It shuffles the rest of a pass again,
   and only later passes have the order that they'd have had with that seed all along.
-- The last step is as short as it has to be. Nothing is dropped or padded.
-- Where a step doesn't divide evenly, the shares differ by one draw, and the last worker has one of
-  the larger ones. The same workers get those at every full step, so if a step has fewer draws than
-  there are workers, some are always idle.
-- Any edit to the first sources' numbers makes a checkpoint invalid, even raising a limit on passes
-  or doubling every weight. To keep the checkpoint, add a change instead.
 - The first sources are checked before any change, and must be fine by themselves, even if a change
   at 0 replaces them.
+- A repeated name is refused even if one of the two sources deals nothing.
 - If a change has several faults, its position comes first, then the first earlier source that's
-  missing, has another size or has lost the name that it had, and then the reasons that any sources
-  are refused for.
-- After a change at 0, the draws are those of a mixture that starts with its sources and its seed.
-- Weights above about 2^56 leave less room for chance in the blend, and ties go to the source that's
-  listed first. The team's proportions still hold. But two sources of weight 2^62 simply take turns,
-  so two workers who take one draw each would each see only one of them.
+  missing, has another size or has lost the name that it had, then a negative number or too long a
+  stream, and last a repeated name.

@@ -217,17 +217,17 @@ NOTES.md.
   none. No record comes again until the whole pass has been dealt. (1)
 - A source is never dealt while it's paused or has reached its limit. If it has any weight in the
   job's last list of sources, it deals all the passes that it's given there. (1)
-- A change alters no draw before its position, even if it gives a new seed. (11)
+- A change alters no draw before its position, even if it gives a new seed. (9)
 - A pass that begins under the job's last seed has the order that it would in a job made with that
-  seed. (12)
+  seed. (10)
 - A change that gives the seed in force has the same draws and checkpoints as one that gives none.
-  It's still a change, so it starts the blend afresh and alters later checkpoints. (12)
+  It's still a change, so it starts the blend afresh and alters later checkpoints. (10)
 - A mixture has one order. However it's cut into batches, each position has the same draw. (2)
 - Each draw of a step goes to exactly one worker, and each step starts where the last one ended. The
   shares differ by at most one draw, and the last worker has one of the larger ones. (2)
 - Readers with the same mixture, number of workers, batch size and position have equal tokens, and
   any others have different ones, unless two different inputs have the same 64-bit hash. So workers
-  with equal tokens divide the same steps of the same stream, as above. (13)
+  with equal tokens divide the same steps of the same stream, as above. (11)
 - At every point, any two sources that haven't run out have been dealt in the ratio of their
   weights, give or take one record each, counting from the latest change. That's still so after
   others run out. It's true of the team's whole stream, and not of one worker's part. (3)
@@ -238,11 +238,11 @@ NOTES.md.
 - A checkpoint is refused if the first seed, the first sources or the changes before it differ in
   any number, position or seed in force. If any of those sources had a name, it's also refused if
   the names differ. So a mixture that accepts it has every earlier draw in the same place. The only
-  exception is where two different jobs have the same 64-bit hash. (5, 8)
+  exception is where two different jobs have the same 64-bit hash. (5)
 - Names change no draw or forecast, and nor do they change the stream's length, which decides the
-  workers' shares. (9)
+  workers' shares. (8)
 - A checkpoint made with no names takes a reader with the same seed, numbers and earlier changes to
-  its position, whatever that reader's names are. (10)
+  its position, whatever that reader's names are. (4)
 - Sources that share a name are refused. `Mixture.new` only gives that as the reason if their
   numbers are fine, and it gives the first source that repeats a name, and the one that it repeats.
 - A list of changes is refused if one of them breaks the rules under "Changing the blend", and is
@@ -252,14 +252,14 @@ NOTES.md.
 - The order and a checkpoint's bytes are exactly those that the four version_1 files define, from
   just the sources, the seed and the changes. Those files call none of the package's code, so an
   edit to the code that moves even one draw for the same input fails the proof. The defaults for
-  fields that you leave out, such as one pass and no new seed, are only tested. (7, 10)
+  fields that you leave out, such as one pass and no new seed, are only tested. (7)
 - With no new seed, a source's own order depends only on the seed, its size and its place in the
   list. Adding or removing a source ahead of it changes that place.
 - Each pass is shuffled by a 64-bit key, and changing just one of the pass, the source's place and
   the seed always changes that key. Two keys can still give one order, as they must for a tiny
   source.
 - A jump to any position works through at most three earlier draws for each source, even though its
-  search for where to land is stopped after 128 looks at the sources. Its time is only tested. (14)
+  search for where to land is stopped after 128 looks at the sources. Its time is only tested. (12)
 - Every call that makes or reads a mixture ends, and nothing overflows or panics, short of running
   out of memory. The exception is a range for `draws`, a position for `counts_at` or a source for
   `runs_out_at` that doesn't exist, which is checked on every call and panics.
