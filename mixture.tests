@@ -1,5 +1,7 @@
-import codec
 import crc
+import ./tests/helpers/reading {
+  alone, checkpoint_at, everything, expect_other_mixture, from_hex, records_of,
+}
 
 type Few = Int where 0 <= it <= 12
 type Passes = Int where 0 <= it <= 3
@@ -12,12 +14,6 @@ fn Job.mixture(self) -> Mixture {
   Mixture.new(sources, @seed)
 }
 
-fn Mixture.everything(self) -> List<Draw> { @draws(0, @size()) }
-
-fn records_of(draws: [Draw], source: Int) -> List<Int> {
-  draws.filter(draw => draw.source == source).map(draw => draw.record)
-}
-
 const three_sources: List<Source> = [
   Source { size: 1000, weight: 5 },
   Source { size: 100, weight: 3, passes: 20 },
@@ -25,7 +21,7 @@ const three_sources: List<Source> = [
 ]
 
 test "each source is dealt in whole passes, up to its limit" (job: Job) {
-  stream = job.mixture().everything()
+  stream = everything(job.mixture())
   expect stream.all(draw => 0 <= draw.source < job.sources.size)
   for number, source in job.sources {
     dealt = stream.filter(draw => draw.source == number)
@@ -41,7 +37,7 @@ test "each source is dealt in whole passes, up to its limit" (job: Job) {
 
 test "no source gets ahead of another that still has records" (job: Job) {
   var dealt = List.filled(job.sources.size, 0)
-  for draw in job.mixture().everything() {
+  for draw in everything(job.mixture()) {
     for number, other in job.sources {
       if dealt[number] < other.size * other.passes {
         weight = job.sources[draw.source].weight
@@ -67,7 +63,7 @@ test "each pass, source and seed has its own shuffle" {
   twins = [Source { size: 30, weight: 1, passes: 2 }; 2]
   var orders = Set<List<Int>>()
   for seed in [0, 1, -1] {
-    stream = Mixture.new(twins, seed).everything()
+    stream = everything(Mixture.new(twins, seed))
     for source in 0..2 {
       for pass in records_of(stream, source).chunks(30) { orders.add(copy pass) }
     }
@@ -94,7 +90,7 @@ test "no pass has an earlier one's shuffle, however late it is" (seed: Int) {
 test "thousands of passes of many sources all have their own shuffles" {
   (sources, passes) = each((1, 5000), (70, 70), (5000, 1))
   var orders = Map<(Int, Int), List<Int>>()
-  for draw in Mixture.new(List.filled(sources, Source { ..thirty, passes }), 1).everything() {
+  for draw in everything(Mixture.new(List.filled(sources, Source { ..thirty, passes }), 1)) {
     orders.get_or_insert((draw.source, draw.pass), []).push(draw.record)
   }
 
@@ -103,33 +99,33 @@ test "thousands of passes of many sources all have their own shuffles" {
 
 test "each bit of the seed changes both the shuffles and the blend" {
   seeds = [0] + List.filled_by(64, bit => Int(1) <<% bit)
-  streams = seeds.map(seed => Mixture.new([thirty; 4], seed).everything())
+  streams = seeds.map(seed => everything(Mixture.new([thirty; 4], seed)))
   expect Set.of(streams.map(stream => records_of(stream, 0))).size == seeds.size
   expect Set.of(streams.map(stream => stream.map(draw => draw.source))).size == seeds.size
 }
 
 test "a source's own order doesn't depend on the other sources" (job: Job) {
-  stream = job.mixture().everything()
+  stream = everything(job.mixture())
   for number, source in job.mixture().sources {
     others = List.filled(number, thirty)
-    expect records_of(Mixture.new(others + [source], job.seed).everything(), number)
+    expect records_of(everything(Mixture.new(others + [source], job.seed)), number)
       == records_of(stream, number)
   }
 }
 
 test "the sources don't just take turns" {
-  stream = Mixture.new([Source { size: 1000, weight: 1 }; 2], 1).everything()
+  stream = everything(Mixture.new([Source { size: 1000, weight: 1 }; 2], 1))
   leads = stream.chunks(2).list().count(pair => pair[0].source == 0)
   expect 430 < leads < 570
 }
 
 test "a source's own order doesn't depend on the weights" {
   reweighted = three_sources.map(source => Source { ..source, weight: 1 })
-  expect records_of(Mixture.new(reweighted, 1).everything(), 1)
-    == records_of(Mixture.new(three_sources, 1).everything(), 1)
+  expect records_of(everything(Mixture.new(reweighted, 1)), 1)
+    == records_of(everything(Mixture.new(three_sources, 1)), 1)
 }
 
-test "no sources make an empty stream" { expect Mixture.new([], 1).everything().is_empty() }
+test "no sources make an empty stream" { expect everything(Mixture.new([], 1)).is_empty() }
 
 test "sources that make no sense are refused" {
   good = Source { size: 1, weight: 1 }
@@ -164,7 +160,7 @@ fn Team.readers(self, mixture: Mixture) -> List<Reader> {
 test "a team's batches join up into the stream, step by step" (job: Job, team: Team) {
   mixture = job.mixture()
   var readers = team.readers(mixture)
-  for whole_step in mixture.everything().chunks(min(team.global_batch_size, 1000)) {
+  for whole_step in everything(mixture).chunks(min(team.global_batch_size, 1000)) {
     start = readers[0].position
     var joined = List<Draw>()
     for edit reader in readers {
@@ -202,13 +198,11 @@ test "an assignment that makes no sense is refused" {
   expect mixture.reader(Assignment { ..good, global_batch_size: each(0, -1) }) fails :empty_batch
 }
 
-const alone = Assignment { worker: 0, workers: 1, global_batch_size: 10 }
-
 // A shift is a run of the job, by one team for some number of steps.
 data Shift { workers: Workers, global_batch_size: Workers, steps: Few }
 
 test "the order survives any restarts, with any teams" (job: Job, shifts: List<Shift>) {
-  var saved = job.mixture().reader(alone).checkpoint(), done = List<Draw>()
+  var saved = job.mixture().reader(alone(10)).checkpoint(), done = List<Draw>()
   for shift in shifts {
     team = Team { workers: shift.workers, global_batch_size: shift.global_batch_size }
     var readers = team.readers(job.mixture())
@@ -224,21 +218,21 @@ test "the order survives any restarts, with any teams" (job: Job, shifts: List<S
     }
   }
 
-  var last = job.mixture().reader(alone)
+  var last = job.mixture().reader(alone(10))
   last.restore(saved)
   for batch in take last { done.extend(batch.draws) }
-  expect done == job.mixture().everything()
+  expect done == everything(job.mixture())
 }
 
 test "a batch's checkpoint isn't moved by reading ahead" {
-  var reader = Mixture.new(three_sources, 1).reader(alone)
+  var reader = Mixture.new(three_sources, 1).reader(alone(10))
   ahead = (copy reader).list()
   reader.restore(ahead[2].checkpoint)
   expect reader.next() == ahead[3]
 }
 
 test "a reader that has finished can go back to a checkpoint" {
-  var reader = Mixture.new([Source { size: 25, weight: 1 }], 1).reader(alone)
+  var reader = Mixture.new([Source { size: 25, weight: 1 }], 1).reader(alone(10))
   batches = (copy reader).list()
   reader.restore(batches[2].checkpoint)
   expect reader.next() is none
@@ -274,16 +268,7 @@ test "a checkpoint is refused if the sources or the seed have changed" {
     ([a, b, Source { ..c, passes: 301 }], 1),
   )
 
-  var reader = Mixture.new(sources, seed).reader(alone)
-  _ = reader.next()
-  saved = Mixture.new(three_sources, 1).reader(alone).checkpoint()
-  expect reader.restore(saved) fails :other_mixture
-  expect reader.position == 10
-}
-
-fn expect_refusal(from: Mixture, to: Mixture) {
-  var reader = to.reader(alone)
-  expect reader.restore(from.reader(alone).checkpoint()) fails :other_mixture
+  expect_other_mixture(Mixture.new(sources, seed), checkpoint_at(0, Mixture.new(three_sources, 1)))
 }
 
 type Field = size | weight | passes
@@ -299,25 +284,25 @@ fn source_with(field: Field, amount: Int) -> Source {
 
 test "a checkpoint is refused if any one bit of a source has changed" (amount: Amount) {
   for field in Field.all {
-    original = Mixture.new([source_with(field, amount)], 1)
+    saved = checkpoint_at(0, Mixture.new([source_with(field, amount)], 1))
     for bit in 0..63 {
-      expect_refusal(original, Mixture.new([source_with(field, amount ^ (1 << bit))], 1))
+      expect_other_mixture(Mixture.new([source_with(field, amount ^ (1 << bit))], 1), saved)
     }
   }
 }
 
 test "a checkpoint is refused if any one bit of the seed has changed" (seed: Int) {
-  original = Mixture.new(three_sources, seed)
+  saved = checkpoint_at(0, Mixture.new(three_sources, seed))
   for bit in 0..64 {
-    expect_refusal(original, Mixture.new(three_sources, seed ^ (1 <<% bit)))
+    expect_other_mixture(Mixture.new(three_sources, seed ^ (1 <<% bit)), saved)
   }
 }
 
 test "a checkpoint is refused if one of many sources has changed" {
   var sources = List.filled(5000, Source { size: 10, weight: 1 })
-  original = Mixture.new(sources, 1)
+  saved = checkpoint_at(0, Mixture.new(sources, 1))
   sources[each(0, 1, 2500, 4999)].size += 1
-  expect_refusal(original, Mixture.new(sources, 1))
+  expect_other_mixture(Mixture.new(sources, 1), saved)
 }
 
 test "a checkpoint is refused after a change that keeps the length and the proportions" {
@@ -328,13 +313,13 @@ test "a checkpoint is refused after a change that keeps the length and the propo
     [a, b, Source { size: 0, weight: 0, passes: 0 }],
   )
 
-  expect_refusal(Mixture.new([a, b], 1), Mixture.new(changed, 1))
+  expect_other_mixture(Mixture.new(changed, 1), checkpoint_at(0, Mixture.new([a, b], 1)))
 }
 
 test "the counts at each position are those of the draws before it" (job: Job) {
   mixture = job.mixture()
   var counts = List.filled(job.sources.size, 0)
-  for position, draw in mixture.everything() {
+  for position, draw in everything(mixture) {
     expect mixture.counts_at(position) == counts
     counts[draw.source] += 1
   }
@@ -353,7 +338,7 @@ test "the counts are exact in a stream that's too long to deal" (seed: Int, pick
 
 test "each source runs out where the forecast says" (job: Job) {
   var ends = List.filled(job.sources.size, 0)
-  for position, draw in job.mixture().everything() { ends[draw.source] = position + 1 }
+  for position, draw in everything(job.mixture()) { ends[draw.source] = position + 1 }
   expect job.mixture().forecast() == ends
 }
 
@@ -373,7 +358,7 @@ test "the forecast is exact for a stream that's too long to deal" (seed: Int) {
 }
 
 test "a reader's forecast counts down the steps" (job: Job, batch_size: Workers) {
-  var reader = job.mixture().reader(Assignment { ..alone, global_batch_size: batch_size })
+  var reader = job.mixture().reader(alone(batch_size))
   loop {
     var steps = List.filled(job.sources.size, 0)
     for step, batch in (copy reader).list() {
@@ -389,7 +374,7 @@ test "a reader's forecast counts down the steps" (job: Job, batch_size: Workers)
 // purpose, change the tag in checkpoint.stet too.
 test "the order never changes" {
   var listing = ""
-  for draw in Mixture.new(three_sources, 1).everything() {
+  for draw in everything(Mixture.new(three_sources, 1)) {
     listing.add("{draw.source} {draw.record} {draw.pass}\n")
   }
 
@@ -398,8 +383,8 @@ test "the order never changes" {
 }
 
 test "a checkpoint from the first version still resumes" {
-  saved = codec.from_hex("4d4958316d3b274b15c665fa0000000000000bb434e0ce23") else panic("it's hex")
-  var reader = Mixture.new(three_sources, 1).reader(Assignment { ..alone, global_batch_size: 3 })
+  saved = from_hex("4d4958316d3b274b15c665fa0000000000000bb434e0ce23")
+  var reader = Mixture.new(three_sources, 1).reader(alone(3))
   reader.restore(saved)
   expect reader.position == 2996
   expect reader.next() is some(batch)
@@ -424,7 +409,7 @@ test "a refusal says what's wrong" {
 test "a jump is right even where the search for it is stopped before it settles" (seed: Int) {
   small = List.filled_by(600, n => Source { size: 2, weight: n + 1 })
   mixture = Mixture.new(small + [Source { size: 1000, weight: 1 }], seed)
-  stream = mixture.everything()
+  stream = everything(mixture)
   for start in 1200..1210 {
     expect mixture.draws(start, start + 1) == stream[start..start + 1]
   }

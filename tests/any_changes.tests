@@ -1,6 +1,6 @@
 // Checks jobs with generated changes against the rules, one draw at a time.
 import mixture { Assignment, Change, Draw, Mixture, Reader, Source }
-import ./checkpoints { checkpoint_at }
+import ./helpers/reading { alone, checkpoint_at, everything, records_of }
 
 type Few = Int where 0 <= it <= 8
 type Passes = Int where 0 <= it <= 3
@@ -57,8 +57,6 @@ fn Job.spelled_out(self, changes: [Change]) -> List<Change> {
 
   spelled
 }
-
-fn everything(blend: Mixture) -> List<Draw> { blend.draws(0, blend.size()) }
 
 fn can_deal(source: Source, count: Int) -> Bool {
   source.weight > 0 and count < source.size * source.passes
@@ -155,15 +153,14 @@ fn plain_records(job: Job, source: Int, size: Int) -> List<Int> {
 test "a new seed shuffles what's left of each pass, and all of the later ones" (job: Job) {
   blend = job.blend(job.changes())
   for number, source in blend.sources {
-    expect everything(blend).filter(draw => draw.source == number).map(draw => draw.record)
-      == plain_records(job, number, source.size)
+    expect records_of(everything(blend), number) == plain_records(job, number, source.size)
   }
 }
 
 test "giving the seed in force alters no draw or checkpoint" (job: Job) {
   changes = job.changes()
-  expect job.blend(job.spelled_out(changes)).reader(alone).list()
-    == job.blend(changes).reader(alone).list()
+  expect job.blend(job.spelled_out(changes)).reader(alone(1)).list()
+    == job.blend(changes).reader(alone(1)).list()
 }
 
 test "no change alters a draw before its position" (job: Job) {
@@ -179,22 +176,18 @@ test "both forecasts take every change into account" (job: Job, batch_size: Coun
   var ends = List.filled(blend.sources.size, 0)
   for position, draw in everything(blend) { ends[draw.source] = position + 1 }
   expect blend.forecast() == ends
-  expect blend.reader(Assignment { worker: 0, workers: 1, global_batch_size: batch_size })
-      .forecast()
-    == ends.map(end => end.ceil_div(batch_size))
+  expect blend.reader(alone(batch_size)).forecast() == ends.map(end => end.ceil_div(batch_size))
 }
 
 // A shift is a run of the job, by one team for some number of steps.
 data Shift { workers: Count, global_batch_size: Count, steps: Few }
-
-const alone = Assignment { worker: 0, workers: 1, global_batch_size: 1 }
 
 test "a job that's only told of each change as it's needed deals the same stream" (
   job: Job,
   shifts: List<Shift>,
 ) {
   changes = job.changes()
-  var saved = job.blend([]).reader(alone).checkpoint(), done = List<Draw>()
+  var saved = job.blend([]).reader(alone(1)).checkpoint(), done = List<Draw>()
   for shift in shifts {
     reach = done.size + shift.steps * shift.global_batch_size
     blend = job.blend(changes.filter(change => change.position < reach))
@@ -216,7 +209,7 @@ test "a job that's only told of each change as it's needed deals the same stream
     }
   }
 
-  var last = job.blend(changes).reader(alone)
+  var last = job.blend(changes).reader(alone(1))
   last.restore(saved)
   for batch in take last { done.extend(batch.draws) }
   expect done == everything(job.blend(changes))
@@ -229,8 +222,8 @@ test "a checkpoint is accepted just if the changes before it are the same" (
 ) {
   other = Job { ..job, edits: (job.edits.first_items(kept) + other_edits).first_items(6) }
   (ours, theirs) = (job.changes(), other.changes())
-  var reader = other.blend(theirs).reader(alone)
-  for batch in job.blend(ours).reader(alone) {
+  var reader = other.blend(theirs).reader(alone(1))
+  for batch in job.blend(ours).reader(alone(1)) {
     position = batch.start + 1
     our_past = job.spelled_out(before(position, ours))
     their_past = job.spelled_out(before(position, theirs))
@@ -257,8 +250,8 @@ test "a name from a change alters no draw, and each later checkpoint needs it" (
       }
 
       expect everything(job.blend(theirs)) == everything(job.blend(ours))
-      var reader = job.blend(theirs).reader(alone)
-      for batch in job.blend(ours).reader(alone) {
+      var reader = job.blend(theirs).reader(alone(1))
+      for batch in job.blend(ours).reader(alone(1)) {
         if batch.start < naming.position {
           expect reader.restore(batch.checkpoint) succeeds
         } else {

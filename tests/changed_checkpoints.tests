@@ -1,8 +1,12 @@
 // Which checkpoints a mixture with changes accepts.
 import codec
 import mixture { Change, Mixture, Source }
-import ./checkpoints { checkpoint_at, expect_refusal, expect_resume, from_hex, reader_at }
-import ./plans { blend_with, books, change_at, code, equal_weights_at, pause_books_then_web, web }
+import ./helpers/examples {
+  blend_with, books, change_at, code, equal_weights_at, pause_books_then_web, web,
+}
+import ./helpers/reading {
+  alone, checkpoint_at, expect_any_damage_shows, expect_other_mixture, expect_resume, from_hex,
+}
 
 // These were saved before there were changes.
 const named_at_100 = "4d49583193ad749a6a6d42c7000000000000006403a0ef7c"
@@ -25,12 +29,15 @@ test "a checkpoint with no change before it has the bytes that it always had" {
 }
 
 test "a checkpoint is refused if a change has been added before it" {
-  expect_refusal(blend_with([equal_weights_at(99)]), from_hex(each(named_at_100, unnamed_at_100)))
+  expect_other_mixture(
+    blend_with([equal_weights_at(99)]),
+    from_hex(each(named_at_100, unnamed_at_100)),
+  )
 }
 
 test "a change at 0 isn't before the checkpoint at 0" {
   expect checkpoint_at(0, blend_with([equal_weights_at(0)])) == checkpoint_at(0, blend_with([]))
-  expect_refusal(blend_with([change_at(0, [web, books])]), checkpoint_at(1, blend_with([])))
+  expect_other_mixture(blend_with([change_at(0, [web, books])]), checkpoint_at(1, blend_with([])))
 }
 
 test "a finished job resumes into its extension" {
@@ -39,7 +46,7 @@ test "a finished job resumes into its extension" {
 
 test "a stopped job finds its position, adds a change there and resumes, as in README.md" {
   saved = checkpoint_at(320, blend_with([]))
-  var reader = reader_at(0, blend_with([]))
+  var reader = blend_with([]).reader(alone(1))
   reader.restore(saved)
   expect blend_with([]).counts_at(reader.position) == [224, 96]
 
@@ -73,31 +80,20 @@ test "a checkpoint is refused if an earlier change is edited, moved, added or le
     [change_at(100, same.sources.map(source => Source { ..source, weight: 0 }))],
   )
 
-  expect_refusal(blend_with(changes), saved_at_200())
+  expect_other_mixture(blend_with(changes), saved_at_200())
 }
 
 test "a checkpoint after a change still depends on the seed and the first sources" {
   changes = [equal_weights_at(100)]
-  expect_refusal(Mixture.with_changes([web, books], 43, changes), saved_at_200())
-  expect_refusal(
+  expect_other_mixture(Mixture.with_changes([web, books], 43, changes), saved_at_200())
+  expect_other_mixture(
     Mixture.with_changes([web, Source { ..books, passes: 5 }], 42, changes),
     saved_at_200(),
   )
 }
 
 test "a checkpoint after a change is refused as damaged if any byte has changed" {
-  var reader = reader_at(7, blend_with([equal_weights_at(100)]))
-  saved = saved_at_200()
-  for at in 0..24 {
-    expect reader.restore(saved[..at]) fails :damaged
-    for change in 1..=255 {
-      var changed = copy saved
-      changed[at] ^= u8(change)
-      expect reader.restore(changed) fails :damaged
-    }
-  }
-
-  expect reader.position == 7
+  expect_any_damage_shows(blend_with([equal_weights_at(100)]), saved_at_200())
 }
 
 fn without_names(sources: [Source]) -> List<Source> {
@@ -108,7 +104,7 @@ test "a job that has had changes can take up names, but can't drop them" {
   change = change_at(100, without_names(equal_weights_at(100).sources))
   unnamed = Mixture.with_changes(without_names([web, books]), 42, [change])
   expect_resume(blend_with([equal_weights_at(100)]), checkpoint_at(200, unnamed), 200)
-  expect_refusal(unnamed, saved_at_200())
+  expect_other_mixture(unnamed, saved_at_200())
 }
 
 test "a name that joins in a change counts only in the checkpoints after it" {
@@ -118,5 +114,5 @@ test "a name that joins in a change counts only in the checkpoints after it" {
   renamed =
     Mixture.with_changes(first, 42, [change_at(100, first + [Source { ..code, name: "x" }])])
   expect_resume(each(named, renamed), checkpoint_at(100, before), 100)
-  expect_refusal(each(named, renamed), checkpoint_at(101, before))
+  expect_other_mixture(each(named, renamed), checkpoint_at(101, before))
 }

@@ -1,10 +1,9 @@
 // What a change does to the stream, and which changes are refused.
 import mixture { Assignment, Change, ChangeError, ChangeReason, Draw, Mixture, Source }
-import ./plans { blend_with, books, change_at, code, equal_weights_at, pause_books_then_web, web }
-
-fn records_of(draws: [Draw], source: Int) -> List<Int> {
-  draws.filter(draw => draw.source == source).map(draw => draw.record)
+import ./helpers/examples {
+  blend_with, books, change_at, code, equal_weights_at, pause_books_then_web, web,
 }
+import ./helpers/reading { alone, records_of }
 
 test "with no changes, it's the mixture that the sources alone make" {
   blend = blend_with([])
@@ -41,8 +40,7 @@ test "a paused source comes back with its next record" {
   expect blend.draws(300, 301) == [Draw { source: 1, record: 39, pass: 0 }]
   expect blend.counts_at(300) == [270, 30]
   expect blend.size() == 470 and blend.forecast() == [300, 470]
-  expect blend.reader(Assignment { worker: 0, workers: 1, global_batch_size: 64 }).forecast()
-    == [5, 8]
+  expect blend.reader(alone(64)).forecast() == [5, 8]
 }
 
 test "a finished job can be given another pass and a new source" {
@@ -74,7 +72,7 @@ test "frequent changes don't starve a small source" {
   expect 60 <= Mixture.with_changes(pair, each(40..50), changes).counts_at(100_000)[1] <= 140
 }
 
-fn expect_refusal(changes: [Change], change: Int, reason: ChangeReason) {
+fn expect_bad_change(changes: [Change], change: Int, reason: ChangeReason) {
   _ = blend_with(changes) catch ChangeError(error) {
     expect error == ChangeError { change, reason }
     return
@@ -84,10 +82,10 @@ fn expect_refusal(changes: [Change], change: Int, reason: ChangeReason) {
 }
 
 test "positions must rise strictly, from 0 up to the length under the earlier changes" {
-  expect_refusal([equal_weights_at(each(-1, 1201, Int.min_value()))], 0, :wrong_position)
-  expect_refusal([equal_weights_at(100), equal_weights_at(each(100, 99))], 1, :wrong_position)
-  expect_refusal([equal_weights_at(0), equal_weights_at(0)], 1, :wrong_position)
-  expect_refusal(pause_books_then_web() + [equal_weights_at(471)], 2, :wrong_position)
+  expect_bad_change([equal_weights_at(each(-1, 1201, Int.min_value()))], 0, :wrong_position)
+  expect_bad_change([equal_weights_at(100), equal_weights_at(each(100, 99))], 1, :wrong_position)
+  expect_bad_change([equal_weights_at(0), equal_weights_at(0)], 1, :wrong_position)
+  expect_bad_change(pause_books_then_web() + [equal_weights_at(471)], 2, :wrong_position)
   expect blend_with(pause_books_then_web() + [equal_weights_at(470)]).size() == 1200
 }
 
@@ -106,18 +104,18 @@ test "a change is refused for its sources, and says which is at fault" {
   )
 
   // The next change has a fault of its own, and only the first is given.
-  expect_refusal([change_at(100, sources), equal_weights_at(50)], 0, reason)
+  expect_bad_change([change_at(100, sources), equal_weights_at(50)], 0, reason)
 }
 
 test "a source that joined must stay too" {
-  expect_refusal([change_at(5, [web, books, code]), equal_weights_at(9)], 1, :missing_source(2))
+  expect_bad_change([change_at(5, [web, books, code]), equal_weights_at(9)], 1, :missing_source(2))
 }
 
 test "too long counts the draws before a change and those that are left, and no later change" {
   most = Int.max_value()
   idle = [Source { ..web, weight: 0 }, Source { ..books, weight: 0 }]
   longest = change_at(100, idle + [Source { size: most - 100, weight: 1 }])
-  expect_refusal(
+  expect_bad_change(
     [Change { ..longest, position: 101 }, change_at(102, idle)],
     0,
     :bad_sources(:too_long),

@@ -1,25 +1,18 @@
 // How the work of reading a stream grows. Each test is quick, but would go far over its time limit
 // if the work grew in the wrong way, so don't lift that limit.
 import mixture { Assignment, Change, Mixture, Source }
+import ./helpers/reading { alone, checkpoint_at }
 
 test "a reader's small steps aren't slowed by many sources" {
   blend = Mixture.new(List.filled(10_000, Source { size: 10, weight: 1 }), 1)
-  reader = blend.reader(Assignment { worker: 0, workers: 1, global_batch_size: 4 })
+  reader = blend.reader(alone(4))
   expect reader.map(batch => batch.draws).join([]) == blend.draws(0, blend.size())
-}
-
-// Gets there in one step, of which this worker has no share.
-fn checkpoint_after(draws: Int, blend: Mixture) -> List<u8> {
-  var reader =
-    blend.reader(Assignment { worker: 0, workers: Int.max_value(), global_batch_size: draws })
-  _ = reader.next()
-  reader.checkpoint()
 }
 
 // Resumes halfway through the stream, and expects each of many steps to give the worker its share.
 fn expect_many_steps(blend: Mixture, assignment: Assignment) {
   var reader = blend.reader(assignment)
-  reader.restore(checkpoint_after(blend.size() / 2, blend))
+  reader.restore(checkpoint_at(blend.size() / 2, blend))
   for _ in 0..10_000 {
     batch = reader.next() else panic("the stream is longer than that")
     expect batch.draws.size == assignment.global_batch_size / assignment.workers
@@ -54,7 +47,7 @@ test "finding a repeated name doesn't compare every pair" {
 
 test "no worker's step costs more for there being many names" {
   blend = Mixture.new(many_named(), 1)
-  expect_many_steps(blend, Assignment { worker: 0, workers: 1, global_batch_size: 4 })
+  expect_many_steps(blend, alone(4))
 }
 
 fn weighted(weights: [Int]) -> List<Source> {
@@ -80,7 +73,7 @@ test "nothing is replayed to make, count or read a mixture whose changes are far
 
 test "neither a change nor a worker's step costs more for there being many changes" {
   blend = seesaw(100_000, 1000)
-  expect_many_steps(blend, Assignment { worker: 0, workers: 1, global_batch_size: 4 })
+  expect_many_steps(blend, alone(4))
 }
 
 test "a step after a change doesn't cost more for there being many sources" {
@@ -91,7 +84,7 @@ test "a step after a change doesn't cost more for there being many sources" {
 
 test "a token doesn't cost more for there being many sources or changes" {
   blend = if each(true, false) { Mixture.new(many_named(), 1) } else { seesaw(100_000, 1000) }
-  var reader = blend.reader(Assignment { worker: 0, workers: 1, global_batch_size: 1 })
+  var reader = blend.reader(alone(1))
   var tokens = Set<List<u8>>()
   for _ in 0..50_000 {
     tokens.add(reader.token())
@@ -115,7 +108,7 @@ test "nothing is replayed to read a pass that has had many new seeds" {
 
 test "a worker's step doesn't cost more for the seeds of earlier passes" {
   blend = reseeded([Source { size: 700, weight: 1, passes: 200_000 }], 100_000, 1000)
-  expect_many_steps(blend, Assignment { worker: 0, workers: 1, global_batch_size: 4 })
+  expect_many_steps(blend, alone(4))
 }
 
 // Small sources that run out one after another, and a large one that's left when they all have.
@@ -126,8 +119,8 @@ fn staircase(count: Int) -> List<Source> {
 
 test "a job resumes quickly just after many sources have run out, one by one" {
   blend = Mixture.new(staircase(100_000), 42)
-  var reader = blend.reader(Assignment { worker: 0, workers: 1, global_batch_size: 64 })
-  reader.restore(checkpoint_after(200_003, blend))
+  var reader = blend.reader(alone(64))
+  reader.restore(checkpoint_at(200_003, blend))
   batch = reader.next() else panic("the stream is longer than that")
   expect batch.draws[..3].map(draw => (draw.source, draw.record))
     == [(100_000, 90_201), (100_000, 533_307), (100_000, 788_480)]

@@ -1,8 +1,8 @@
 // Naming, in a change, the sources that have had no name.
 import codec
 import mixture { Change, ChangeError, Mixture, Source }
-import ./checkpoints { checkpoint_at, expect_refusal, expect_resume, from_hex }
-import ./plans { change_at, code }
+import ./helpers/examples { change_at, code }
+import ./helpers/reading { checkpoint_at, expect_other_mixture, expect_resume, from_hex }
 
 // Two sources that only their names can tell apart.
 fn shards(names: [Text]) -> List<Source> {
@@ -32,10 +32,10 @@ test "a job names its old sources after a named one has joined, and keeps its ch
 
 test "a later checkpoint is refused if a name from a change is changed, moved or removed" {
   names: List<Text> = each(["b", "a"], ["", ""], ["a", ""], ["a", "c"])
-  expect_refusal(blend_with([names_at(101, names)]), from_hex(named_at_200))
+  expect_other_mixture(blend_with([names_at(101, names)]), from_hex(named_at_200))
 
   // Giving the same names later isn't enough.
-  expect_refusal(blend_with([names_at(102, ["a", "b"])]), from_hex(named_at_200))
+  expect_other_mixture(blend_with([names_at(102, ["a", "b"])]), from_hex(named_at_200))
 }
 
 test "a change may name one source, and leave another for later" {

@@ -1,9 +1,10 @@
 // What naming the sources does, and what it leaves alone.
 import codec
-import mixture { Assignment, Mixture, Reader, Source }
+import mixture { Assignment, Mixture, Source }
 import random
-
-const alone = Assignment { worker: 0, workers: 1, global_batch_size: 100 }
+import ./helpers/reading {
+  alone, checkpoint_at, expect_any_damage_shows, expect_other_mixture, from_hex,
+}
 
 // Sources that only their names can tell apart.
 fn shards(names: [Text]) -> List<Source> {
@@ -11,12 +12,6 @@ fn shards(names: [Text]) -> List<Source> {
 }
 
 fn blend_of(names: [Text]) -> Mixture { Mixture.new(shards(names), 42) }
-
-fn reader_after(steps: Int, blend: Mixture) -> Reader {
-  var reader = blend.reader(alone)
-  for _ in 0..steps { _ = reader.next() }
-  reader
-}
 
 type Few = Int where 0 <= it <= 6
 type Count = Int where 1 <= it <= 7
@@ -62,7 +57,7 @@ const unnamed_checkpoint = "4d49583156afc01736092d4a00000000000003e8d41a2fcb"
 
 test "a mixture with no names writes the checkpoints that it always has" {
   blend = each(Mixture.new([Source { size: 1000, weight: 1 }; 2], 42), blend_of(["", ""]))
-  expect codec.hex(reader_after(10, blend).checkpoint()) == unnamed_checkpoint
+  expect codec.hex(checkpoint_at(1000, blend)) == unnamed_checkpoint
 }
 
 test "the first source to repeat a name is refused, even if it deals nothing" {
@@ -91,15 +86,13 @@ test "names that differ by any byte aren't repeats" {
   expect blend_of(lookalikes).sources.map(source => source.name) == lookalikes
 }
 
-fn expect_refusal(from: Mixture, to: Mixture) {
-  var reader = reader_after(2, to)
-  expect reader.restore(reader_after(10, from).checkpoint()) fails :other_mixture
-  expect reader.position == 200
-  expect reader.next()?.draws == to.draws(200, 300)
-}
-
 test "a checkpoint is refused when named datasets have swapped places" {
-  expect_refusal(blend_of(["web", "books"]), blend_of(["books", "web"]))
+  swapped = blend_of(["books", "web"])
+  var reader = swapped.reader(alone(100))
+  for _ in 0..2 { _ = reader.next() }
+  expect reader.restore(checkpoint_at(1000, blend_of(["web", "books"]))) fails :other_mixture
+  expect reader.position == 200
+  expect reader.next()?.draws == swapped.draws(200, 300)
 }
 
 test "a checkpoint is refused when a name has changed, moved, come or gone" {
@@ -115,7 +108,7 @@ test "a checkpoint is refused when a name has changed, moved, come or gone" {
     (["{long}a", ""], ["{long}b", ""]),
   )
 
-  expect_refusal(blend_of(from), blend_of(to))
+  expect_other_mixture(blend_of(to), checkpoint_at(1000, blend_of(from)))
 }
 
 // Every way to give these names, or none, to three sources.
@@ -127,9 +120,9 @@ fn namings(names: [Text]) -> List<List<Text>> {
 
 test "a checkpoint is accepted only if it was made with the same names, or with none" {
   names: List<Text> = each(["", "a", "b", "ab", "\0"], ["", "a", "A", "a ", "a\0"])
-  readers = namings(names).map(naming => (naming, blend_of(naming).reader(alone)))
+  readers = namings(names).map(naming => (naming, blend_of(naming).reader(alone(100))))
   for from in namings(names) {
-    saved = reader_after(1, blend_of(from)).checkpoint()
+    saved = checkpoint_at(100, blend_of(from))
     for (to, fresh) in readers {
       var reader = copy fresh
       if from == to or from == ["", "", ""] {
@@ -146,7 +139,7 @@ test "a checkpoint is accepted only if it was made with the same names, or with 
 test "a checkpoint tells apart names that only look alike" {
   (from, to) = (each(lookalikes), each(lookalikes))
   if from != to {
-    expect_refusal(blend_of(["books", from]), blend_of(["books", to]))
+    expect_other_mixture(blend_of(["books", to]), checkpoint_at(1000, blend_of(["books", from])))
   }
 }
 
@@ -158,7 +151,7 @@ test "however a folder lists named shards, a resumed job reads each record once"
 ) {
   var sources = List.filled_by(count, i => Source { name: "shard {i}", size: 100, weight: 1 })
   before = Mixture.new(sources, seed)
-  var first = before.reader(alone), done = List<(Text, Int)>()
+  var first = before.reader(alone(100)), done = List<(Text, Int)>()
   for _ in 0..steps {
     batch = first.next() else break
     done.extend(batch.draws.map(draw => (sources[draw.source].name, draw.record)))
@@ -166,7 +159,7 @@ test "however a folder lists named shards, a resumed job reads each record once"
 
   var rng = random.new(listing_seed)
   rng.shuffle(edit sources)
-  var second = Mixture.new(sources, seed).reader(alone)
+  var second = Mixture.new(sources, seed).reader(alone(100))
   second.restore(first.checkpoint()) catch :other_mixture {
     expect sources != before.sources
     return
@@ -180,7 +173,7 @@ test "however a folder lists named shards, a resumed job reads each record once"
 }
 
 test "a named mixture that's made again resumes with another team" {
-  saved = reader_after(10, blend_of(["web", "books"])).checkpoint()
+  saved = checkpoint_at(1000, blend_of(["web", "books"]))
   team = Assignment { worker: 0, workers: 3, global_batch_size: 30 }
   var reader = blend_of(["web", "books"]).reader(team)
   reader.restore(saved)
@@ -194,18 +187,18 @@ test "a named mixture that's made again resumes with another team" {
 const named_checkpoint = "4d495831c89738643d563ed700000000000003e87d8027e9"
 
 test "a checkpoint made with names never changes" {
-  expect codec.hex(reader_after(10, blend_of(["web", "books"])).checkpoint()) == named_checkpoint
-  expect codec.hex(reader_after(10, blend_of(["", "\u{e9}".repeat(200), ""])).checkpoint())
+  expect codec.hex(checkpoint_at(1000, blend_of(["web", "books"]))) == named_checkpoint
+  expect codec.hex(checkpoint_at(1000, blend_of(["", "\u{e9}".repeat(200), ""])))
     == "4d495831afd71c0330584f8a00000000000003e882c460cc"
 }
 
 test "a running job can take up names, and its checkpoints then have them" {
-  var reader = blend_of(["web", "books"]).reader(alone)
-  reader.restore(codec.from_hex(unnamed_checkpoint) else panic("it's hex"))
+  var reader = blend_of(["web", "books"]).reader(alone(100))
+  reader.restore(from_hex(unnamed_checkpoint))
   expect reader.position == 1000
   expect codec.hex(reader.checkpoint()) == named_checkpoint
 
-  var swapped = blend_of(["books", "web"]).reader(alone)
+  var swapped = blend_of(["books", "web"]).reader(alone(100))
   expect swapped.restore(reader.checkpoint()) fails :other_mixture
 }
 
@@ -231,26 +224,21 @@ test "a named mixture refuses another seed or other numbers, with its names or w
     ([a, b, Source { size: 0, weight: 0 }], 42),
   )
 
-  expect_refusal(blend_of(each(["web", "books"], ["", ""])), Mixture.new(sources, seed))
+  expect_other_mixture(
+    Mixture.new(sources, seed),
+    checkpoint_at(1000, blend_of(each(["web", "books"], ["", ""]))),
+  )
 }
 
 test "a checkpoint knows the name of a source that deals nothing" {
   idle = Source { name: "old", size: 1000, weight: 0 }
-  expect_refusal(
-    Mixture.new(shards([""]) + [idle], 42),
+  expect_other_mixture(
     Mixture.new(shards([""]) + [Source { ..idle, name: each("new", "") }], 42),
+    checkpoint_at(1000, Mixture.new(shards([""]) + [idle], 42)),
   )
 }
 
 test "a named checkpoint that's changed or cut short is refused as damaged" {
-  var reader = reader_after(10, blend_of(["web", "books"]))
-  saved = reader.checkpoint()
-  expect reader.restore(saved[..23]) fails :damaged
-  for at in 0..24 {
-    for change in 1..=255 {
-      var changed = copy saved
-      changed[at] ^= u8(change)
-      expect reader.restore(changed) fails :damaged
-    }
-  }
+  blend = blend_of(["web", "books"])
+  expect_any_damage_shows(blend, checkpoint_at(1000, blend))
 }

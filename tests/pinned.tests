@@ -4,7 +4,8 @@
 // in the new value. To change the order on purpose, change the tag in checkpoint.stet too.
 import codec
 import crc
-import mixture { Assignment, Change, Mixture, Source }
+import mixture { Change, Mixture, Source }
+import ./helpers/reading { alone, checkpoint_at, from_hex }
 
 const most = Int.max_value()
 
@@ -77,8 +78,6 @@ test "the order never changes for many sources" {
   expect digest([listed(blend, middle, middle + 2000)]) == 0x5e7f_2a49
 }
 
-const alone = Assignment { worker: 0, workers: 1, global_batch_size: 3 }
-
 test "a checkpoint from deep in a huge job still resumes" {
   sources = [
     Source { size: 3_000_000_000_000, weight: 7_000_000_000_000, passes: 2 },
@@ -86,8 +85,8 @@ test "a checkpoint from deep in a huge job still resumes" {
     Source { size: 75, weight: 1_000_000_000_000, passes: 9_000_000_000_000 },
   ]
 
-  var reader = Mixture.new(sources, -8_123_456_789_012_345_678).reader(alone)
-  saved = codec.from_hex("4d495831b0aa22f58b9d74cd0000048c27395000f3905eab") else panic("it's hex")
+  var reader = Mixture.new(sources, -8_123_456_789_012_345_678).reader(alone(3))
+  saved = from_hex("4d495831b0aa22f58b9d74cd0000048c27395000f3905eab")
   reader.restore(saved)
   expect reader.position == 5_000_000_000_000 and reader.checkpoint() == saved
   batch = reader.next() else panic("the job isn't over")
@@ -96,7 +95,7 @@ test "a checkpoint from deep in a huge job still resumes" {
 }
 
 test "a checkpoint for many sources never changes" {
-  expect codec.hex(Mixture.new(many_sources(), 1).reader(alone).checkpoint())
+  expect codec.hex(Mixture.new(many_sources(), 1).reader(alone(3)).checkpoint())
     == "4d495831a582403a6ad6b0720000000000000000fc351ec5"
 }
 
@@ -126,16 +125,10 @@ test "the order after a change never changes, wherever it is and whatever the we
   expect digest(landmarks().map(weight => around_changes(1000, weight))) == 0x18f6_f05e
 }
 
-fn checkpoint_after(step: Int, blend: Mixture) -> Text {
-  var reader = blend.reader(Assignment { worker: 0, workers: most, global_batch_size: step })
-  _ = reader.next()
-  codec.hex(reader.checkpoint())
-}
-
 // Lists the checkpoints for just after each of those changes.
 fn checkpoints_after_changes(name: Text) -> List<Text> {
   position = 5_000_000_000_000
-  [1, 21].map(gap => checkpoint_after(position + gap, changed_at(position, 5, name)))
+  [1, 21].map(gap => codec.hex(checkpoint_at(position + gap, changed_at(position, 5, name))))
 }
 
 test "a checkpoint after a change never changes" {
@@ -183,7 +176,7 @@ test "the order after a new seed never changes, for any position, size or seed" 
 test "a checkpoint after a new seed never changes" {
   position = 5_000_000_000_000
   blend = reseeded_at(position, 600, 7)
-  expect [1, 11, 21, 31].map(gap => checkpoint_after(position + gap, blend)) == [
+  expect [1, 11, 21, 31].map(gap => codec.hex(checkpoint_at(position + gap, blend))) == [
     "4d495831f485e2875fd5f1cd0000048c2739500189eacce3",
     "4d49583196cb35fa89c4a89a0000048c2739500b43f0766e",
     "4d49583104e0729e1576a24d0000048c2739501531fc7c7b",

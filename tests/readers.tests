@@ -1,15 +1,14 @@
 // What programs rely on a reader's own copy of its mixture for, and how to get by with one reader.
 import mixture { Assignment, Mixture, Reader }
-import ./plans { blend_with, pause_books_then_web }
-
-const alone = Assignment { worker: 0, workers: 1, global_batch_size: 64 }
+import ./helpers/examples { blend_with, pause_books_then_web }
+import ./helpers/reading { alone }
 
 // These wouldn't compile if readers shared their mixture through a Frozen.
 const constant_blend: Mixture = blend_with(pause_books_then_web())
-const constant_reader: Reader = constant_blend.reader(alone)
+const constant_reader: Reader = constant_blend.reader(alone(64))
 
 // And this wouldn't if they borrowed it.
-fn new_reader() -> Reader { blend_with(pause_books_then_web()).reader(alone) }
+fn new_reader() -> Reader { blend_with(pause_books_then_web()).reader(alone(64)) }
 
 test "a mixture and a reader can be constants, and a reader can outlive its mixture" {
   expect (copy constant_reader).list() == new_reader().list()

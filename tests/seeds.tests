@@ -1,12 +1,10 @@
 // What a new seed does to the stream and to checkpoints.
 import codec
 import mixture { Assignment, Change, Draw, Mixture, Source }
-import ./checkpoints { checkpoint_at, expect_refusal, expect_resume }
-import ./plans { blend_with, books, web }
+import ./helpers/examples { blend_with, books, web }
+import ./helpers/reading { alone, checkpoint_at, everything, expect_other_mixture, expect_resume }
 
 fn seed_at(position: Int, seed: Int?) -> Change { Change { position, sources: [web, books], seed } }
-
-fn everything(blend: Mixture) -> List<Draw> { blend.draws(0, blend.size()) }
 
 fn web_draw(record: Int, pass: Int) -> Draw { Draw { source: 0, record, pass } }
 
@@ -54,8 +52,7 @@ fn with_ninth_pass(seed: Int?) -> Mixture {
 }
 
 fn all_batches(blend: Mixture) -> List<(List<Draw>, List<u8>)> {
-  blend.reader(Assignment { worker: 0, workers: 1, global_batch_size: 1 })
-    .map(batch => (batch.draws, batch.checkpoint))
+  blend.reader(alone(1)).map(batch => (batch.draws, batch.checkpoint))
 }
 
 test "a seed stays in force until a change gives another" {
@@ -71,7 +68,7 @@ test "giving the job's own seed, or none, keeps the draws and checkpoints from b
   expect blend.draws(1200, 1203) == [web_draw(576, 1), books_draw(8, 4), web_draw(151, 1)]
   saved = checkpoint_at(1300, blend)
   expect codec.hex(saved) == "4d49583111d53477a1b484f50000000000000514b414e0ed"
-  expect_refusal(blend_with([extension(7)]), saved)
+  expect_other_mixture(blend_with([extension(7)]), saved)
 }
 
 test "a new seed isn't part of the checkpoint at its own position" {
@@ -95,13 +92,16 @@ test "a team resumes after a new seed, and gets the rest of the stream" {
 
 test "a checkpoint is refused if an earlier seed is edited or removed" {
   seed: Int? = each(8, none)
-  expect_refusal(blend_with([extension(seed)]), checkpoint_at(1300, blend_with([extension(7)])))
+  expect_other_mixture(
+    blend_with([extension(seed)]),
+    checkpoint_at(1300, blend_with([extension(7)])),
+  )
 }
 
 test "a checkpoint depends on a seed that's no longer in force" {
   saved = checkpoint_at(300, blend_with([seed_at(100, 7), seed_at(200, 9)]))
   seed: Int? = each(8, 9, none)
-  expect_refusal(blend_with([seed_at(100, seed), seed_at(200, 9)]), saved)
+  expect_other_mixture(blend_with([seed_at(100, seed), seed_at(200, 9)]), saved)
 }
 
 const trillion = 1_000_000_000_000

@@ -1,7 +1,7 @@
 // How a team finds out that its workers disagree.
 import mixture { Assignment, Change, Mixture, Reader, Source }
-import ./checkpoints { checkpoint_at }
-import ./plans { blend_with, books, web }
+import ./helpers/examples { blend_with, books, web }
+import ./helpers/reading { checkpoint_at }
 
 // Resumes from a checkpoint of the job with no changes.
 fn resumed(position: Int, assignment: Assignment, changes: [Change] = []) -> Reader {

@@ -1,4 +1,4 @@
-// The sources and changes that the tests of changes share.
+// The sources and changes that the tests share.
 import mixture { Change, Mixture, Source }
 
 pub const web = Source { name: "web", size: 1000, weight: 7 }
