@@ -1,6 +1,7 @@
 import crc
 import ./tests/helpers/reading {
-  alone, checkpoint_at, everything, expect_other_mixture, from_hex, records_of,
+  alone, checkpoint_at, everything, expect_other_mixture, from_hex, records_of, sources_and_records,
+  team_of,
 }
 
 type Few = Int where 0 <= it <= 12
@@ -151,15 +152,9 @@ type Workers = Int where 1 <= it <= 7
 type BatchSize = Int where it >= 1
 data Team { workers: Workers, global_batch_size: BatchSize }
 
-fn Team.readers(self, mixture: Mixture) -> List<Reader> {
-  List.filled_by(@workers, worker => {
-    mixture.reader(Assignment { worker, workers: @workers, global_batch_size: @global_batch_size })
-  })
-}
-
 test "a team's batches join up into the stream, step by step" (job: Job, team: Team) {
   mixture = job.mixture()
-  var readers = team.readers(mixture)
+  var readers = team_of(mixture, team.workers, team.global_batch_size)
   for whole_step in everything(mixture).chunks(min(team.global_batch_size, 1000)) {
     start = readers[0].position
     var joined = List<Draw>()
@@ -178,7 +173,7 @@ test "a team's batches join up into the stream, step by step" (job: Job, team: T
 
 test "a worker with no share of the last step still gets a batch" {
   mixture = Mixture.new([Source { size: 7, weight: 1 }], 1)
-  readers = Team { workers: 3, global_batch_size: 6 }.readers(mixture)
+  readers = team_of(mixture, 3, 6)
   sizes = readers.map(reader => (copy reader).map(batch => batch.draws.size))
   expect sizes == [[2, 0], [2, 0], [2, 1]]
 }
@@ -204,8 +199,7 @@ data Shift { workers: Workers, global_batch_size: Workers, steps: Few }
 test "the order survives any restarts, with any teams" (job: Job, shifts: List<Shift>) {
   var saved = job.mixture().reader(alone(10)).checkpoint(), done = List<Draw>()
   for shift in shifts {
-    team = Team { workers: shift.workers, global_batch_size: shift.global_batch_size }
-    var readers = team.readers(job.mixture())
+    var readers = team_of(job.mixture(), shift.workers, shift.global_batch_size)
     for edit reader in readers { reader.restore(saved) }
     for _ in 0..shift.steps {
       for edit reader in readers {
@@ -245,7 +239,7 @@ test "a restored reader gives the same batch wherever it had got to" (
   team: Team,
   picks: List<u8>,
 ) {
-  for reader in team.readers(job.mixture()) {
+  for reader in team_of(job.mixture(), team.workers, team.global_batch_size) {
     batches = (copy reader).list()
     saved = [reader.checkpoint()] + batches.map(batch => batch.checkpoint)
     var wanderer = copy reader
@@ -388,7 +382,7 @@ test "a checkpoint from the first version still resumes" {
   reader.restore(saved)
   expect reader.position == 2996
   expect reader.next() is some(batch)
-    and batch.draws.map(draw => (draw.source, draw.record)) == [(2, 5), (1, 68), (2, 0)]
+    and sources_and_records(batch.draws) == [(2, 5), (1, 68), (2, 0)]
 }
 
 test "a refusal says what's wrong" {

@@ -1,5 +1,6 @@
 // Checks jobs with generated changes against the rules, one draw at a time.
 import mixture { Assignment, Change, Draw, Mixture, Reader, Source }
+import ./helpers/examples { without_names }
 import ./helpers/reading { alone, checkpoint_at, everything, records_of }
 
 type Few = Int where 0 <= it <= 8
@@ -228,7 +229,9 @@ test "a checkpoint is accepted just if the changes before it are the same" (
     our_past = job.spelled_out(before(position, ours))
     their_past = job.spelled_out(before(position, theirs))
     is_unnamed = (our_past.last()?.sources else job.sources()).all(source => source.name == "")
-    if our_past == their_past or (is_unnamed and our_past == without_names(their_past)) {
+    their_numbers =
+      their_past.map(change => Change { ..change, sources: without_names(change.sources) })
+    if our_past == their_past or (is_unnamed and our_past == their_numbers) {
       reader.restore(batch.checkpoint)
       expect reader.position == position
       expect other.blend(theirs).draws(0, position) == job.blend(ours).draws(0, position)
@@ -268,13 +271,6 @@ fn has_name(sources: [Source], number: Int) -> Bool {
 
 fn before(position: Int, changes: [Change]) -> List<Change> {
   changes.filter(change => change.position < position)
-}
-
-fn without_names(changes: [Change]) -> List<Change> {
-  changes.map(change => Change {
-    ..change,
-    sources: change.sources.map(s => Source { ..s, name: "" }),
-  })
 }
 
 // What one worker has been told. It starts at `position`, or at the end if that comes first.

@@ -2,7 +2,8 @@
 import codec
 import mixture { Change, Mixture, Source }
 import ./helpers/examples {
-  blend_with, books, change_at, code, equal_weights_at, pause_books_then_web, web,
+  blend_with, books, change_at, code, equal_weights_at, extension, pause_books_then_web, web,
+  without_names,
 }
 import ./helpers/reading {
   alone, checkpoint_at, expect_any_damage_shows, expect_other_mixture, expect_resume, from_hex,
@@ -11,8 +12,6 @@ import ./helpers/reading {
 // These were saved before there were changes.
 const named_at_100 = "4d49583193ad749a6a6d42c7000000000000006403a0ef7c"
 const unnamed_at_100 = "4d495831b701b2e7aea480d8000000000000006402bc52be"
-
-fn extension() -> Change { change_at(1200, [web, Source { ..books, passes: 5 }, code]) }
 
 test "a checkpoint with no change before it has the bytes that it always had" {
   changes: List<Change> = each(
@@ -94,10 +93,6 @@ test "a checkpoint after a change still depends on the seed and the first source
 
 test "a checkpoint after a change is refused as damaged if any byte has changed" {
   expect_any_damage_shows(blend_with([equal_weights_at(100)]), saved_at_200())
-}
-
-fn without_names(sources: [Source]) -> List<Source> {
-  sources.map(source => Source { ..source, name: "" })
 }
 
 test "a job that has had changes can take up names, but can't drop them" {

@@ -1,9 +1,9 @@
 // What a change does to the stream, and which changes are refused.
-import mixture { Assignment, Change, ChangeError, ChangeReason, Draw, Mixture, Source }
+import mixture { Change, ChangeError, ChangeReason, Draw, Mixture, Source }
 import ./helpers/examples {
-  blend_with, books, change_at, code, equal_weights_at, pause_books_then_web, web,
+  blend_with, books, change_at, code, equal_weights_at, extension, pause_books_then_web, web,
 }
-import ./helpers/reading { alone, records_of }
+import ./helpers/reading { alone, records_of, steps_of, team_of }
 
 test "with no changes, it's the mixture that the sources alone make" {
   blend = blend_with([])
@@ -25,11 +25,7 @@ test "new weights hold from their position on, and each source keeps its own ord
 
 test "a team's steps run straight across a change" {
   blend = blend_with([equal_weights_at(100)])
-  team = List.filled_by(3, worker => {
-    blend.reader(Assignment { worker, workers: 3, global_batch_size: 64 }).list()
-  })
-
-  steps = List.filled_by(team[0].size, step => team.flat_map(batches => batches[step].draws))
+  steps = steps_of(team_of(blend, 3, 64))
   expect steps.join([]) == blend.draws(0, 1200)
   expect steps[1].size == 64
 }
@@ -44,9 +40,8 @@ test "a paused source comes back with its next record" {
 }
 
 test "a finished job can be given another pass and a new source" {
-  last = change_at(1200, [web, Source { ..books, passes: 5 }, code])
-  blend = blend_with([last])
-  expect blend.size() == 1270 and blend.sources == last.sources
+  blend = blend_with([extension()])
+  expect blend.size() == 1270 and blend.sources == extension().sources
   more = blend.draws(1200, 1270)
   expect more.first_where(draw => draw.source == 1) == Draw { source: 1, record: 8, pass: 4 }
   expect records_of(more, 2)[..3] == [7, 9, 6]

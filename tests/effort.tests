@@ -1,7 +1,7 @@
 // How the work of reading a stream grows. Each test is quick, but would go far over its time limit
 // if the work grew in the wrong way, so don't lift that limit.
 import mixture { Assignment, Change, Mixture, Source }
-import ./helpers/reading { alone, checkpoint_at }
+import ./helpers/reading { alone, checkpoint_at, sources_and_records }
 
 test "a reader's small steps aren't slowed by many sources" {
   blend = Mixture.new(List.filled(10_000, Source { size: 10, weight: 1 }), 1)
@@ -122,7 +122,7 @@ test "a job resumes quickly just after many sources have run out, one by one" {
   var reader = blend.reader(alone(64))
   reader.restore(checkpoint_at(200_003, blend))
   batch = reader.next() else panic("the stream is longer than that")
-  expect batch.draws[..3].map(draw => (draw.source, draw.record))
+  expect sources_and_records(batch.draws[..3])
     == [(100_000, 90_201), (100_000, 533_307), (100_000, 788_480)]
 }
 

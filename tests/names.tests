@@ -2,16 +2,11 @@
 import codec
 import mixture { Assignment, Mixture, Source }
 import random
+import ./helpers/examples { blend_of_shards, shards }
 import ./helpers/reading {
   alone, checkpoint_at, expect_any_damage_shows, expect_other_mixture, from_hex,
+  sources_and_records,
 }
-
-// Sources that only their names can tell apart.
-fn shards(names: [Text]) -> List<Source> {
-  names.map(name => Source { name, size: 1000, weight: 1 })
-}
-
-fn blend_of(names: [Text]) -> Mixture { Mixture.new(shards(names), 42) }
 
 type Few = Int where 0 <= it <= 6
 type Count = Int where 1 <= it <= 7
@@ -35,17 +30,16 @@ fn Job.named(self) -> Mixture {
   Mixture.new(sources, @seed)
 }
 
-fn Job.team(self) -> List<Assignment> {
-  List.filled_by(@workers, worker => {
-    Assignment { worker, workers: @workers, global_batch_size: @global_batch_size }
-  })
+fn Job.assignment(self, worker: Int) -> Assignment {
+  Assignment { worker, workers: @workers, global_batch_size: @global_batch_size }
 }
 
 test "names change no draw, share or forecast" (job: Job) {
   (named, unnamed) = (job.named(), job.unnamed())
   expect named.draws(0, named.size()) == unnamed.draws(0, unnamed.size())
   expect named.forecast() == unnamed.forecast()
-  for assignment in job.team() {
+  for worker in 0..job.workers {
+    assignment = job.assignment(worker)
     expect named.reader(assignment).forecast() == unnamed.reader(assignment).forecast()
     expect named.reader(assignment).map(batch => (batch.start, batch.draws))
       == unnamed.reader(assignment).map(batch => (batch.start, batch.draws))
@@ -56,7 +50,7 @@ test "names change no draw, share or forecast" (job: Job) {
 const unnamed_checkpoint = "4d49583156afc01736092d4a00000000000003e8d41a2fcb"
 
 test "a mixture with no names writes the checkpoints that it always has" {
-  blend = each(Mixture.new([Source { size: 1000, weight: 1 }; 2], 42), blend_of(["", ""]))
+  blend = each(Mixture.new([Source { size: 1000, weight: 1 }; 2], 42), blend_of_shards(["", ""]))
   expect codec.hex(checkpoint_at(1000, blend)) == unnamed_checkpoint
 }
 
@@ -64,7 +58,7 @@ test "the first source to repeat a name is refused, even if it deals nothing" {
   var sources = shards(["a", "b", "b", "a"])
   sources[each(1, 2)].weight = each(1, 0)
   expect Mixture.new(sources, 42) fails :repeated_name(2, 1)
-  expect blend_of(["", "a", "", "b", "a", "a"]) fails :repeated_name(4, 1)
+  expect blend_of_shards(["", "a", "", "b", "a", "a"]) fails :repeated_name(4, 1)
 }
 
 test "any other reason for a refusal comes before a repeated name" {
@@ -77,20 +71,20 @@ test "any other reason for a refusal comes before a repeated name" {
   expect Mixture.new(first + [Source { ..last, size: Int.max_value() }], 42) fails :too_long
 }
 
-test "several sources may have no name" { expect blend_of(["", "a", ""]).size() == 3000 }
+test "several sources may have no name" { expect blend_of_shards(["", "a", ""]).size() == 3000 }
 
 // Any trimming, folding of case or Unicode normalization would make two of these the same.
 const lookalikes: List<Text> = ["", " ", "\0", "web", "Web", "web ", "web\0", "\u{e9}", "e\u{301}"]
 
 test "names that differ by any byte aren't repeats" {
-  expect blend_of(lookalikes).sources.map(source => source.name) == lookalikes
+  expect blend_of_shards(lookalikes).sources.map(source => source.name) == lookalikes
 }
 
 test "a checkpoint is refused when named datasets have swapped places" {
-  swapped = blend_of(["books", "web"])
+  swapped = blend_of_shards(["books", "web"])
   var reader = swapped.reader(alone(100))
   for _ in 0..2 { _ = reader.next() }
-  expect reader.restore(checkpoint_at(1000, blend_of(["web", "books"]))) fails :other_mixture
+  expect reader.restore(checkpoint_at(1000, blend_of_shards(["web", "books"]))) fails :other_mixture
   expect reader.position == 200
   expect reader.next()?.draws == swapped.draws(200, 300)
 }
@@ -108,7 +102,7 @@ test "a checkpoint is refused when a name has changed, moved, come or gone" {
     (["{long}a", ""], ["{long}b", ""]),
   )
 
-  expect_other_mixture(blend_of(to), checkpoint_at(1000, blend_of(from)))
+  expect_other_mixture(blend_of_shards(to), checkpoint_at(1000, blend_of_shards(from)))
 }
 
 // Every way to give these names, or none, to three sources.
@@ -120,9 +114,9 @@ fn namings(names: [Text]) -> List<List<Text>> {
 
 test "a checkpoint is accepted only if it was made with the same names, or with none" {
   names: List<Text> = each(["", "a", "b", "ab", "\0"], ["", "a", "A", "a ", "a\0"])
-  readers = namings(names).map(naming => (naming, blend_of(naming).reader(alone(100))))
+  readers = namings(names).map(naming => (naming, blend_of_shards(naming).reader(alone(100))))
   for from in namings(names) {
-    saved = checkpoint_at(100, blend_of(from))
+    saved = checkpoint_at(100, blend_of_shards(from))
     for (to, fresh) in readers {
       var reader = copy fresh
       if from == to or from == ["", "", ""] {
@@ -139,7 +133,10 @@ test "a checkpoint is accepted only if it was made with the same names, or with 
 test "a checkpoint tells apart names that only look alike" {
   (from, to) = (each(lookalikes), each(lookalikes))
   if from != to {
-    expect_other_mixture(blend_of(["books", to]), checkpoint_at(1000, blend_of(["books", from])))
+    expect_other_mixture(
+      blend_of_shards(["books", to]),
+      checkpoint_at(1000, blend_of_shards(["books", from])),
+    )
   }
 }
 
@@ -173,37 +170,36 @@ test "however a folder lists named shards, a resumed job reads each record once"
 }
 
 test "a named mixture that's made again resumes with another team" {
-  saved = checkpoint_at(1000, blend_of(["web", "books"]))
+  saved = checkpoint_at(1000, blend_of_shards(["web", "books"]))
   team = Assignment { worker: 0, workers: 3, global_batch_size: 30 }
-  var reader = blend_of(["web", "books"]).reader(team)
+  var reader = blend_of_shards(["web", "books"]).reader(team)
   reader.restore(saved)
   expect reader.position == 1000
   batch = reader.next() else panic("the job isn't over")
-  expect batch.draws[..4].map(draw => (draw.source, draw.record))
-    == [(0, 206), (1, 140), (1, 687), (0, 595)]
+  expect sources_and_records(batch.draws[..4]) == [(0, 206), (1, 140), (1, 687), (0, 595)]
 }
 
 // The checkpoint of "web" and "books" after ten steps. Saved ones depend on it, so don't change it.
 const named_checkpoint = "4d495831c89738643d563ed700000000000003e87d8027e9"
 
 test "a checkpoint made with names never changes" {
-  expect codec.hex(checkpoint_at(1000, blend_of(["web", "books"]))) == named_checkpoint
-  expect codec.hex(checkpoint_at(1000, blend_of(["", "\u{e9}".repeat(200), ""])))
+  expect codec.hex(checkpoint_at(1000, blend_of_shards(["web", "books"]))) == named_checkpoint
+  expect codec.hex(checkpoint_at(1000, blend_of_shards(["", "\u{e9}".repeat(200), ""])))
     == "4d495831afd71c0330584f8a00000000000003e882c460cc"
 }
 
 test "a running job can take up names, and its checkpoints then have them" {
-  var reader = blend_of(["web", "books"]).reader(alone(100))
+  var reader = blend_of_shards(["web", "books"]).reader(alone(100))
   reader.restore(from_hex(unnamed_checkpoint))
   expect reader.position == 1000
   expect codec.hex(reader.checkpoint()) == named_checkpoint
 
-  var swapped = blend_of(["books", "web"]).reader(alone(100))
+  var swapped = blend_of_shards(["books", "web"]).reader(alone(100))
   expect swapped.restore(reader.checkpoint()) fails :other_mixture
 }
 
 test "a named job resumes at any step, from its own checkpoint or one with no names" (job: Job) {
-  assignment = job.team()[0]
+  assignment = job.assignment(0)
   var reader = job.named().reader(assignment)
   batches = (copy reader).list()
   for step, batch in each(job.named(), job.unnamed()).reader(assignment).list() {
@@ -226,7 +222,7 @@ test "a named mixture refuses another seed or other numbers, with its names or w
 
   expect_other_mixture(
     Mixture.new(sources, seed),
-    checkpoint_at(1000, blend_of(each(["web", "books"], ["", ""]))),
+    checkpoint_at(1000, blend_of_shards(each(["web", "books"], ["", ""]))),
   )
 }
 
@@ -239,6 +235,6 @@ test "a checkpoint knows the name of a source that deals nothing" {
 }
 
 test "a named checkpoint that's changed or cut short is refused as damaged" {
-  blend = blend_of(["web", "books"])
+  blend = blend_of_shards(["web", "books"])
   expect_any_damage_shows(blend, checkpoint_at(1000, blend))
 }

@@ -1,7 +1,7 @@
 // What programs rely on a reader's own copy of its mixture for, and how to get by with one reader.
-import mixture { Assignment, Mixture, Reader }
+import mixture { Mixture, Reader }
 import ./helpers/examples { blend_with, pause_books_then_web }
-import ./helpers/reading { alone }
+import ./helpers/reading { alone, steps_of, team_of }
 
 // These wouldn't compile if readers shared their mixture through a Frozen.
 const constant_blend: Mixture = blend_with(pause_books_then_web())
@@ -23,16 +23,9 @@ test "one reader for a process gets the draws of all that process's workers" (
   workers_each: Count,
   global_batch_size: BatchSize,
 ) {
-  for process in 0..processes {
-    whole = Assignment { worker: process, workers: processes, global_batch_size }
-    team = List.filled_by(workers_each, own => {
-      worker = process * workers_each + own
-      constant_blend.reader(Assignment { ..whole, worker, workers: processes * workers_each })
-        .list()
-    })
-
-    for step, batch in constant_blend.reader(whole).list() {
-      expect batch.draws == team.flat_map(batches => batches[step].draws)
-    }
+  workers = team_of(constant_blend, processes * workers_each, global_batch_size)
+  for process, reader in team_of(constant_blend, processes, global_batch_size) {
+    own = workers[process * workers_each..(process + 1) * workers_each]
+    expect (copy reader).map(batch => batch.draws) == steps_of(own)
   }
 }

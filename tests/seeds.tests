@@ -1,10 +1,10 @@
 // What a new seed does to the stream and to checkpoints.
 import codec
-import mixture { Assignment, Change, Draw, Mixture, Source }
-import ./helpers/examples { blend_with, books, web }
-import ./helpers/reading { alone, checkpoint_at, everything, expect_other_mixture, expect_resume }
-
-fn seed_at(position: Int, seed: Int?) -> Change { Change { position, sources: [web, books], seed } }
+import mixture { Change, Draw, Mixture, Source }
+import ./helpers/examples { blend_with, books, doubling, seed_at, web }
+import ./helpers/reading {
+  alone, checkpoint_at, everything, expect_other_mixture, expect_resume, steps_of, team_of,
+}
 
 fn web_draw(record: Int, pass: Int) -> Draw { Draw { source: 0, record, pass } }
 
@@ -27,20 +27,11 @@ test "a change may give any seed that a mixture takes" (seed: Int) {
     == Mixture.new([web, books], given).draws(0, 50)
 }
 
-// Doubles the job when it has finished.
-fn extension(seed: Int?) -> Change {
-  Change {
-    position: 1200,
-    sources: [Source { ..web, passes: 2 }, Source { ..books, passes: 8 }],
-    seed,
-  }
-}
-
 test "a new seed interleaves and shuffles the passes after it, and none before" {
-  blend = blend_with([extension(7)])
+  blend = blend_with([doubling(7)])
   expect blend.draws(0, 1200) == everything(blend_with([]))
   expect blend.draws(1200, 2400)
-    == Mixture.with_changes([web, books], 7, [extension(none)]).draws(1200, 2400)
+    == Mixture.with_changes([web, books], 7, [doubling(none)]).draws(1200, 2400)
   expect blend.draws(1200, 1203) == [web_draw(197, 1), web_draw(858, 1), books_draw(24, 4)]
   expect blend.size() == 2400 and blend.counts_at(1300) == [1070, 230]
   expect blend.forecast() == [2400, 1865]
@@ -48,7 +39,7 @@ test "a new seed interleaves and shuffles the passes after it, and none before" 
 
 fn with_ninth_pass(seed: Int?) -> Mixture {
   sources = [Source { ..web, passes: 2 }, Source { ..books, passes: 9 }]
-  blend_with([extension(7), Change { position: 2400, sources, seed }])
+  blend_with([doubling(7), Change { position: 2400, sources, seed }])
 }
 
 fn all_batches(blend: Mixture) -> List<(List<Draw>, List<u8>)> {
@@ -64,38 +55,30 @@ test "a seed stays in force until a change gives another" {
 
 test "giving the job's own seed, or none, keeps the draws and checkpoints from before seeds" {
   seed: Int? = each(42, none)
-  blend = blend_with([extension(seed)])
+  blend = blend_with([doubling(seed)])
   expect blend.draws(1200, 1203) == [web_draw(576, 1), books_draw(8, 4), web_draw(151, 1)]
   saved = checkpoint_at(1300, blend)
   expect codec.hex(saved) == "4d49583111d53477a1b484f50000000000000514b414e0ed"
-  expect_other_mixture(blend_with([extension(7)]), saved)
+  expect_other_mixture(blend_with([doubling(7)]), saved)
 }
 
 test "a new seed isn't part of the checkpoint at its own position" {
   saved = checkpoint_at(1200, blend_with([]))
   expect codec.hex(saved) == "4d49583193ad749a6a6d42c700000000000004b0e6723cb5"
-  expect_resume(blend_with([extension(7)]), saved, 1200)
-  expect checkpoint_at(1200, blend_with([extension(7)])) == saved
+  expect_resume(blend_with([doubling(7)]), saved, 1200)
+  expect checkpoint_at(1200, blend_with([doubling(7)])) == saved
 }
 
 test "a team resumes after a new seed, and gets the rest of the stream" {
-  blend = blend_with([extension(7)])
-  team = List.filled_by(5, worker => {
-    var reader = blend.reader(Assignment { worker, workers: 5, global_batch_size: 64 })
-    reader.restore(checkpoint_at(1300, blend))
-    (take reader).list()
-  })
-
-  steps = List.filled_by(team[0].size, step => team.flat_map(batches => batches[step].draws))
-  expect steps.join([]) == blend.draws(1300, 2400)
+  blend = blend_with([doubling(7)])
+  var team = team_of(blend, 5, 64)
+  for edit reader in team { reader.restore(checkpoint_at(1300, blend)) }
+  expect steps_of(team).join([]) == blend.draws(1300, 2400)
 }
 
 test "a checkpoint is refused if an earlier seed is edited or removed" {
   seed: Int? = each(8, none)
-  expect_other_mixture(
-    blend_with([extension(seed)]),
-    checkpoint_at(1300, blend_with([extension(7)])),
-  )
+  expect_other_mixture(blend_with([doubling(seed)]), checkpoint_at(1300, blend_with([doubling(7)])))
 }
 
 test "a checkpoint depends on a seed that's no longer in force" {

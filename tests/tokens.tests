@@ -1,6 +1,6 @@
 // How a team finds out that its workers disagree.
-import mixture { Assignment, Change, Mixture, Reader, Source }
-import ./helpers/examples { blend_with, books, web }
+import mixture { Assignment, Change, Reader }
+import ./helpers/examples { blend_of_shards, blend_with, seed_at }
 import ./helpers/reading { checkpoint_at }
 
 // Resumes from a checkpoint of the job with no changes.
@@ -39,8 +39,6 @@ test "a worker with another team size still accepts the checkpoint, and writes t
   expect resumed(320, one_of(4, 2)).checkpoint() == checkpoint_at(320, blend_with([]))
 }
 
-fn seed_at(position: Int, seed: Int?) -> Change { Change { position, sources: [web, books], seed } }
-
 test "a worker that lacks a change has another token, even if it's only planned" {
   change = seed_at(each(320, 800, 1200), 7)
   expect resumed(320, one_of(2, 0)).token() != resumed(320, one_of(2, 1), [change]).token()
@@ -52,8 +50,7 @@ test "giving the seed in force gives the same token as giving none" {
 }
 
 fn token_of_shards(names: [Text]) -> List<u8> {
-  shards = names.map(name => Source { name, size: 1000, weight: 1 })
-  Mixture.new(shards, 42).reader(one_of(2, 0)).token()
+  blend_of_shards(names).reader(one_of(2, 0)).token()
 }
 
 test "a worker whose equal shards are swapped, or have no names, has another token" {

@@ -8,9 +8,24 @@ pub fn records_of(draws: [Draw], source: Int) -> List<Int> {
   draws.filter(draw => draw.source == source).map(draw => draw.record)
 }
 
+pub fn sources_and_records(draws: [Draw]) -> List<(Int, Int)> {
+  draws.map(draw => (draw.source, draw.record))
+}
+
 // The assignment of a team's only worker.
 pub fn alone(global_batch_size: Int) -> Assignment {
   Assignment { worker: 0, workers: 1, global_batch_size }
+}
+
+// Returns each worker's reader, at the start of the stream.
+pub fn team_of(blend: Mixture, workers: Int, global_batch_size: Int) -> List<Reader> {
+  List.filled_by(workers, worker => blend.reader(Assignment { worker, workers, global_batch_size }))
+}
+
+// Returns the draws of each step that these readers have left, joined in their order.
+pub fn steps_of(readers: [Reader]) -> List<List<Draw>> {
+  all = readers.map(reader => (copy reader).list())
+  List.filled_by(all[0].size, step => all.flat_map(batches => batches[step].draws))
 }
 
 // Returns the checkpoint at this position, or at the end of the stream if that comes first. It gets
