@@ -1,6 +1,5 @@
 import codec
-
-type Position = Int where it >= 0
+import ./tests/helpers/ranges { NonNegative }
 
 test "the layout never changes" {
   saved = write(0x0102_0304_0506_0708, 1000)
@@ -24,7 +23,7 @@ test "any two flipped bits are refused" {
   }
 }
 
-test "any position reads back" (fingerprint: u64, position: Position) {
+test "any position reads back" (fingerprint: u64, position: NonNegative) {
   expect read(write(fingerprint, position), fingerprint, position) == position
 }
 

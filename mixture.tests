@@ -1,16 +1,15 @@
 import crc
+import ./tests/helpers/ranges { NonNegative, OneTo7, Positive, UpTo12, UpTo3 }
 import ./tests/helpers/reading {
   alone, checkpoint_at, everything, expect_other_mixture, from_hex, records_of, sources_and_records,
   team_of,
 }
+import ./tests/helpers/shifts { Shift, deal_in_shifts }
 
-type Few = Int where 0 <= it <= 12
-type Passes = Int where 0 <= it <= 3
-type Weight = Int where it >= 0
-data SmallSource { size: Few, weight: Weight, passes: Passes }
-data Job { sources: List<SmallSource>, seed: Int } where sources.size <= 5
+data PlainSource { size: UpTo12, weight: NonNegative, passes: UpTo3 }
+data PlainJob { sources: List<PlainSource>, seed: Int } where sources.size <= 5
 
-fn Job.mixture(self) -> Mixture {
+fn PlainJob.blend(self) -> Mixture {
   sources = @sources.map(s => Source { size: s.size, weight: s.weight, passes: s.passes })
   Mixture.new(sources, @seed)
 }
@@ -21,8 +20,8 @@ const three_sources: List<Source> = [
   Source { size: 7, weight: 2, passes: 300 },
 ]
 
-test "each source is dealt in whole passes, up to its limit" (job: Job) {
-  stream = everything(job.mixture())
+test "each source is dealt in whole passes, up to its limit" (job: PlainJob) {
+  stream = everything(job.blend())
   expect stream.all(draw => 0 <= draw.source < job.sources.size)
   for number, source in job.sources {
     dealt = stream.filter(draw => draw.source == number)
@@ -36,9 +35,9 @@ test "each source is dealt in whole passes, up to its limit" (job: Job) {
   }
 }
 
-test "no source gets ahead of another that still has records" (job: Job) {
+test "no source gets ahead of another that still has records" (job: PlainJob) {
   var dealt = List.filled(job.sources.size, 0)
-  for draw in everything(job.mixture()) {
+  for draw in everything(job.blend()) {
     for number, other in job.sources {
       if dealt[number] < other.size * other.passes {
         weight = job.sources[draw.source].weight
@@ -105,9 +104,9 @@ test "each bit of the seed changes both the shuffles and the blend" {
   expect Set.of(streams.map(stream => stream.map(draw => draw.source))).size == seeds.size
 }
 
-test "a source's own order doesn't depend on the other sources" (job: Job) {
-  stream = everything(job.mixture())
-  for number, source in job.mixture().sources {
+test "a source's own order doesn't depend on the other sources" (job: PlainJob) {
+  stream = everything(job.blend())
+  for number, source in job.blend().sources {
     others = List.filled(number, thirty)
     expect records_of(everything(Mixture.new(others + [source], job.seed)), number)
       == records_of(stream, number)
@@ -148,12 +147,10 @@ test "the longest stream can be read at its end" {
   expect Set.of(records_of(last, 0)).size == 100
 }
 
-type Workers = Int where 1 <= it <= 7
-type BatchSize = Int where it >= 1
-data Team { workers: Workers, global_batch_size: BatchSize }
+data Team { workers: OneTo7, global_batch_size: Positive }
 
-test "a team's batches join up into the stream, step by step" (job: Job, team: Team) {
-  mixture = job.mixture()
+test "a team's batches join up into the stream, step by step" (job: PlainJob, team: Team) {
+  mixture = job.blend()
   var readers = team_of(mixture, team.workers, team.global_batch_size)
   for whole_step in everything(mixture).chunks(min(team.global_batch_size, 1000)) {
     start = readers[0].position
@@ -193,29 +190,8 @@ test "an assignment that makes no sense is refused" {
   expect mixture.reader(Assignment { ..good, global_batch_size: each(0, -1) }) fails :empty_batch
 }
 
-// A shift is a run of the job, by one team for some number of steps.
-data Shift { workers: Workers, global_batch_size: Workers, steps: Few }
-
-test "the order survives any restarts, with any teams" (job: Job, shifts: List<Shift>) {
-  var saved = job.mixture().reader(alone(10)).checkpoint(), done = List<Draw>()
-  for shift in shifts {
-    var readers = team_of(job.mixture(), shift.workers, shift.global_batch_size)
-    for edit reader in readers { reader.restore(saved) }
-    for _ in 0..shift.steps {
-      for edit reader in readers {
-        batch = reader.next() else continue
-        done.extend(batch.draws)
-        saved = batch.checkpoint
-      }
-
-      expect readers.all(reader => reader.checkpoint() == saved)
-    }
-  }
-
-  var last = job.mixture().reader(alone(10))
-  last.restore(saved)
-  for batch in take last { done.extend(batch.draws) }
-  expect done == everything(job.mixture())
+test "the order survives any restarts, with any teams" (job: PlainJob, shifts: List<Shift>) {
+  expect deal_in_shifts(shifts, alone(10), _ => job.blend()) == everything(job.blend())
 }
 
 test "a batch's checkpoint isn't moved by reading ahead" {
@@ -235,11 +211,11 @@ test "a reader that has finished can go back to a checkpoint" {
 }
 
 test "a restored reader gives the same batch wherever it had got to" (
-  job: Job,
+  job: PlainJob,
   team: Team,
   picks: List<u8>,
 ) {
-  for reader in team_of(job.mixture(), team.workers, team.global_batch_size) {
+  for reader in team_of(job.blend(), team.workers, team.global_batch_size) {
     batches = (copy reader).list()
     saved = [reader.checkpoint()] + batches.map(batch => batch.checkpoint)
     var wanderer = copy reader
@@ -266,7 +242,6 @@ test "a checkpoint is refused if the sources or the seed have changed" {
 }
 
 type Field = size | weight | passes
-type Amount = Int where it >= 0
 
 fn source_with(field: Field, amount: Int) -> Source {
   match field {
@@ -276,7 +251,7 @@ fn source_with(field: Field, amount: Int) -> Source {
   }
 }
 
-test "a checkpoint is refused if any one bit of a source has changed" (amount: Amount) {
+test "a checkpoint is refused if any one bit of a source has changed" (amount: NonNegative) {
   for field in Field.all {
     saved = checkpoint_at(0, Mixture.new([source_with(field, amount)], 1))
     for bit in 0..63 {
@@ -310,8 +285,8 @@ test "a checkpoint is refused after a change that keeps the length and the propo
   expect_other_mixture(Mixture.new(changed, 1), checkpoint_at(0, Mixture.new([a, b], 1)))
 }
 
-test "the counts at each position are those of the draws before it" (job: Job) {
-  mixture = job.mixture()
+test "the counts at each position are those of the draws before it" (job: PlainJob) {
+  mixture = job.blend()
   var counts = List.filled(job.sources.size, 0)
   for position, draw in everything(mixture) {
     expect mixture.counts_at(position) == counts
@@ -330,10 +305,10 @@ test "the counts are exact in a stream that's too long to deal" (seed: Int, pick
   expect mixture.counts_at(start + 100) == counts
 }
 
-test "each source runs out where the forecast says" (job: Job) {
+test "each source runs out where the forecast says" (job: PlainJob) {
   var ends = List.filled(job.sources.size, 0)
-  for position, draw in everything(job.mixture()) { ends[draw.source] = position + 1 }
-  expect job.mixture().forecast() == ends
+  for position, draw in everything(job.blend()) { ends[draw.source] = position + 1 }
+  expect job.blend().forecast() == ends
 }
 
 test "the forecast is exact for a stream that's too long to deal" (seed: Int) {
@@ -351,8 +326,8 @@ test "the forecast is exact for a stream that's too long to deal" (seed: Int) {
   }
 }
 
-test "a reader's forecast counts down the steps" (job: Job, batch_size: Workers) {
-  var reader = job.mixture().reader(alone(batch_size))
+test "a reader's forecast counts down the steps" (job: PlainJob, batch_size: OneTo7) {
+  var reader = job.blend().reader(alone(batch_size))
   loop {
     var steps = List.filled(job.sources.size, 0)
     for step, batch in (copy reader).list() {

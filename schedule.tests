@@ -1,8 +1,7 @@
 import ./chance
+import ./tests/helpers/ranges { Positive, UpTo20 }
 
-type Weight = Int where it > 0
-type Few = Int where 0 <= it <= 20
-type Shapes = List<(Weight, Few)> where it.size <= 6
+type Shapes = List<(Positive, UpTo20)> where it.size <= 6
 
 // Each shape is a source's weight and its number of turns.
 fn schedule_of(seed: u64, shapes: [(Int, Int)]) -> Schedule {
@@ -28,7 +27,7 @@ fn Schedule.sorted_turns(self) -> List<Turn> {
   turns
 }
 
-test "any stretch agrees with sorting all the turns" (seed: u64, shapes: Shapes, length: Few) {
+test "any stretch agrees with sorting all the turns" (seed: u64, shapes: Shapes, length: UpTo20) {
   schedule = schedule_of(seed, shapes.map(shape => (Int(shape.0), Int(shape.1))))
   all = schedule.sorted_turns()
   expect schedule.size == all.size
@@ -41,7 +40,7 @@ test "any stretch agrees with sorting all the turns" (seed: u64, shapes: Shapes,
 test "a cursor deals the right turns wherever it was left" (
   seed: u64,
   shapes: Shapes,
-  moves: List<(u8, Few)>,
+  moves: List<(u8, UpTo20)>,
 ) {
   schedule = schedule_of(seed, shapes.map(shape => (Int(shape.0), Int(shape.1))))
   all = schedule.sorted_turns()
@@ -67,9 +66,9 @@ test "a stream's size has to fit in an Int" {
 }
 
 type Many = Int where 0 <= it <= Int.max_value() / 6
-type LongShapes = List<(Weight, Many)> where it.size <= 6
+type LongShapes = List<(Positive, Many)> where it.size <= 6
 
-test "a seek lands close, however long the stream is" (seed: u64, shapes: LongShapes, pick: u64) {
+test "a jump lands close, however long the stream is" (seed: u64, shapes: LongShapes, pick: u64) {
   schedule = schedule_of(seed, shapes.map(shape => (Int(shape.0), Int(shape.1))))
   position = each(0, chance.below(pick, 0, schedule.size + 1), schedule.size)
   time = schedule.time_shortly_before(position)

@@ -1,11 +1,9 @@
 import ./chance
-
-type Weight = Int where it > 0
-type Few = Int where 0 <= it <= 12
+import ./tests/helpers/ranges { Positive, UpTo12 }
 
 // Each shape is a source's weight and its limit on turns. A stage starts `gap` turns after the one
 // before, or at the end of the stream if that's sooner.
-data Stage { gap: Few, shapes: List<(Weight, Few)> } where shapes.size <= 4
+data Stage { gap: UpTo12, shapes: List<(Positive, UpTo12)> } where shapes.size <= 4
 type Stages = List<Stage> where it.size <= 6
 
 fn timeline_of(seed: u64, stages: [Stage]) -> Timeline {
@@ -39,7 +37,7 @@ fn Timeline.joined_sources(self) -> List<Int> {
 test "a cursor deals the right turns wherever it was left, straight across phases" (
   seed: u64,
   stages: Stages,
-  moves: List<(u8, Few)>,
+  moves: List<(u8, UpTo12)>,
 ) {
   timeline = timeline_of(seed, stages)
   all = timeline.joined_sources()

@@ -1,40 +1,37 @@
 // Checks jobs with generated changes against the rules, one draw at a time.
-import mixture { Assignment, Change, Draw, Mixture, Reader, Source }
+import mixture { Assignment, Change, Mixture, Reader, Source }
 import ./helpers/examples { without_names }
+import ./helpers/ranges { NonNegative, OneTo5, UpTo2, UpTo3, UpTo8 }
 import ./helpers/reading { alone, checkpoint_at, everything, records_of }
+import ./helpers/shifts { ShortShift, deal_in_shifts }
 
-type Few = Int where 0 <= it <= 8
-type Passes = Int where 0 <= it <= 3
-type Weight = Int where it >= 0
-type Count = Int where 1 <= it <= 5
-type SeedPick = Int where 0 <= it <= 2
-data Shape { size: Few, weight: Weight, passes: Passes, is_named: Bool }
+data SourceEdit { size: UpTo8, weight: NonNegative, passes: UpTo3, is_named: Bool }
 
 // A new list of sources, for `gap` draws after the earliest place that a change could be. A source
-// that's there already keeps its size and any name, and one that has no shape is left alone. Seeds
+// that's there already keeps its size and any name, and one that has no edit is left alone. Seeds
 // are picked from just three, of which 0 is the job's own, so that they often come again.
-data Edit { gap: Few, shapes: List<Shape>, pick: SeedPick? } where shapes.size <= 4
-data Job { seed: Int, first: Edit, edits: List<Edit> } where edits.size <= 6
+data Edit { gap: UpTo8, sources: List<SourceEdit>, pick: UpTo2? } where sources.size <= 4
+data ChangingJob { seed: Int, first: Edit, edits: List<Edit> } where edits.size <= 6
 
 fn Edit.applied_to(self, earlier: [Source]) -> List<Source> {
   var sources = copy earlier
-  for number, shape in @shapes {
-    if number == sources.size { sources.push(Source { size: shape.size, weight: 0 }) }
-    if shape.is_named { sources[number].name = "{number}" }
-    sources[number].weight = shape.weight
-    sources[number].passes = shape.passes
+  for number, given in @sources {
+    if number == sources.size { sources.push(Source { size: given.size, weight: 0 }) }
+    if given.is_named { sources[number].name = "{number}" }
+    sources[number].weight = given.weight
+    sources[number].passes = given.passes
   }
 
   sources
 }
 
-fn Job.sources(self) -> List<Source> { @first.applied_to([]) }
+fn ChangingJob.sources(self) -> List<Source> { @first.applied_to([]) }
 
-fn Job.blend(self, changes: [Change]) -> Mixture {
+fn ChangingJob.blend(self, changes: [Change]) -> Mixture {
   Mixture.with_changes(@sources(), @seed, changes)
 }
 
-fn Job.changes(self) -> List<Change> {
+fn ChangingJob.changes(self) -> List<Change> {
   var changes = List<Change>()
   for next in @edits {
     so_far = @blend(changes)
@@ -49,7 +46,7 @@ fn Job.changes(self) -> List<Change> {
 }
 
 // Writes the seed that's in force into each change.
-fn Job.spelled_out(self, changes: [Change]) -> List<Change> {
+fn ChangingJob.spelled_out(self, changes: [Change]) -> List<Change> {
   var spelled = List<Change>(), seed = @seed
   for change in changes {
     seed = change.seed else seed
@@ -63,7 +60,9 @@ fn can_deal(source: Source, count: Int) -> Bool {
   source.weight > 0 and count < source.size * source.passes
 }
 
-test "each draw is one that the list at its position allows, in proportion since then" (job: Job) {
+test "each draw is one that the list at its position allows, in proportion since then" (
+  job: ChangingJob,
+) {
   changes = job.changes()
   blend = job.blend(changes)
   stream = everything(blend)
@@ -93,7 +92,7 @@ test "each draw is one that the list at its position allows, in proportion since
 }
 
 test "with no new seed, each source goes through the records that it would with no changes" (
-  job: Job,
+  job: ChangingJob,
 ) {
   blend = job.blend(without_seeds(job))
   plain = Mixture.new(blend.sources.map(s => Source { ..s, weight: 1, passes: 3 }), job.seed)
@@ -103,11 +102,11 @@ test "with no new seed, each source goes through the records that it would with 
   }
 }
 
-fn without_seeds(job: Job) -> List<Change> {
-  Job { ..job, edits: job.edits.map(next => Edit { ..next, pick: none }) }.changes()
+fn without_seeds(job: ChangingJob) -> List<Change> {
+  ChangingJob { ..job, edits: job.edits.map(next => Edit { ..next, pick: none }) }.changes()
 }
 
-test "whatever the seeds, no record comes again until its pass is fully dealt" (job: Job) {
+test "whatever the seeds, no record comes again until its pass is fully dealt" (job: ChangingJob) {
   blend = job.blend(job.changes())
   for number, source in blend.sources {
     var seen = Set<Int>(), pass = 0
@@ -130,7 +129,7 @@ fn shuffled(records: [Int], seed: Int, source: Int, pass: Int) -> List<Int> {
 }
 
 // The plain version keeps a list of the records that a source has left in its pass.
-fn plain_records(job: Job, source: Int, size: Int) -> List<Int> {
+fn plain_records(job: ChangingJob, source: Int, size: Int) -> List<Int> {
   changes = job.changes()
   var records = List<Int>(), left = List<Int>(), seed = job.seed
   for position, draw in everything(job.blend(changes)) {
@@ -151,20 +150,20 @@ fn plain_records(job: Job, source: Int, size: Int) -> List<Int> {
   records
 }
 
-test "a new seed shuffles what's left of each pass, and all of the later ones" (job: Job) {
+test "a new seed shuffles what's left of each pass, and all of the later ones" (job: ChangingJob) {
   blend = job.blend(job.changes())
   for number, source in blend.sources {
     expect records_of(everything(blend), number) == plain_records(job, number, source.size)
   }
 }
 
-test "giving the seed in force alters no draw or checkpoint" (job: Job) {
+test "giving the seed in force alters no draw or checkpoint" (job: ChangingJob) {
   changes = job.changes()
   expect job.blend(job.spelled_out(changes)).reader(alone(1)).list()
     == job.blend(changes).reader(alone(1)).list()
 }
 
-test "no change alters a draw before its position" (job: Job) {
+test "no change alters a draw before its position" (job: ChangingJob) {
   changes = job.changes()
   for number, change in changes {
     expect job.blend(changes).draws(0, change.position)
@@ -172,7 +171,7 @@ test "no change alters a draw before its position" (job: Job) {
   }
 }
 
-test "both forecasts take every change into account" (job: Job, batch_size: Count) {
+test "both forecasts take every change into account" (job: ChangingJob, batch_size: OneTo5) {
   blend = job.blend(job.changes())
   var ends = List.filled(blend.sources.size, 0)
   for position, draw in everything(blend) { ends[draw.source] = position + 1 }
@@ -180,48 +179,21 @@ test "both forecasts take every change into account" (job: Job, batch_size: Coun
   expect blend.reader(alone(batch_size)).forecast() == ends.map(end => end.ceil_div(batch_size))
 }
 
-// A shift is a run of the job, by one team for some number of steps.
-data Shift { workers: Count, global_batch_size: Count, steps: Few }
-
 test "a job that's only told of each change as it's needed deals the same stream" (
-  job: Job,
-  shifts: List<Shift>,
+  job: ChangingJob,
+  shifts: List<ShortShift>,
 ) {
   changes = job.changes()
-  var saved = job.blend([]).reader(alone(1)).checkpoint(), done = List<Draw>()
-  for shift in shifts {
-    reach = done.size + shift.steps * shift.global_batch_size
-    blend = job.blend(changes.filter(change => change.position < reach))
-    var team = List.filled_by(shift.workers, worker => {
-      blend.reader(Assignment {
-        worker,
-        workers: shift.workers,
-        global_batch_size: shift.global_batch_size,
-      })
-    })
-
-    for edit reader in team { reader.restore(saved) }
-    for _ in 0..shift.steps {
-      for edit reader in team {
-        batch = reader.next() else continue
-        done.extend(batch.draws)
-        saved = batch.checkpoint
-      }
-    }
-  }
-
-  var last = job.blend(changes).reader(alone(1))
-  last.restore(saved)
-  for batch in take last { done.extend(batch.draws) }
-  expect done == everything(job.blend(changes))
+  expect deal_in_shifts(shifts, alone(1), reach => job.blend(before(reach, changes)))
+    == everything(job.blend(changes))
 }
 
 test "a checkpoint is accepted just if the changes before it are the same" (
-  job: Job,
-  kept: Few,
+  job: ChangingJob,
+  kept: UpTo8,
   other_edits: List<Edit>,
 ) {
-  other = Job { ..job, edits: (job.edits.first_items(kept) + other_edits).first_items(6) }
+  other = ChangingJob { ..job, edits: (job.edits.first_items(kept) + other_edits).first_items(6) }
   (ours, theirs) = (job.changes(), other.changes())
   var reader = other.blend(theirs).reader(alone(1))
   for batch in job.blend(ours).reader(alone(1)) {
@@ -241,7 +213,7 @@ test "a checkpoint is accepted just if the changes before it are the same" (
   }
 }
 
-test "a name from a change alters no draw, and each later checkpoint needs it" (job: Job) {
+test "a name from a change alters no draw, and each later checkpoint needs it" (job: ChangingJob) {
   ours = job.changes()
   for source in 0..job.blend(ours).sources.size {
     if has_name(job.sources(), source) { continue }
@@ -274,17 +246,23 @@ fn before(position: Int, changes: [Change]) -> List<Change> {
 }
 
 // What one worker has been told. It starts at `position`, or at the end if that comes first.
-data Setup { job: Job, prefix: Text = "", workers: Count, global_batch_size: Count, position: Few }
+data Setup {
+  job: ChangingJob,
+  prefix: Text = "",
+  workers: OneTo5,
+  global_batch_size: OneTo5,
+  position: UpTo8,
+}
 
 // A way for one worker's setup to differ from the others'. It may happen to alter nothing.
 type Slip =
-  | workers(Count)
-  | global_batch_size(Count)
-  | position(Few)
+  | workers(OneTo5)
+  | global_batch_size(OneTo5)
+  | position(UpTo8)
   | prefix(Text)
-  | seed(SeedPick)
+  | seed(UpTo2)
   | first(Edit)
-  | later_edits(kept: Few, others: List<Edit>)
+  | later_edits(kept: UpTo8, others: List<Edit>)
 
 fn Setup.after(self, slip: Slip) -> Setup {
   match slip {
@@ -292,11 +270,11 @@ fn Setup.after(self, slip: Slip) -> Setup {
     :global_batch_size(global_batch_size) => Setup { ..self, global_batch_size }
     :position(position) => Setup { ..self, position }
     :prefix(prefix) => Setup { ..self, prefix }
-    :seed(pick) => Setup { ..self, job: Job { ..@job, seed: @job.seed ^ pick } }
-    :first(first) => Setup { ..self, job: Job { ..@job, first } }
+    :seed(pick) => Setup { ..self, job: ChangingJob { ..@job, seed: @job.seed ^ pick } }
+    :first(first) => Setup { ..self, job: ChangingJob { ..@job, first } }
     :later_edits(kept, others) => {
       edits = (@job.edits.first_items(kept) + others).first_items(6)
-      Setup { ..self, job: Job { ..@job, edits } }
+      Setup { ..self, job: ChangingJob { ..@job, edits } }
     }
   }
 }
@@ -343,7 +321,7 @@ test "two tokens are equal just if the mixture, team size, batch size and positi
 test "a team whose tokens are equal repeats and misses no draw" (
   usual: Setup,
   slip: Slip?,
-  pick: Few,
+  pick: UpTo8,
 ) {
   odd = slip.map(given => usual.after(given)) else usual
   odd_worker = pick % min(usual.workers, odd.workers)

@@ -3,25 +3,24 @@ import codec
 import mixture { Assignment, Mixture, Source }
 import random
 import ./helpers/examples { blend_of_shards, shards }
+import ./helpers/ranges { OneTo7, UpTo6 }
 import ./helpers/reading {
   alone, checkpoint_at, expect_any_damage_shows, expect_other_mixture, from_hex,
   sources_and_records,
 }
 
-type Few = Int where 0 <= it <= 6
-type Count = Int where 1 <= it <= 7
-data SmallSource { size: Few, weight: Few, passes: Few, name: Text }
+data NamedSource { size: UpTo6, weight: UpTo6, passes: UpTo6, name: Text }
 
-data Job { sources: List<SmallSource>, seed: Int, workers: Count, global_batch_size: Count }
+data NamedJob { sources: List<NamedSource>, seed: Int, workers: OneTo7, global_batch_size: OneTo7 }
   where sources.size <= 5
 
-fn Job.unnamed(self) -> Mixture {
+fn NamedJob.unnamed(self) -> Mixture {
   sources = @sources.map(s => Source { size: s.size, weight: s.weight, passes: s.passes })
   Mixture.new(sources, @seed)
 }
 
 // Each name ends in its source's number, so that no two are the same.
-fn Job.named(self) -> Mixture {
+fn NamedJob.named(self) -> Mixture {
   var sources = @unnamed().sources
   for number, source in @sources {
     if not source.name.is_empty() { sources[number].name = "{source.name}{number}" }
@@ -30,11 +29,11 @@ fn Job.named(self) -> Mixture {
   Mixture.new(sources, @seed)
 }
 
-fn Job.assignment(self, worker: Int) -> Assignment {
+fn NamedJob.assignment(self, worker: Int) -> Assignment {
   Assignment { worker, workers: @workers, global_batch_size: @global_batch_size }
 }
 
-test "names change no draw, share or forecast" (job: Job) {
+test "names change no draw, share or forecast" (job: NamedJob) {
   (named, unnamed) = (job.named(), job.unnamed())
   expect named.draws(0, named.size()) == unnamed.draws(0, unnamed.size())
   expect named.forecast() == unnamed.forecast()
@@ -142,8 +141,8 @@ test "a checkpoint tells apart names that only look alike" {
 
 test "however a folder lists named shards, a resumed job reads each record once" (
   seed: Int,
-  count: Count,
-  steps: Few,
+  count: OneTo7,
+  steps: UpTo6,
   listing_seed: Int,
 ) {
   var sources = List.filled_by(count, i => Source { name: "shard {i}", size: 100, weight: 1 })
@@ -198,7 +197,9 @@ test "a running job can take up names, and its checkpoints then have them" {
   expect swapped.restore(reader.checkpoint()) fails :other_mixture
 }
 
-test "a named job resumes at any step, from its own checkpoint or one with no names" (job: Job) {
+test "a named job resumes at any step, from its own checkpoint or one with no names" (
+  job: NamedJob,
+) {
   assignment = job.assignment(0)
   var reader = job.named().reader(assignment)
   batches = (copy reader).list()

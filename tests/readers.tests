@@ -1,6 +1,7 @@
 // What programs rely on a reader's own copy of its mixture for, and how to get by with one reader.
 import mixture { Mixture, Reader }
 import ./helpers/examples { blend_with, pause_books_then_web }
+import ./helpers/ranges { OneTo100, OneTo8 }
 import ./helpers/reading { alone, steps_of, team_of }
 
 // These wouldn't compile if readers shared their mixture through a Frozen.
@@ -15,13 +16,10 @@ test "a mixture and a reader can be constants, and a reader can outlive its mixt
   expect new_reader().map(batch => batch.draws).join([]) == constant_blend.draws(0, 470)
 }
 
-type Count = Int where 1 <= it <= 8
-type BatchSize = Int where 1 <= it <= 100
-
 test "one reader for a process gets the draws of all that process's workers" (
-  processes: Count,
-  workers_each: Count,
-  global_batch_size: BatchSize,
+  processes: OneTo8,
+  workers_each: OneTo8,
+  global_batch_size: OneTo100,
 ) {
   workers = team_of(constant_blend, processes * workers_each, global_batch_size)
   for process, reader in team_of(constant_blend, processes, global_batch_size) {
