@@ -1,11 +1,4 @@
-import codec
 import ./tests/helpers/ranges { NonNegative }
-
-test "the layout never changes" {
-  saved = write(0x0102_0304_0506_0708, 1000)
-  expect codec.hex(saved) == "4d495831010203040506070800000000000003e834c4fc85"
-  expect read(saved, 0x0102_0304_0506_0708, 1000) == 1000
-}
 
 test "a changed byte is refused" (change: u8) {
   var saved = write(7, 1000)

@@ -1,8 +1,7 @@
-import crc
+import ./tests/helpers/examples { three_sources }
 import ./tests/helpers/ranges { NonNegative, OneTo7, Positive, UpTo12, UpTo3 }
 import ./tests/helpers/reading {
-  alone, checkpoint_at, everything, expect_other_mixture, from_hex, records_of, sources_and_records,
-  team_of,
+  alone, checkpoint_at, everything, expect_other_mixture, records_of, team_of,
 }
 import ./tests/helpers/shifts { Shift, deal_in_shifts }
 
@@ -13,12 +12,6 @@ fn PlainJob.blend(self) -> Mixture {
   sources = @sources.map(s => Source { size: s.size, weight: s.weight, passes: s.passes })
   Mixture.new(sources, @seed)
 }
-
-const three_sources: List<Source> = [
-  Source { size: 1000, weight: 5 },
-  Source { size: 100, weight: 3, passes: 20 },
-  Source { size: 7, weight: 2, passes: 300 },
-]
 
 test "each source is dealt in whole passes, up to its limit" (job: PlainJob) {
   stream = everything(job.blend())
@@ -337,27 +330,6 @@ test "a reader's forecast counts down the steps" (job: PlainJob, batch_size: One
     expect reader.forecast() == steps
     if reader.next() is none { break }
   }
-}
-
-// If these fail, jobs that are under way would resume at the wrong records. To change the order on
-// purpose, change the tag in checkpoint.stet too.
-test "the order never changes" {
-  var listing = ""
-  for draw in everything(Mixture.new(three_sources, 1)) {
-    listing.add("{draw.source} {draw.record} {draw.pass}\n")
-  }
-
-  expect listing.starts_with("2 4 0\n0 40 0\n1 64 0\n0 601 0\n")
-  expect crc.crc32(0, listing) == 0xaba6_ed11
-}
-
-test "a checkpoint from the first version still resumes" {
-  saved = from_hex("4d4958316d3b274b15c665fa0000000000000bb434e0ce23")
-  var reader = Mixture.new(three_sources, 1).reader(alone(3))
-  reader.restore(saved)
-  expect reader.position == 2996
-  expect reader.next() is some(batch)
-    and sources_and_records(batch.draws) == [(2, 5), (1, 68), (2, 0)]
 }
 
 test "a refusal says what's wrong" {

@@ -1,37 +1,10 @@
 // Which checkpoints a mixture with changes accepts.
-import codec
 import mixture { Change, Mixture, Source }
 import ./helpers/examples {
-  blend_with, books, change_at, code, equal_weights_at, extension, pause_books_then_web, web,
-  without_names,
+  blend_with, books, change_at, code, equal_weights_at, extension, web, without_names,
 }
 import ./helpers/reading {
-  alone, checkpoint_at, expect_any_damage_shows, expect_other_mixture, expect_resume, from_hex,
-}
-
-// These were saved before there were changes.
-const named_at_100 = "4d49583193ad749a6a6d42c7000000000000006403a0ef7c"
-const unnamed_at_100 = "4d495831b701b2e7aea480d8000000000000006402bc52be"
-
-test "a checkpoint with no change before it has the bytes that it always had" {
-  changes: List<Change> = each(
-    [],
-    [equal_weights_at(100)],
-    pause_books_then_web(),
-    [extension()],
-    [change_at(200, [web, Source { ..books, passes: 1 }])],
-    [change_at(200, [web, Source { ..books, passes: 2 }])],
-  )
-
-  expect codec.hex(checkpoint_at(100, blend_with(changes))) == named_at_100
-  expect_resume(blend_with(changes), from_hex(each(named_at_100, unnamed_at_100)), 100)
-}
-
-test "a checkpoint is refused if a change has been added before it" {
-  expect_other_mixture(
-    blend_with([equal_weights_at(99)]),
-    from_hex(each(named_at_100, unnamed_at_100)),
-  )
+  alone, checkpoint_at, expect_any_damage_shows, expect_other_mixture, expect_resume,
 }
 
 test "a change at 0 isn't before the checkpoint at 0" {

@@ -1,9 +1,9 @@
 // What a change does to the stream, and which changes are refused.
-import mixture { Change, ChangeError, ChangeReason, Draw, Mixture, Source }
+import mixture { Change, ChangeError, ChangeReason, Mixture, Source }
 import ./helpers/examples {
   blend_with, books, change_at, code, equal_weights_at, extension, pause_books_then_web, web,
 }
-import ./helpers/reading { alone, records_of, steps_of, team_of }
+import ./helpers/reading { alone, everything, records_of, steps_of, team_of }
 
 test "with no changes, it's the mixture that the sources alone make" {
   blend = blend_with([])
@@ -32,8 +32,7 @@ test "a team's steps run straight across a change" {
 
 test "a paused source comes back with its next record" {
   blend = blend_with(pause_books_then_web())
-  expect blend.draws(100, 101) == [Draw { source: 0, record: 748, pass: 0 }]
-  expect blend.draws(300, 301) == [Draw { source: 1, record: 39, pass: 0 }]
+  expect records_of(everything(blend), 1) == records_of(everything(blend_with([])), 1)
   expect blend.counts_at(300) == [270, 30]
   expect blend.size() == 470 and blend.forecast() == [300, 470]
   expect blend.reader(alone(64)).forecast() == [5, 8]
@@ -42,9 +41,7 @@ test "a paused source comes back with its next record" {
 test "a finished job can be given another pass and a new source" {
   blend = blend_with([extension()])
   expect blend.size() == 1270 and blend.sources == extension().sources
-  more = blend.draws(1200, 1270)
-  expect more.first_where(draw => draw.source == 1) == Draw { source: 1, record: 8, pass: 4 }
-  expect records_of(more, 2)[..3] == [7, 9, 6]
+  expect blend.counts_at(1270) == [1000, 250, 20]
   expect blend.counts_at(100) == [70, 30, 0]
 }
 

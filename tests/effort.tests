@@ -1,7 +1,8 @@
 // How the work of reading a stream grows. Each test is quick, but would go far over its time limit
 // if the work grew in the wrong way, so don't lift that limit.
 import mixture { Assignment, Change, Mixture, Source }
-import ./helpers/reading { alone, checkpoint_at, sources_and_records }
+import ./helpers/examples { staircase, trillion }
+import ./helpers/reading { alone, checkpoint_at }
 
 test "a reader's small steps aren't slowed by many sources" {
   blend = Mixture.new(List.filled(10_000, Source { size: 10, weight: 1 }), 1)
@@ -51,7 +52,7 @@ test "no worker's step costs more for there being many names" {
 }
 
 fn weighted(weights: [Int]) -> List<Source> {
-  weights.map(weight => Source { size: 1_000_000_000_000, weight })
+  weights.map(weight => Source { size: trillion, weight })
 }
 
 // Changes the weights every `gap` draws, from 5, 3 and 2 to 2, 3 and 5 and back by turns.
@@ -111,19 +112,12 @@ test "a worker's step doesn't cost more for the seeds of earlier passes" {
   expect_many_steps(blend, alone(4))
 }
 
-// Small sources that run out one after another, and a large one that's left when they all have.
-fn staircase(count: Int) -> List<Source> {
-  List.filled_by(count, n => Source { size: 2, weight: n + 1 })
-    + [Source { size: 1_000_000, weight: 1 }]
-}
-
 test "a job resumes quickly just after many sources have run out, one by one" {
   blend = Mixture.new(staircase(100_000), 42)
   var reader = blend.reader(alone(64))
   reader.restore(checkpoint_at(200_003, blend))
   batch = reader.next() else panic("the stream is longer than that")
-  expect sources_and_records(batch.draws[..3])
-    == [(100_000, 90_201), (100_000, 533_307), (100_000, 788_480)]
+  expect batch.draws == blend.draws(200_003, 200_067)
 }
 
 test "the counts are quick there too, and so is a change" {

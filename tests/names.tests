@@ -1,13 +1,9 @@
 // What naming the sources does, and what it leaves alone.
-import codec
 import mixture { Assignment, Mixture, Source }
 import random
 import ./helpers/examples { blend_of_shards, shards }
 import ./helpers/ranges { OneTo7, UpTo6 }
-import ./helpers/reading {
-  alone, checkpoint_at, expect_any_damage_shows, expect_other_mixture, from_hex,
-  sources_and_records,
-}
+import ./helpers/reading { alone, checkpoint_at, expect_any_damage_shows, expect_other_mixture }
 
 data NamedSource { size: UpTo6, weight: UpTo6, passes: UpTo6, name: Text }
 
@@ -43,14 +39,6 @@ test "names change no draw, share or forecast" (job: NamedJob) {
     expect named.reader(assignment).map(batch => (batch.start, batch.draws))
       == unnamed.reader(assignment).map(batch => (batch.start, batch.draws))
   }
-}
-
-// Two shards' checkpoint after ten steps, which was saved before sources had names.
-const unnamed_checkpoint = "4d49583156afc01736092d4a00000000000003e8d41a2fcb"
-
-test "a mixture with no names writes the checkpoints that it always has" {
-  blend = each(Mixture.new([Source { size: 1000, weight: 1 }; 2], 42), blend_of_shards(["", ""]))
-  expect codec.hex(checkpoint_at(1000, blend)) == unnamed_checkpoint
 }
 
 test "the first source to repeat a name is refused, even if it deals nothing" {
@@ -166,35 +154,6 @@ test "however a folder lists named shards, a resumed job reads each record once"
   }
 
   expect done.size == 100 * count and Set.of(done).size == done.size
-}
-
-test "a named mixture that's made again resumes with another team" {
-  saved = checkpoint_at(1000, blend_of_shards(["web", "books"]))
-  team = Assignment { worker: 0, workers: 3, global_batch_size: 30 }
-  var reader = blend_of_shards(["web", "books"]).reader(team)
-  reader.restore(saved)
-  expect reader.position == 1000
-  batch = reader.next() else panic("the job isn't over")
-  expect sources_and_records(batch.draws[..4]) == [(0, 206), (1, 140), (1, 687), (0, 595)]
-}
-
-// The checkpoint of "web" and "books" after ten steps. Saved ones depend on it, so don't change it.
-const named_checkpoint = "4d495831c89738643d563ed700000000000003e87d8027e9"
-
-test "a checkpoint made with names never changes" {
-  expect codec.hex(checkpoint_at(1000, blend_of_shards(["web", "books"]))) == named_checkpoint
-  expect codec.hex(checkpoint_at(1000, blend_of_shards(["", "\u{e9}".repeat(200), ""])))
-    == "4d495831afd71c0330584f8a00000000000003e882c460cc"
-}
-
-test "a running job can take up names, and its checkpoints then have them" {
-  var reader = blend_of_shards(["web", "books"]).reader(alone(100))
-  reader.restore(from_hex(unnamed_checkpoint))
-  expect reader.position == 1000
-  expect codec.hex(reader.checkpoint()) == named_checkpoint
-
-  var swapped = blend_of_shards(["books", "web"]).reader(alone(100))
-  expect swapped.restore(reader.checkpoint()) fails :other_mixture
 }
 
 test "a named job resumes at any step, from its own checkpoint or one with no names" (

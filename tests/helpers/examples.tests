@@ -47,3 +47,27 @@ pub fn shards(names: [Text]) -> List<Source> {
 }
 
 pub fn blend_of_shards(names: [Text]) -> Mixture { Mixture.new(shards(names), 42) }
+
+pub const three_sources: List<Source> = [
+  Source { size: 1000, weight: 5 },
+  Source { size: 100, weight: 3, passes: 20 },
+  Source { size: 7, weight: 2, passes: 300 },
+]
+
+// Small sources that run out one after another, and a large one that's left when they all have.
+pub fn staircase(count: Int) -> List<Source> {
+  List.filled_by(count, n => Source { size: 2, weight: n + 1 })
+    + [Source { size: 1_000_000, weight: 1 }]
+}
+
+// Gives two shards these names, or none, beside "code".
+pub fn names_at(position: Int, names: [Text]) -> Change {
+  change_at(position, shards(names) + [code])
+}
+
+// The shards have no names when "code" joins them at 100.
+pub fn joined_shards(changes: [Change]) -> Mixture {
+  Mixture.with_changes(shards(["", ""]), 42, [names_at(100, ["", ""])] + changes)
+}
+
+pub const trillion = 1_000_000_000_000
