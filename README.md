@@ -273,7 +273,7 @@ check the number of workers, the batch size, or changes at or after its position
 - That version_1.stet itself stays the same, and so do the SplitMix64, XXH64 and CRC-32 that both it
   and the code take from Stet. tests/pinned.tests has the first version's draws for every size below
   300, for sizes, seeds and weights around each power of 2 and of 10, for late passes and for 70,000
-  sources. It also has saved checkpoints, and tests/names.tests has some for version_1_names.stet.
+  sources. It also has saved checkpoints, with names and without.
   For version_1_changes.stet and version_1_seeds.stet, tests/pinned.tests has draws and checkpoints
   after changes and new seeds.
 - That different mixtures get different hashes. The tests flip each bit of a seed, a size, a weight
@@ -341,3 +341,13 @@ while reader.next() is some(batch) {
 
 The steps and the checkpoints are the same as with a reader for each worker. Restore and compare
 tokens as usual, but once for each process, and have every process count in the same way.
+
+## Working on the package
+To check a change, run `stet prove --thorough` and then `stet test --thorough --scripts`.
+
+| The tests in | Cover |
+|-|-|
+| tests/ | What a user can call, with a file for each subject. They share what's in tests/helpers/. |
+| tests/pinned.tests | The draws and checkpoints that must never change. |
+| A .tests file beside a module | That private module, or the demo's output. |
+| test/ | What needs a built program and a real clock. Stet only looks for scripts in a folder of that name. |

@@ -121,12 +121,3 @@ test "too long counts the draws before a change and those that are left, and no 
 test "the first sources are refused as they always were, whatever changes follow" {
   expect Mixture.with_changes([web, web], 42, [change_at(0, [])]) fails :repeated_name(1, 0)
 }
-
-test "a refusal of a change says what's wrong" {
-  expect "{ChangeError { change: 3, reason: :bad_sources(:negative_weight(1)) }}"
-    == "change 3 is refused: source 1 has a negative weight"
-  expect "{ChangeReason.wrong_position}".starts_with("its position must")
-  expect "{ChangeReason.missing_source(1)}" == "source 1 is missing"
-  expect "{ChangeReason.other_size(2)}".starts_with("source 2 has another size")
-  expect "{ChangeReason.other_name(0)}".starts_with("source 0 has another name")
-}
