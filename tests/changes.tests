@@ -1,7 +1,8 @@
 // What a change does to the stream, and which changes are refused.
 import mixture { Change, ChangeError, ChangeReason, Mixture, Source }
 import ./helpers/examples {
-  blend_with, books, change_at, code, equal_weights_at, extension, pause_books_then_web, web,
+  blend_with, books, change_at, code, equal_weights_at, extension, pause_books_then_web, seed_at,
+  web,
 }
 import ./helpers/reading { alone, everything, records_of, steps_of, team_of }
 
@@ -51,6 +52,12 @@ test "a source that has reached a lowered limit stops at once" {
   expect blend_with([change_at(200, [web, Source { ..books, passes: 2 }])]).size() == 1100
 }
 
+test "a change that leaves out a source's passes lowers its limit to one" {
+  blend = blend_with([change_at(320, [web, Source { name: "books", size: 50, weight: 5 }])])
+  expect blend.size() == 1096 and blend.counts_at(1096) == [1000, 96]
+  expect blend.forecast() == [1096, 318]
+}
+
 test "a change at 0 gives the stream of its own sources" {
   first = equal_weights_at(0)
   expect blend_with([first]).draws(0, 1200) == Mixture.new(first.sources, 42).draws(0, 1200)
@@ -81,6 +88,14 @@ test "positions must rise strictly, from 0 up to the length under the earlier ch
   expect blend_with(pause_books_then_web() + [equal_weights_at(470)]).size() == 1200
 }
 
+test "a new seed can alter the length, and so get a planned change refused" {
+  pause = change_at(505, [web, Source { ..books, weight: 0 }])
+  comeback = change_at(1152, [web, books])
+  expect blend_with([pause]).size() == 1152 and blend_with([pause, comeback]).size() == 1200
+  expect blend_with([seed_at(320, 1), pause]).size() == 1151
+  expect_bad_change([seed_at(320, 1), pause, comeback], 2, :wrong_position)
+}
+
 test "a change is refused for its sources, and says which is at fault" {
   (sources, reason): (List<Source>, ChangeReason) = each(
     ([web], :missing_source(1)),
@@ -97,6 +112,18 @@ test "a change is refused for its sources, and says which is at fault" {
 
   // The next change has a fault of its own, and only the first is given.
   expect_bad_change([change_at(100, sources), equal_weights_at(50)], 0, reason)
+}
+
+test "a change that has several faults is refused for the first" {
+  renamed = Source { ..web, name: "Web" }
+  (change, reason): (Change, ChangeReason) = each(
+    (change_at(1201, [web]), :wrong_position),
+    (change_at(100, [renamed]), :other_name(0)),
+    (change_at(100, [Source { ..renamed, size: 999 }, books]), :other_size(0)),
+    (change_at(100, [Source { ..web, weight: -1 }, Source { ..books, size: 51 }]), :other_size(1)),
+  )
+
+  expect_bad_change([change], 0, reason)
 }
 
 test "a source that joined must stay too" {

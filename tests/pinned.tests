@@ -13,8 +13,8 @@ import ./helpers/examples {
   joined_shards, names_at, pause_books_then_web, seed_at, staircase, three_sources, trillion, web,
 }
 import ./helpers/reading {
-  alone, checkpoint_at, expect_other_mixture, expect_resume, from_hex, records_of,
-  sources_and_records,
+  alone, checkpoint_at, everything, expect_other_mixture, expect_resume, from_hex, records_of,
+  sources_and_records, steps_of, team_of,
 }
 
 // First is version_1.stet, for a job with no names and no changes.
@@ -112,6 +112,26 @@ test "the order never changes for many sources" {
 test "the order never changes just after many sources have run out" {
   expect sources_and_records(Mixture.new(staircase(100_000), 42).draws(200_003, 200_006))
     == [(100_000, 90_201), (100_000, 533_307), (100_000, 788_480)]
+}
+
+test "each pass has its own order, so a record may come twice in a row where two meet" {
+  blend = Mixture.new([Source { size: 3, weight: 1, passes: 4 }], 42)
+  expect records_of(everything(blend), 0) == [0, 2, 1, 2, 1, 0, 2, 1, 0, 0, 1, 2]
+}
+
+test "with more workers than a step has draws, the same ones get them, and all get the checkpoint" {
+  blend = blend_with([])
+  var team = team_of(blend, 5, 2)
+  for step, (third, fifth) in [((1, 46), (0, 389)), ((0, 990), (0, 750))] {
+    var shares = List<List<(Int, Int)>>()
+    for edit reader in team {
+      batch = reader.next() else panic("the job isn't over")
+      expect batch.checkpoint == checkpoint_at(2 * (step + 1), blend)
+      shares.push(sources_and_records(batch.draws))
+    }
+
+    expect shares == [[], [], [third], [], [fifth]]
+  }
 }
 
 test "a checkpoint from the first version still resumes" {
@@ -265,6 +285,21 @@ test "a checkpoint is refused if a change has been added before it" {
     blend_with([equal_weights_at(99)]),
     from_hex(each(named_at_100, unnamed_at_100)),
   )
+}
+
+test "a job that deals nothing has a checkpoint, which resumes into a change at 0" {
+  idle = [Source { ..web, weight: 0 }, Source { ..books, passes: 0 }]
+  empty = Mixture.new(idle, 42)
+  var reader = empty.reader(alone(64))
+  expect empty.size() == 0 and empty.counts_at(0) == [0, 0]
+  expect empty.forecast() == [0, 0] and reader.forecast() == [0, 0]
+  expect reader.next() is none
+  expect codec.hex(reader.checkpoint()) == "4d4958312cfc065fdb565f7500000000000000000619f11d"
+
+  var revived = Mixture.with_changes(idle, 42, [change_at(0, [web, books])]).reader(alone(64))
+  revived.restore(reader.checkpoint())
+  dealt = steps_of([revived]).join([])
+  expect dealt.size == 1200 and dealt == everything(blend_with([]))
 }
 
 test "the draws and checkpoints around a change that names old sources never change" {

@@ -1,7 +1,7 @@
 // How a team finds out that its workers disagree.
 import mixture { Assignment, Change, Reader }
-import ./helpers/examples { blend_of_shards, blend_with, seed_at }
-import ./helpers/reading { checkpoint_at }
+import ./helpers/examples { blend_of_shards, blend_with, books, change_at, seed_at, web }
+import ./helpers/reading { checkpoint_at, everything }
 
 // Resumes from a checkpoint of the job with no changes.
 fn resumed(position: Int, assignment: Assignment, changes: [Change] = []) -> Reader {
@@ -24,6 +24,17 @@ test "a team that agrees has one token when it resumes, and after each step" {
   }
 }
 
+test "a worker that stepped to a position has the token of one that resumed there" {
+  var stepped = blend_with([]).reader(one_of(2, 0)), restored = resumed(320, one_of(2, 1))
+  for _ in 0..5 { _ = stepped.next() }
+  expect stepped.token() == restored.token()
+
+  var damaged = checkpoint_at(384, blend_with([]))
+  damaged[each(0..24)] ^= 1
+  expect restored.restore(damaged) fails :damaged
+  expect stepped.token() == restored.token()
+}
+
 test "a worker with another team size, batch size or position has another token" {
   (position, assignment) = each(
     (320, one_of(4, 2)),
@@ -42,6 +53,12 @@ test "a worker with another team size still accepts the checkpoint, and writes t
 test "a worker that lacks a change has another token, even if it's only planned" {
   change = seed_at(each(320, 800, 1200), 7)
   expect resumed(320, one_of(2, 0)).token() != resumed(320, one_of(2, 1), [change]).token()
+}
+
+test "a change that alters no draw still alters the token" {
+  (plain, changed) = (blend_with([]), blend_with([change_at(0, [web, books])]))
+  expect everything(changed) == everything(plain)
+  expect changed.reader(one_of(2, 0)).token() != plain.reader(one_of(2, 0)).token()
 }
 
 test "giving the seed in force gives the same token as giving none" {
