@@ -176,21 +176,3 @@ spec fn keeps(earlier: [Source], sources: [Source]) -> Bool {
     sources[i].size == source.size and (source.name == "" or sources[i].name == source.name)
   }
 }
-
-// Whether two plans differ in nothing but their names, and in whether they give a seed that's in
-// force already. Both begin with this seed.
-pub spec fn are_same_but_for_names(a: [Change], b: [Change], seed: Int) -> Bool {
-  a.size == b.size and every at in 0..a.size {
-    a[at].position == b[at].position
-      and have_same_numbers(a[at].sources, b[at].sources)
-      and seed_of(a[..at + 1], seed) == seed_of(b[..at + 1], seed)
-  }
-}
-
-pub spec fn have_same_lists(a: [Change], b: [Change]) -> Bool {
-  a.size == b.size and every at in 0..a.size { a[at].sources == b[at].sources }
-}
-
-pub spec fn have_no_names(plan: [Change]) -> Bool {
-  every change in plan { version_1_names.are_unnamed(change.sources) }
-}

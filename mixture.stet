@@ -19,7 +19,7 @@ import ./version_1_changes { Stage }
 import ./version_1_names
 import ./version_1_seeds { Pass, record_at, seed_of, shuffled_from }
 
-part sources, changes, seeds, reader, laws, proofs/changes, proofs/mixture, proofs/seeds
+part sources, changes, seeds, reader, terms, laws, proofs/changes, proofs/mixture, proofs/seeds
 
 // One record to read. All three numbers count from 0, and `source` is an index into the
 // mixture's list of sources.
@@ -207,48 +207,6 @@ fn Mixture.fingerprint_at(self, position: Int) -> Fingerprint {
   @fingerprints[if position > 0 { @timeline.phase_at(position - 1) } else { 0 }]
 }
 
-// The claims above are written in terms of these definitions, and laws.stet says what follows.
-
-// Whether the sources and the changes call for this draw.
-pub spec fn Mixture.has(self, draw: Draw) -> Bool {
-  @has_record(draw) and @timeline.has(draw.source, @turn_of(draw))
-}
-
-// Whether the draw names one of the sources' records, whether or not the stream gets to it.
-pub spec fn Mixture.has_record(self, draw: Draw) -> Bool {
-  0 <= draw.source < @sources.size
-    and 0 <= draw.record < @sources[draw.source].size
-    and draw.pass >= 0
-}
-
-// How many draws its source gives before this one.
-pub spec fn Mixture.turn_of(self, draw: Draw) -> Int {
-  require @has_record(draw)
-  claim draw.pass * @sources[draw.source].size
-    <= result
-    < (draw.pass + 1) * @sources[draw.source].size
-
-  pass = @pass(draw.source, draw.pass)
-  draw.pass * pass.size + place_of(@plan, @seed, pass, draw.record)
-}
-
-// Where a draw is in the stream. No worker, batch or checkpoint has any say in it.
-pub spec fn Mixture.position_of(self, draw: Draw) -> Int {
-  require @has(draw)
-
-  @timeline.position_of(draw.source, @turn_of(draw))
-}
-
-// The index in the plan of the last change strictly before this position, or 0 if there's none.
-pub spec fn Mixture.latest(self, position: Int) -> Int {
-  claim 0 <= result < @plan.size
-
-  version_1_changes.latest(@plan, position)
-}
-
-// The first sources, and the changes that are strictly before this position.
-pub spec fn Mixture.past(self, position: Int) -> [Change] { @plan[..@latest(position) + 1] }
-
 // Whether these bytes are the checkpoint that this mixture writes at this position.
 pub spec fn Mixture.is_checkpoint(self, saved: [u8], position: Int) -> Bool {
   checkpoint.holds(saved, @fingerprints[@latest(position)].named, position)
@@ -258,11 +216,4 @@ pub spec fn Mixture.is_checkpoint(self, saved: [u8], position: Int) -> Bool {
 pub spec fn Mixture.accepts(self, saved: [u8], position: Int) -> Bool {
   @is_checkpoint(saved, position)
     or checkpoint.holds(saved, @fingerprints[@latest(position)].unnamed, position)
-}
-
-// Whether these differ in nothing but their names.
-pub spec fn have_same_numbers(a: [Source], b: [Source]) -> Bool {
-  a.size == b.size and every i in 0..a.size {
-    a[i].size == b[i].size and a[i].weight == b[i].weight and a[i].passes == b[i].passes
-  }
 }

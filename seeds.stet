@@ -93,27 +93,9 @@ spec fn Mixture.has_slot(self, slot: Slot) -> Bool {
       == @record_at(@plan.size - 1, @pass(slot.source, slot.pass), slot.turn % size)
 }
 
-spec fn Mixture.pass(self, source: Int, number: Int) -> Pass {
-  require 0 <= source < @sources.size
-
-  Pass { source, size: @sources[source].size, number }
-}
-
 // The record that a pass would deal at this place, if the plan ended at this index.
 spec fn Mixture.record_at(self, at: Int, pass: Pass, place: Int) -> Int {
   require 0 <= at < @plan.size, pass.size <= Int.max_value()
 
   version_1_seeds.record_at(@plan[..at + 1], @seed, pass, place)
-}
-
-// The seed that's in force from this index in the plan.
-pub spec fn Mixture.seed_at(self, at: Int) -> Int {
-  require 0 <= at < @plan.size
-
-  seed_of(@plan[..at + 1], @seed)
-}
-
-// Whether none of a plan's changes gives any seed but this one.
-pub spec fn has_one_seed(plan: [Change], seed: Int) -> Bool {
-  every at in 1..plan.size { (plan[at].seed else seed) == seed }
 }
