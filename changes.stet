@@ -76,9 +76,7 @@ fn Mixture.apply(edit self, change: Change) fails ChangeReason {
   seeding = @seeding_after(change)
   phase = @phase_for(change, seeding.seed) catch error { fail :bad_sources(error) }
 
-  earlier = @fingerprints[@fingerprints.size - 1]
-  fingerprint = earlier.after(change, seeding.seed)
-  proof next_fingerprint(@plan, @seed, change, earlier, fingerprint)
+  fingerprint = @fingerprint_after(change, seeding.seed)
   @fingerprints.push(fingerprint)
   @seedings.push(seeding)
   @timeline.add(phase)
@@ -119,32 +117,6 @@ fn Mixture.phase_for(self, change: Change, seed: Int) -> Phase fails SourceError
   phase = @timeline.next_phase(change.position, limits) else fail :too_long
   check_names(change.sources)
   phase
-}
-
-// Each fingerprint takes in the one before it, so a long list of changes is only hashed once.
-fn Fingerprint.after(self, change: Change, seed: Int) -> Fingerprint {
-  claim result.named == version_1.hash(
-    linked(version_1_names.settings(change.sources, seed), change.position, @named)
-  )
-  claim result.unnamed
-    == version_1.hash(linked(version_1.settings(change.sources, seed), change.position, @unnamed))
-
-  numbers = encode_numbers(change.sources, seed)
-  Fingerprint {
-    named: hash_change(numbers + encode_names(change.sources), change.position, @named),
-    unnamed: hash_change(numbers, change.position, @unnamed),
-  }
-}
-
-// The last word is one that the first sources' settings never end in.
-fn hash_change(settings: [u8], position: Int, earlier: u64) -> u64 {
-  claim result == version_1.hash(linked(settings, position, earlier))
-
-  var bytes = copy settings
-  bytes.put_be64(u64.wrap(position))
-  bytes.put_be64(earlier)
-  bytes.put_be64(1 << 63)
-  xxh.xxh64(bytes)
 }
 
 // The claims above are written in terms of these definitions.

@@ -403,16 +403,6 @@ pub proof fn an_accepted_checkpoint_has_the_same_past(
   a_change_alters_no_earlier_draw(a, b, a_position, draw)
 }
 
-// Whether two different inputs get the same hash, for these plans or for those that are left when
-// as many changes are taken off the end of each.
-pub spec fn collide(a: [Change], a_seed: Int, b: [Change], b_seed: Int, b_has_names: Bool) -> Bool {
-  if a.size == 0 or b.size == 0 { return false }
-  a_input = version_1_seeds.settings(a, a_seed, true)
-  b_input = version_1_seeds.settings(b, b_seed, b_has_names)
-  (a_input != b_input and xxh.xxh64_spec(a_input, 0) == xxh.xxh64_spec(b_input, 0))
-    or collide(a[..a.size - 1], a_seed, b[..b.size - 1], b_seed, b_has_names)
-}
-
 // Whether two readers differ in nothing but their workers' numbers, and in whether their changes
 // give a seed that's in force already.
 pub spec fn agree(a: Reader, b: Reader) -> Bool {

@@ -19,7 +19,8 @@ import ./version_1_changes { Stage }
 import ./version_1_names
 import ./version_1_seeds { Pass, record_at, seed_of, shuffled_from }
 
-part sources, changes, seeds, reader, terms, laws, proofs/changes, proofs/mixture, proofs/seeds
+part sources, changes, seeds, fingerprint, reader, terms, laws
+part proofs/changes, proofs/fingerprint, proofs/mixture, proofs/seeds
 
 // One record to read. All three numbers count from 0, and `source` is an index into the
 // mixture's list of sources.
@@ -47,9 +48,6 @@ pub type Mixture {
   claim every at in 0..@plan.size { @seedings[at].is_of(@plan[..at + 1], @seed) }
   claim every at in 0..@plan.size { @fingerprints[at].is_of(@plan[..at + 1], @seed) }
 
-// A hash of all that a phase and those before it depend on, and what that would be with no names.
-type Fingerprint { named: u64, unnamed: u64 }
-
 pub fn Mixture.new(sources: [Source], seed: Int) -> Mixture fails SourceError {
   claim terminates
   claim fails == (has_bad_numbers(sources) or not have_own_names(sources))
@@ -62,9 +60,6 @@ pub fn Mixture.new(sources: [Source], seed: Int) -> Mixture fails SourceError {
 
   schedule = Schedule.new(paces_for(sources, seed, 0)) else fail SourceError.too_long
   check_names(sources)  // This comes last, since any other reason for a refusal is given first.
-  var settings = encode_numbers(sources, seed)
-  unnamed = xxh.xxh64(settings)
-  settings.extend(encode_names(sources))
   Mixture {
     sources,
     seed,
@@ -72,41 +67,8 @@ pub fn Mixture.new(sources: [Source], seed: Int) -> Mixture fails SourceError {
     timeline: Timeline.new(schedule),
     decks: decks_for(sources),
     seedings: [Seeding.new(seed, 0)],
-    fingerprints: [Fingerprint { named: xxh.xxh64(settings), unnamed }],
+    fingerprints: [Fingerprint.new(sources, seed)],
   }
-}
-
-// Lists everything that a stream depends on, so that a checkpoint can say which one it's from.
-fn encode_numbers(sources: [Source], seed: Int) -> List<u8> {
-  claim result == version_1.settings(sources, seed)
-
-  var settings = List<u8>()
-  settings.put_be64(u64.wrap(seed))
-  for source in sources {
-    for number in [source.size, source.weight, source.passes] {
-      settings.put_be64(u64.wrap(number))
-    }
-  }
-
-  settings
-}
-
-// Lists the name at each place, or nothing if no source has one. version_1_names.stet explains the
-// layout.
-fn encode_names(sources: [Source]) -> List<u8> {
-  claim result == version_1_names.suffix(sources)
-
-  if sources.all(source => source.name.is_empty()) { return [] }
-  var names = List<u8>()
-  for at, source in sources {
-    invariant names == version_1_names.names(sources[..at])
-
-    names.extend(source.name)
-    names.put_be64(u64(source.name.size))
-  }
-
-  names.put_be64(u64.wrap(-sources.size))
-  names
 }
 
 // Returns how many draws the whole stream has.
@@ -196,24 +158,4 @@ pub fn Mixture.forecast(self) -> List<Int> {
   claim every source, end in result { end == @runs_out_at(source) }
 
   List.filled_by(@sources.size, source => @runs_out_at(source))
-}
-
-// Only the changes strictly before a position count, so that a job can add one where it stopped.
-fn Mixture.fingerprint_at(self, position: Int) -> Fingerprint {
-  require position >= 0
-  claim result == @fingerprints[@latest(position)]
-
-  proof latest_is_phase(self, position)
-  @fingerprints[if position > 0 { @timeline.phase_at(position - 1) } else { 0 }]
-}
-
-// Whether these bytes are the checkpoint that this mixture writes at this position.
-pub spec fn Mixture.is_checkpoint(self, saved: [u8], position: Int) -> Bool {
-  checkpoint.holds(saved, @fingerprints[@latest(position)].named, position)
-}
-
-// It also resumes from the one that it would write with no names, so a job can take them up.
-pub spec fn Mixture.accepts(self, saved: [u8], position: Int) -> Bool {
-  @is_checkpoint(saved, position)
-    or checkpoint.holds(saved, @fingerprints[@latest(position)].unnamed, position)
 }

@@ -137,7 +137,7 @@ pub fn Reader.token(self) -> List<u8> {
 
   // The last fingerprint takes in every change, where a checkpoint's leaves out the planned ones.
   var settings = List<u8>()
-  settings.put_be64(@mixture.fingerprints[@mixture.fingerprints.size - 1].named)
+  settings.put_be64(@mixture.last_fingerprint().named)
   for number in [@assignment.workers, @assignment.global_batch_size, @position] {
     settings.put_be64(u64(number))
   }

@@ -14,18 +14,6 @@ spec fn is_stage(phase: Phase, stage: Stage) -> Bool {
     }
 }
 
-spec fn Fingerprint.is_of(self, plan: [Change], seed: Int) -> Bool {
-  opaque
-
-  plan.size > 0
-    and @named == version_1.hash(version_1_seeds.settings(plan, seed, true))
-    and @unnamed == version_1.hash(version_1_seeds.settings(plan, seed, false))
-}
-
-spec fn linked(settings: [u8], position: Int, earlier: u64) -> [u8] {
-  settings + version_1.word(position) + version_1.word(Int(earlier)) + version_1.word(1 << 63)
-}
-
 spec fn Mixture.stage(self, at: Int) -> Stage {
   require 0 <= at < @plan.size
 
@@ -150,26 +138,6 @@ proof fn limits_fit(mixture: Mixture, change: Change) {
   }
 
   next_stage(mixture, change)
-}
-
-proof fn next_fingerprint(
-  plan: [Change],
-  seed: Int,
-  change: Change,
-  earlier: Fingerprint,
-  next: Fingerprint,
-) {
-  spec in_force = seed_of(plan + [change], seed)
-
-  require earlier.is_of(plan, seed)
-  require next.named == version_1.hash(
-    linked(version_1_names.settings(change.sources, in_force), change.position, earlier.named)
-  )
-  require next.unnamed == version_1.hash(
-    linked(version_1.settings(change.sources, in_force), change.position, earlier.unnamed)
-  )
-
-  claim next.is_of(plan + [change], seed)
 }
 
 proof fn size_is_from_list(mixture: Mixture) {
@@ -326,158 +294,4 @@ proof fn size_is_shared(a: Mixture, b: Mixture, position: Int) {
   spec at = a.latest(position)
   phase_is_shared(a, b, at)
   timeline.phase_stops(a.timeline, at, 0)
-}
-
-proof fn fingerprint_is_of_past(mixture: Mixture, position: Int) {
-  spec past = mixture.past(position)
-  spec fingerprint = mixture.fingerprints[mixture.latest(position)]
-  claim past[0].position == 0
-  claim fingerprint.named == version_1.hash(version_1_seeds.settings(past, mixture.seed, true))
-  claim fingerprint.unnamed == version_1.hash(version_1_seeds.settings(past, mixture.seed, false))
-  claim every change in past {
-    not has_negative(change.sources) and change.sources.size <= Int.max_value()
-  }
-
-  prove fingerprint.is_of(past, mixture.seed)
-}
-
-proof fn fingerprint_is_of_plan(mixture: Mixture) {
-  spec plan = mixture.plan
-  spec fingerprint = mixture.fingerprints[plan.size - 1]
-  claim plan[0].position == 0
-  claim fingerprint.named == version_1.hash(version_1_seeds.settings(plan, mixture.seed, true))
-  claim every change in plan {
-    not has_negative(change.sources) and change.sources.size <= Int.max_value()
-  }
-
-  prove fingerprint.is_of(plan, mixture.seed)
-}
-
-proof fn unnamed_plans_hash_alike(a: [Change], b: [Change], seed: Int) {
-  require a.size > 0, have_no_names(a), are_same_but_for_names(a, b, seed)
-  claim version_1_seeds.settings(a, seed, true) == version_1_seeds.settings(b, seed, false)
-
-  spec last = a.size - 1
-  if last > 0 { unnamed_plans_hash_alike(a[..last], b[..last], seed) }
-  settings_ignore_names(a[last].sources, b[last].sources, seed_of(a, seed))
-}
-
-proof fn same_plans_hash_alike(a: [Change], b: [Change], seed: Int) {
-  require a.size > 0, have_same_lists(a, b), are_same_but_for_names(a, b, seed)
-  claim version_1_seeds.settings(a, seed, true) == version_1_seeds.settings(b, seed, true)
-
-  spec last = a.size - 1
-  if last > 0 { same_plans_hash_alike(a[..last], b[..last], seed) }
-}
-
-proof fn list_settings_say_everything(
-  a: [Source],
-  a_seed: Int,
-  b: [Source],
-  b_seed: Int,
-  with_names: Bool,
-) {
-  require Int.min_value() <= a_seed <= Int.max_value(), Int.min_value() <= b_seed <= Int.max_value()
-  require a.size <= Int.max_value(),
-    b.size <= Int.max_value(),
-    not has_negative(a),
-    not has_negative(b)
-  require version_1_changes.list_settings(a, a_seed, true)
-    == version_1_changes.list_settings(b, b_seed, with_names)
-  claim a_seed == b_seed and have_same_numbers(a, b)
-  claim if with_names { a == b } else { version_1_names.are_unnamed(a) }
-
-  spec a_has_names = not version_1_names.are_unnamed(a)
-  spec b_has_names = not version_1_names.are_unnamed(b) and with_names
-
-  // If just one input has names, it ends in a negative number where the other has its passes.
-  prove a_has_names == b_has_names
-  if a_has_names {
-    named_settings_say_everything(a, a_seed, b, b_seed)
-  } else {
-    settings_say_every_number(a, a_seed, b, b_seed)
-  }
-}
-
-// What's hashed after a change is never what's hashed for some first sources.
-proof fn a_change_shows(
-  first: [Source],
-  seed: Int,
-  with_names: Bool,
-  settings: [u8],
-  position: Int,
-  earlier: u64,
-) {
-  require first.size <= Int.max_value(), not has_negative(first)
-  claim version_1_changes.list_settings(first, seed, with_names)
-    != linked(settings, position, earlier)
-}
-
-proof fn links_say_everything(
-  a: [u8],
-  a_position: Int,
-  a_earlier: u64,
-  b: [u8],
-  b_position: Int,
-  b_earlier: u64,
-) {
-  require Int.min_value() <= a_position <= Int.max_value(),
-    Int.min_value() <= b_position <= Int.max_value()
-  require linked(a, a_position, a_earlier) == linked(b, b_position, b_earlier)
-  claim a == b and a_position == b_position and a_earlier == b_earlier
-}
-
-proof fn hashes_say_everything(
-  a: [Change],
-  a_seed: Int,
-  b: [Change],
-  b_seed: Int,
-  with_names: Bool,
-) {
-  require Int.min_value() <= a_seed <= Int.max_value(), Int.min_value() <= b_seed <= Int.max_value()
-  require a.size > 0, b.size > 0, a[0].position == b[0].position
-  require every change in a {
-    not has_negative(change.sources) and change.sources.size <= Int.max_value()
-  }
-
-  require every change in b {
-    not has_negative(change.sources) and change.sources.size <= Int.max_value()
-  }
-
-  spec a_input = version_1_seeds.settings(a, a_seed, true)
-  spec b_input = version_1_seeds.settings(b, b_seed, with_names)
-
-  require version_1.hash(a_input) == version_1.hash(b_input)
-
-  claim collide(a, a_seed, b, b_seed, with_names)
-    or (a_seed == b_seed
-      and are_same_but_for_names(a, b, a_seed)
-      and if with_names { have_same_lists(a, b) } else { have_no_names(a) })
-
-  if a_input == b_input {
-    spec ours = a[a.size - 1]
-    spec theirs = b[b.size - 1]
-    spec our_seed = seed_of(a, a_seed)
-    spec their_seed = seed_of(b, b_seed)
-    spec a_own = version_1_changes.list_settings(ours.sources, our_seed, true)
-    spec b_own = version_1_changes.list_settings(theirs.sources, their_seed, with_names)
-    if a.size > 1 and b.size > 1 {
-      spec a_earlier = version_1.hash(version_1_seeds.settings(a[..a.size - 1], a_seed, true))
-      spec b_earlier = version_1.hash(version_1_seeds.settings(b[..b.size - 1], b_seed, with_names))
-      links_say_everything(a_own, ours.position, a_earlier, b_own, theirs.position, b_earlier)
-      hashes_say_everything(a[..a.size - 1], a_seed, b[..b.size - 1], b_seed, with_names)
-    } else if a.size > 1 {
-      spec earlier = version_1.hash(version_1_seeds.settings(a[..a.size - 1], a_seed, true))
-      a_change_shows(theirs.sources, their_seed, with_names, a_own, ours.position, earlier)
-    } else if b.size > 1 {
-      spec earlier = version_1.hash(version_1_seeds.settings(b[..b.size - 1], b_seed, with_names))
-
-      // Either plan may be the one that has a change.
-      a_change_shows(ours.sources, our_seed, true, b_own, theirs.position, earlier)
-    }
-
-    seed_fits(a, a_seed)
-    seed_fits(b, b_seed)  // Each seed is hashed as one word, so it has to fit in one.
-    list_settings_say_everything(ours.sources, our_seed, theirs.sources, their_seed, with_names)
-  }
 }
