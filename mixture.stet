@@ -19,7 +19,7 @@ import ./version_1_changes { Stage }
 import ./version_1_names
 import ./version_1_seeds { Pass, record_at, seed_of, shuffled_from }
 
-part sources, changes, seeds, fingerprint, reader, terms, laws
+part sources, changes, seeds, dealing, fingerprint, reader, terms, laws
 part proofs/changes, proofs/fingerprint, proofs/mixture, proofs/seeds
 
 // One record to read. All three numbers count from 0, and `source` is an index into the
@@ -92,39 +92,6 @@ pub fn Mixture.draws(self, start: Int, end: Int) -> List<Draw> {
 
   var cursor = @timeline.cursor_near(start)
   @deal(edit cursor, start, end)
-}
-
-fn Mixture.deal(self, edit cursor: Cursor, start: Int, end: Int) -> List<Draw> {
-  require 0 <= start <= end <= @size()
-  proved require @timeline.has_cursor(cursor) and @timeline.is_near(cursor, start)
-  claim @timeline.has_cursor(cursor) and @timeline.place_of(cursor) == end
-  claim result.size == end - start
-  claim every i, draw in result { @has(draw) and @position_of(draw) == start + i }
-
-  turns = @timeline.deal(edit cursor, start, end)
-  if @seedings[@seedings.size - 1].since == 0 {
-    return turns.map(turn => @draw_for(@first_seed_slot(turn)))
-  }
-
-  // In a loop of their own, the compiler runs several draws' shuffles side by side. Calling
-  // `slot_of` in that same loop takes 30% longer.
-  slots = turns.map(turn => @slot_of(turn))
-  slots.map(slot => @draw_for(slot))
-}
-
-fn Mixture.draw_for(self, slot: Slot) -> Draw {
-  proved require @has_slot(slot)
-  claim result.source == slot.source and @has(result) and @turn_of(result) == slot.turn
-
-  proof shuffle.order_is_version_1(@decks[slot.source], slot.key, slot.place)
-  proof place_is_found(
-    @plan,
-    @seed,
-    @pass(slot.source, slot.pass),
-    slot.turn % @decks[slot.source].size,
-  )
-  record = @decks[slot.source].record_at(slot.key, slot.place)
-  Draw { source: slot.source, record, pass: slot.pass }
 }
 
 // Returns how many draws each source has given before this position.

@@ -153,7 +153,8 @@ pub fn Schedule.position_after(self, source: Int, number: Int) -> Int {
   taken
 }
 
-// Each estimate cuts a distance of less than 4^128 to a quarter. proofs/schedule.stet defines it.
+// The most estimates that a jump makes of the time to land at. proofs/schedule.stet shows that this
+// many always get close enough, whatever the sources are.
 const max_estimates = 128
 
 // Returns a time by which no more than `position` turns have been taken, and at most three fewer

@@ -180,7 +180,7 @@ spec fn Schedule.makes_up(self, now: Int, later: Int, position: Int) -> Bool {
 }
 
 // An estimate only leaves much of the shortfall if much of the weight stops. So their product falls
-// to a quarter or less in each round.
+// to a quarter or less in each round. It starts below 4^128, which is why `max_estimates` is 128.
 spec fn Schedule.distance(self, time: Int, position: Int) -> Int {
   max(@shortfall(time, position), 0) * @running_weight(time, @paces.size)
 }
