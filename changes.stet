@@ -113,8 +113,14 @@ fn Mixture.phase_for(self, change: Change, seed: Int) -> Phase fails SourceError
 
   proof next_stage(self, change)
   proof limits_fit(self, change)
-  limits = paces_for(change.sources, seed, change.position)
-  phase = @timeline.next_phase(change.position, limits) else fail :too_long
+
+  // Finding the counts takes a jump, which a change that has a bad number shouldn't wait for.
+  for number, source in change.sources { _ = source.checked_turns(number) }
+  dealt = @timeline.last().counts_at(change.position)
+  paces = paces_for(change.sources, seed, change.position, dealt)
+  prove every source, pace in paces { pace.turns == stage.left(source) }
+  prove change.position + paces.sum(pace => pace.turns) == stage.end()
+  phase = @timeline.next_phase(change.position, dealt, paces) else fail :too_long
   check_names(change.sources)
   phase
 }

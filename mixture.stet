@@ -58,7 +58,7 @@ pub fn Mixture.new(sources: [Source], seed: Int) -> Mixture fails SourceError {
   claim if succeeds { result.sources == sources and result.seed == seed }
   claim if succeeds { result.plan == [Change { position: 0, sources }] }
 
-  schedule = Schedule.new(paces_for(sources, seed, 0)) else fail SourceError.too_long
+  schedule = Schedule.new(paces_for(sources, seed, 0, [])) else fail SourceError.too_long
   check_names(sources)  // This comes last, since any other reason for a refusal is given first.
   Mixture {
     sources,

@@ -9,7 +9,8 @@ import ./version_1
 // The ticks in a cycle. It's more than any weight, so that every slot has a tick in it.
 pub const cycle: i128 = 1 << 63
 
-// `end` is the first tick after the last slot.
+// `turns` is how many the source has left when the clock starts. `end` is the first tick after the
+// last slot.
 pub type Pace {
   pub readonly key: u64,
   pub readonly weight: Int,

@@ -55,16 +55,21 @@ fn check_names(sources: [Source]) fails SourceError {
   }
 }
 
-// Returns each source's pace from this position on, with all the turns that its limit allows.
-fn paces_for(sources: [Source], seed: Int, start: Int) -> List<Pace> fails SourceError {
+// Returns each source's pace in a phase that starts at this position, with the turns that its limit
+// leaves after those in `dealt`. A source that's past the end of that list has had none.
+//
+// It's inline so that `Mixture.new`, where nothing has been dealt, doesn't pay for the subtraction.
+inline fn paces_for(sources: [Source], seed: Int, start: Int, dealt: [Int]) -> List<Pace>
+    fails SourceError {
   require start >= 0
+  proved require every count in dealt { count >= 0 }
   claim fails == (has_negative(sources) or sources.any(source => source.turns() > Int.max_value()))
   claim if fails { never fails :repeated_name(_, _) }
   claim if succeeds {
     result.size == sources.size and every i, pace in result {
       pace.key == version_1.bits(version_1.bits(u64.wrap(seed), -start), i)
         and pace.weight == sources[i].weight
-        and pace.turns == sources[i].turns()
+        and pace.turns == max(sources[i].turns() - (dealt.get(i) else 0), 0)
     }
   }
 
@@ -76,13 +81,14 @@ fn paces_for(sources: [Source], seed: Int, start: Int) -> List<Pace> fails Sourc
     invariant paces.size == number
     invariant every i, pace in paces {
       not sources[i].is_negative()
+        and sources[i].turns() <= Int.max_value()
         and pace.key == version_1.bits(pace_key, i)
         and pace.weight == sources[i].weight
-        and pace.turns == sources[i].turns()
+        and pace.turns == max(sources[i].turns() - (dealt.get(i) else 0), 0)
     }
 
-    turns = source.checked_turns(number)
-    paces.push(Pace.new(chance.bits(pace_key, number), source.weight, turns))
+    left = max(source.checked_turns(number) - (dealt.get(number) else 0), 0)
+    paces.push(Pace.new(chance.bits(pace_key, number), source.weight, left))
   }
 
   paces

@@ -20,7 +20,7 @@ pub fn Phase.dealt_by(self, source: Int) -> Int { @dealt.get(source) else 0 }
 pub fn Phase.end(self) -> Int { @start + @schedule.size }
 
 // Returns how many turns each of this phase's sources has before this position.
-fn Phase.counts_at(self, position: Int) -> List<Int> {
+pub fn Phase.counts_at(self, position: Int) -> List<Int> {
   require @start <= position <= @end()
   claim result.size == @schedule.paces.size
   claim every source, count in result { count == @count(source, position) }
@@ -51,30 +51,26 @@ pub fn Timeline.size(self) -> Int {
   @last().end()
 }
 
-// Returns the phase that would start here, or none if the stream would be too long. Each limit's
-// `turns` counts from the start of the stream, so the phase only has those that are left.
-pub fn Timeline.next_phase(self, start: Int, limits: [Pace]) -> Phase? {
-  require @last().start <= start <= @size(), limits.size >= @last().schedule.paces.size
-
-  spec left = range_list(0, limits.size)
-    .sum(source => max(limits[source].turns - @last().count(source, start), 0))
-  claim (result is none) == (start + left > Int.max_value())
+// Returns the phase that would start here, or none if the stream would be too long. `dealt` is the
+// last phase's counts at that position, and the paces have the turns that are left after those.
+pub fn Timeline.next_phase(
+  self,
+  start: Int,
+  take dealt: List<Int>,
+  take paces: List<Pace>,
+) -> Phase? {
+  require @last().start <= start <= @size(), paces.size >= dealt.size
+  proved require dealt.size == @last().schedule.paces.size
+  proved require every source, count in dealt { count == @last().count(source, start) }
+  proved require every source, count in dealt { count + paces[source].turns <= Int.max_value() }
+  claim (result is none) == (start + (old paces).sum(pace => pace.turns) > Int.max_value())
   claim if result is some(phase) { phase.start == start and phase.follows(@last()) }
-  claim if result is some(phase) { phase.schedule.paces.size == limits.size }
+  claim if result is some(phase) { identical(phase.schedule.paces, old paces) }
   claim if result is some(phase) {
-    every source, pace in phase.schedule.paces {
-      pace.key == limits[source].key
-        and pace.weight == limits[source].weight
-        and phase.dealt_by(source) == @last().count(source, start)
-        and pace.turns == max(limits[source].turns - phase.dealt_by(source), 0)
+    every source in 0..phase.schedule.paces.size {
+      phase.dealt_by(source) == @last().count(source, start)
     }
   }
-
-  dealt = @last().counts_at(start)
-  paces = List.filled_by(limits.size, source => {
-    limit = limits[source]
-    Pace.new(limit.key, limit.weight, max(limit.turns - (dealt.get(source) else 0), 0))
-  })
 
   rest = try Schedule.new(paces)
   if rest.size > Int.max_value() - start { return none }

@@ -10,13 +10,15 @@ fn timeline_of(seed: u64, stages: [Stage]) -> Timeline {
   var timeline = Timeline.new(Schedule.new([]) else panic("it's empty"))
   for number, stage in stages {
     sources = max(stage.shapes.size, timeline.last().schedule.paces.size)
-    limits = List.filled_by(sources, source => {
-      (weight, turns) = stage.shapes.get(source) else (1, 0)
-      Pace.new(chance.bits(chance.bits(seed, number), source), weight, turns)
+    start = min(timeline.last().start + stage.gap, timeline.size())
+    dealt = timeline.last().counts_at(start)
+    paces = List.filled_by(sources, source => {
+      (weight, limit) = stage.shapes.get(source) else (1, 0)
+      left = max(limit - (dealt.get(source) else 0), 0)
+      Pace.new(chance.bits(chance.bits(seed, number), source), weight, left)
     })
 
-    start = min(timeline.last().start + stage.gap, timeline.size())
-    timeline.add(timeline.next_phase(start, limits) else panic("the test has too many turns"))
+    timeline.add(timeline.next_phase(start, dealt, paces) else panic("the test has too many turns"))
   }
 
   timeline
@@ -71,7 +73,7 @@ test "the counts and each source's end take in every phase" (seed: u64, stages: 
 
 test "the turns that are past count toward a stream's length" {
   timeline = Timeline.new(Schedule.new([Pace.new(0, 1, 10)]) else panic("it's short"))
-  limits = [Pace.new(0, 1, 0), Pace.new(0, 1, Int.max_value() - 5)]
-  expect timeline.next_phase(5, limits)?.end() == Int.max_value()
-  expect timeline.next_phase(6, limits) is none
+  paces = [Pace.new(0, 1, 0), Pace.new(0, 1, Int.max_value() - 5)]
+  expect timeline.next_phase(5, [5], paces)?.end() == Int.max_value()
+  expect timeline.next_phase(6, [6], paces) is none
 }
