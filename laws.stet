@@ -304,18 +304,8 @@ pub proof fn checkpoints_never_change(mixture: Mixture, saved: [u8], position: I
   }
 }
 
-// A checkpoint that was made with no names, as all of the first version's were, is accepted by any
-// mixture with the same numbers and seed, and no change before it.
-pub proof fn a_job_can_take_up_names(before: [Source], now: Mixture, saved: [u8], position: Int) {
-  require version_1.is_checkpoint(saved, before, now.seed, position)
-  require have_same_numbers(before, now.plan[0].sources), now.past(position).size == 1
-  claim now.accepts(saved, position)
-
-  fingerprint_is_of_past(now, position)
-  settings_ignore_names(before, now.plan[0].sources, now.seed)
-}
-
-// So is one that comes after some changes, if none of the lists so far had a name.
+// If none of the lists before a checkpoint had a name, it's accepted by any mixture with the same
+// seed, numbers and earlier changes, whether there are any or not.
 pub proof fn a_changed_job_can_take_up_names(
   before: Mixture,
   now: Mixture,
@@ -327,7 +317,18 @@ pub proof fn a_changed_job_can_take_up_names(
   require before.seed == now.seed
   claim now.accepts(saved, position)
 
-  unnamed_plans_hash_alike(before.past(position), now.past(position), now.seed)
+  same_plans_hash_alike(before.past(position), now.past(position), now.seed)
+}
+
+// So are the bytes that version_1.stet defines, which jobs saved before there were names. The law
+// above can't say that, since it needs a mixture of today's to have written them.
+pub proof fn a_job_can_take_up_names(before: [Source], now: Mixture, saved: [u8], position: Int) {
+  require version_1.is_checkpoint(saved, before, now.seed, position)
+  require have_same_numbers(before, now.plan[0].sources), now.past(position).size == 1
+  claim now.accepts(saved, position)
+
+  fingerprint_is_of_plan(now, now.latest(position))
+  settings_ignore_names(before, now.plan[0].sources, now.seed)
 }
 
 // A mixture that's made again with the same seed and past has the first one's checkpoint, whatever
@@ -367,8 +368,8 @@ pub proof fn only_a_collision_fools_a_reader(
 
   claim collide(ours, a.seed, theirs, b.seed, b.is_checkpoint(saved, b_position))
 
-  fingerprint_is_of_past(a, a_position)
-  fingerprint_is_of_past(b, b_position)
+  fingerprint_is_of_plan(a, a.latest(a_position))
+  fingerprint_is_of_plan(b, b.latest(b_position))
   hashes_say_everything(ours, a.seed, theirs, b.seed, b.is_checkpoint(saved, b_position))
 }
 
@@ -418,8 +419,8 @@ pub proof fn readers_that_agree_have_one_token(a: Reader, b: Reader) {
   require agree(a, b)
   claim a.token() == b.token()
 
-  fingerprint_is_of_plan(a.mixture)
-  fingerprint_is_of_plan(b.mixture)
+  fingerprint_is_of_plan(a.mixture, a.mixture.plan.size - 1)
+  fingerprint_is_of_plan(b.mixture, b.mixture.plan.size - 1)
   same_plans_hash_alike(a.mixture.plan, b.mixture.plan, a.mixture.seed)
 }
 
@@ -428,8 +429,8 @@ pub proof fn only_a_collision_fools_a_team(a: Reader, b: Reader) {
   claim agree(a, b) or tokens_collide(a, b)
 
   if a.team_settings() == b.team_settings() {
-    fingerprint_is_of_plan(a.mixture)
-    fingerprint_is_of_plan(b.mixture)
+    fingerprint_is_of_plan(a.mixture, a.mixture.plan.size - 1)
+    fingerprint_is_of_plan(b.mixture, b.mixture.plan.size - 1)
     hashes_say_everything(a.mixture.plan, a.mixture.seed, b.mixture.plan, b.mixture.seed, true)
   }
 }

@@ -205,16 +205,14 @@ proof fn stages_ignore_names(a: [Change], b: [Change], seed: Int) {
 }
 
 // Whether two mixtures have the same seed, and the same plan up to this index, but for its names.
-spec fn agree_up_to(a: Mixture, b: Mixture, at: Int) -> Bool {
-  a.seed == b.seed and 0 <= at < a.plan.size and at < b.plan.size and every i in 0..at + 1 {
-    a.plan[i].position == b.plan[i].position
-      and have_same_numbers(a.plan[i].sources, b.plan[i].sources)
-      and a.seed_at(i) == b.seed_at(i)
-  }
+spec fn begin_alike(a: Mixture, b: Mixture, at: Int) -> Bool {
+  a.seed == b.seed
+    and 0 <= at < min(a.plan.size, b.plan.size)
+    and are_same_but_for_names(a.plan[..at + 1], b.plan[..at + 1], a.seed)
 }
 
 proof fn phase_is_shared(a: Mixture, b: Mixture, at: Int) {
-  require agree_up_to(a, b, at)
+  require begin_alike(a, b, at)
   claim is_stage(a.timeline.phases[at], a.stage(at))
     and is_stage(b.timeline.phases[at], a.stage(at))
   claim a.timeline.phases[at].end() == b.timeline.phases[at].end()
@@ -227,7 +225,7 @@ proof fn phase_is_shared(a: Mixture, b: Mixture, at: Int) {
 // A turn from the phases that two mixtures share is in both, unless the next change of `b`'s has
 // cut it off.
 proof fn turn_is_shared(a: Mixture, b: Mixture, last: Int, source: Int, number: Int) {
-  require agree_up_to(a, b, last), a.timeline.has(source, number)
+  require begin_alike(a, b, last), a.timeline.has(source, number)
   require a.timeline.phase_of(source, number) <= last
 
   spec position = a.timeline.position_of(source, number)
@@ -256,7 +254,7 @@ proof fn turn_is_shared(a: Mixture, b: Mixture, last: Int, source: Int, number: 
 }
 
 proof fn draw_is_shared(a: Mixture, b: Mixture, last: Int, draw: Draw) {
-  require agree_up_to(a, b, last), a.has(draw)
+  require begin_alike(a, b, last), a.has(draw)
   require a.timeline.phase_of(draw.source, a.turn_of(draw)) <= last
   require last == b.plan.size - 1 or a.position_of(draw) < b.plan[last + 1].position
   claim b.has(draw) and b.position_of(draw) == a.position_of(draw)
@@ -274,7 +272,7 @@ proof fn draw_is_shared(a: Mixture, b: Mixture, last: Int, draw: Draw) {
 
 proof fn ends_are_shared(a: Mixture, b: Mixture, source: Int) {
   require a.plan.size == b.plan.size,
-    agree_up_to(a, b, a.plan.size - 1),
+    begin_alike(a, b, a.plan.size - 1),
     0 <= source < a.sources.size
   claim source < b.sources.size and a.runs_out_at(source) == b.runs_out_at(source)
 
@@ -288,7 +286,7 @@ proof fn ends_are_shared(a: Mixture, b: Mixture, source: Int) {
 }
 
 proof fn size_is_shared(a: Mixture, b: Mixture, position: Int) {
-  require a.latest(position) == b.latest(position), agree_up_to(a, b, a.latest(position))
+  require a.latest(position) == b.latest(position), begin_alike(a, b, a.latest(position))
   claim if position <= a.size() { position <= b.size() }
 
   spec at = a.latest(position)

@@ -1,24 +1,15 @@
 // Plans that are alike have the same fingerprint, and any others only do by a collision.
 part of mixture
 
-proof fn fingerprint_is_of_past(mixture: Mixture, position: Int) {
-  spec past = mixture.past(position)
-  spec fingerprint = mixture.fingerprints[mixture.latest(position)]
-  claim past[0].position == 0
-  claim fingerprint.named == version_1.hash(version_1_seeds.settings(past, mixture.seed, true))
-  claim fingerprint.unnamed == version_1.hash(version_1_seeds.settings(past, mixture.seed, false))
-  claim every change in past {
-    not has_negative(change.sources) and change.sources.size <= Int.max_value()
-  }
+// What the fingerprint at this index hashes, and what else is known of the plan up to there.
+proof fn fingerprint_is_of_plan(mixture: Mixture, at: Int) {
+  require 0 <= at < mixture.plan.size
 
-  prove fingerprint.is_of(past, mixture.seed)
-}
-
-proof fn fingerprint_is_of_plan(mixture: Mixture) {
-  spec plan = mixture.plan
-  spec fingerprint = mixture.fingerprints[plan.size - 1]
+  spec plan = mixture.plan[..at + 1]
+  spec fingerprint = mixture.fingerprints[at]
   claim plan[0].position == 0
   claim fingerprint.named == version_1.hash(version_1_seeds.settings(plan, mixture.seed, true))
+  claim fingerprint.unnamed == version_1.hash(version_1_seeds.settings(plan, mixture.seed, false))
   claim every change in plan {
     not has_negative(change.sources) and change.sources.size <= Int.max_value()
   }
@@ -26,20 +17,18 @@ proof fn fingerprint_is_of_plan(mixture: Mixture) {
   prove fingerprint.is_of(plan, mixture.seed)
 }
 
+// Names are all that can tell apart the fingerprints of two such plans.
 proof fn same_plans_hash_alike(a: [Change], b: [Change], seed: Int) {
-  require a.size > 0, have_same_lists(a, b), are_same_but_for_names(a, b, seed)
-  claim version_1_seeds.settings(a, seed, true) == version_1_seeds.settings(b, seed, true)
+  require a.size > 0, are_same_but_for_names(a, b, seed)
+
+  spec named = version_1_seeds.settings(a, seed, true)
+  spec unnamed = version_1_seeds.settings(a, seed, false)
+  claim unnamed == version_1_seeds.settings(b, seed, false)
+  claim if have_same_lists(a, b) { named == version_1_seeds.settings(b, seed, true) }
+  claim if have_no_names(a) { named == unnamed }
 
   spec last = a.size - 1
   if last > 0 { same_plans_hash_alike(a[..last], b[..last], seed) }
-}
-
-proof fn unnamed_plans_hash_alike(a: [Change], b: [Change], seed: Int) {
-  require a.size > 0, have_no_names(a), are_same_but_for_names(a, b, seed)
-  claim version_1_seeds.settings(a, seed, true) == version_1_seeds.settings(b, seed, false)
-
-  spec last = a.size - 1
-  if last > 0 { unnamed_plans_hash_alike(a[..last], b[..last], seed) }
   settings_ignore_names(a[last].sources, b[last].sources, seed_of(a, seed))
 }
 
