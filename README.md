@@ -211,7 +211,7 @@ A swap still goes unnoticed:
 
 ## What's proved
 These hold for all sources, seeds, changes and teams. The claims are in mixture.stet, changes.stet,
-seeds.stet, laws.stet, checkpoint.stet and schedule.stet, and the numbers are those of the rules in
+reader.stet, laws/, checkpoint.stet and schedule.stet, and the numbers are those of the rules in
 NOTES.md.
 - Across any changes and new seeds, a source deals each of its records once in each pass, and skips
   none. No record comes again until the whole pass has been dealt. (1)

@@ -19,7 +19,11 @@ import ./version_1_changes { Stage }
 import ./version_1_names
 import ./version_1_seeds { Pass, record_at, seed_of, shuffled_from }
 
-part sources, changes, seeds, dealing, fingerprint, reader, terms, laws
+part sources, changes, seeds, dealing, fingerprint, reader
+
+// These are only for proofs. The laws say what follows from the code's claims, with a file for each
+// subject, and proofs/ has the lemmas that both need.
+part terms, laws/order, laws/amounts, laws/checkpoints, laws/tokens, laws/keys
 part proofs/changes, proofs/fingerprint, proofs/mixture, proofs/seeds
 
 // One record to read. All three numbers count from 0, and `source` is an index into the
