@@ -24,7 +24,7 @@ part sources, changes, seeds, dealing, fingerprint, reader
 // These are only for proofs. The laws say what follows from the code's claims, with a file for each
 // subject, and proofs/ has the lemmas that both need.
 part terms, laws/order, laws/amounts, laws/checkpoints, laws/tokens, laws/keys
-part proofs/changes, proofs/fingerprint, proofs/mixture, proofs/seeds
+part proofs/changes, proofs/seeds, proofs/alike, proofs/fingerprint
 
 // One record to read. All three numbers count from 0, and `source` is an index into the
 // mixture's list of sources.

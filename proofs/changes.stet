@@ -1,3 +1,4 @@
+// Each of a mixture's phases is the stage that version_1_seeds.stet defines for its change.
 part of mixture
 
 // Whether a phase is the one that version_1_seeds.stet calls for.
@@ -184,112 +185,36 @@ proof fn list_of_turn(mixture: Mixture, source: Int, number: Int) {
   )
 }
 
-proof fn earlier_plans_agree(a: [Change], b: [Change], seed: Int) {
-  require a.size > 0, a.size == b.size
+proof fn position_is_version_1(mixture: Mixture, source: Int, turn: Int, at: Int) {
+  require mixture.timeline.has(source, turn)
+  require mixture.timeline.phase_of(source, turn) <= at < mixture.plan.size
+  decreases at
+  claim mixture.timeline.position_of(source, turn)
+    == version_1_seeds.position_of(mixture.plan[..at + 1], mixture.seed, source, turn)
 
-  spec last = a.size - 1
-  claim are_same_but_for_names(a, b, seed)
-    == (are_same_but_for_names(a[..last], b[..last], seed)
-      and a[last].position == b[last].position
-      and have_same_numbers(a[last].sources, b[last].sources)
-      and seed_of(a, seed) == seed_of(b, seed))
+  spec own = mixture.timeline.phase_of(source, turn)
+  spec phase = mixture.timeline.phases[at]
+  timeline.phases_rise(mixture.timeline, own, at, source)
+  phase_is_from_list(mixture, at, source)
+  if at == own {
+    position_is_in_stage(phase, mixture.stage(at), source, turn - phase.dealt_by(source))
+  } else {
+    position_is_version_1(mixture, source, turn, at - 1)
+  }
 }
 
-proof fn stages_ignore_names(a: [Change], b: [Change], seed: Int) {
-  require a.size > 0, are_same_but_for_names(a, b, seed)
-  claim version_1_seeds.stage(a, seed) == version_1_seeds.stage(b, seed)
+// With no changes, version_1_changes.stet says what version_1.stet does.
+proof fn first_stage_is_version_1(plan: [Change], seed: Int, source: Int, turn: Int) {
+  require plan.size == 1, plan[0].position == 0, 0 <= source < plan[0].sources.size
+  claim version_1_changes.position_of(plan, seed, source, turn)
+    == version_1.position_of(plan[0].sources, seed, source, turn)
 
-  spec last = a.size - 1
-  earlier_plans_agree(a, b, seed)
-  if last > 0 { stages_ignore_names(a[..last], b[..last], seed) }
-}
-
-// Whether two mixtures have the same seed, and the same plan up to this index, but for its names.
-spec fn begin_alike(a: Mixture, b: Mixture, at: Int) -> Bool {
-  a.seed == b.seed
-    and 0 <= at < min(a.plan.size, b.plan.size)
-    and are_same_but_for_names(a.plan[..at + 1], b.plan[..at + 1], a.seed)
-}
-
-proof fn phase_is_shared(a: Mixture, b: Mixture, at: Int) {
-  require begin_alike(a, b, at)
-  claim is_stage(a.timeline.phases[at], a.stage(at))
-    and is_stage(b.timeline.phases[at], a.stage(at))
-  claim a.timeline.phases[at].end() == b.timeline.phases[at].end()
-
-  stages_ignore_names(a.plan[..at + 1], b.plan[..at + 1], a.seed)
-  end_is_in_stage(a.timeline.phases[at], a.stage(at))
-  end_is_in_stage(b.timeline.phases[at], a.stage(at))
-}
-
-// A turn from the phases that two mixtures share is in both, unless the next change of `b`'s has
-// cut it off.
-proof fn turn_is_shared(a: Mixture, b: Mixture, last: Int, source: Int, number: Int) {
-  require begin_alike(a, b, last), a.timeline.has(source, number)
-  require a.timeline.phase_of(source, number) <= last
-
-  spec position = a.timeline.position_of(source, number)
-
-  require last == b.plan.size - 1 or position < b.plan[last + 1].position
-
-  claim b.timeline.has(source, number) and b.timeline.position_of(source, number) == position
-  claim source < a.sources.size
-    and source < b.sources.size
-    and a.sources[source].size == b.sources[source].size
-
-  spec at = a.timeline.phase_of(source, number)
-  spec ours = a.timeline.phases[at]
-  spec theirs = b.timeline.phases[at]
-  spec own = number - ours.dealt_by(source)
-  timeline.turn_is_in_stream(a.timeline, source, number)
-  phase_is_shared(a, b, at)
-  prove theirs.schedule.has(source, own) and theirs.dealt_by(source) == ours.dealt_by(source)
-  position_is_in_stage(ours, a.stage(at), source, own)
-  position_is_in_stage(theirs, a.stage(at), source, own)
-  schedule.turn_is_in_stream(theirs.schedule, source, own)
-  prove position < b.timeline.stop_of(at)
-  timeline.phase_deals(b.timeline, at, source, own)
-  phase_is_from_list(a, at, source)
-  phase_is_from_list(b, at, source)
-}
-
-proof fn draw_is_shared(a: Mixture, b: Mixture, last: Int, draw: Draw) {
-  require begin_alike(a, b, last), a.has(draw)
-  require a.timeline.phase_of(draw.source, a.turn_of(draw)) <= last
-  require last == b.plan.size - 1 or a.position_of(draw) < b.plan[last + 1].position
-  claim b.has(draw) and b.position_of(draw) == a.position_of(draw)
-
-  spec turn = a.turn_of(draw)
-  spec pass = a.pass(draw.source, draw.pass)
-  spec place = place_of(a.plan, a.seed, pass, draw.record)
-  turn_is_shared(a, b, last, draw.source, turn)
-  record_is_settled(a, last, pass, place)
-  timeline.position_tells_phase(b.timeline, last, draw.source, turn)
-  record_is_settled(b, last, pass, place)
-  orders_ignore_names(a.plan[..last + 1], b.plan[..last + 1], a.seed, pass, place)
-  place_is_found(b.plan, b.seed, pass, place)
-}
-
-proof fn ends_are_shared(a: Mixture, b: Mixture, source: Int) {
-  require a.plan.size == b.plan.size,
-    begin_alike(a, b, a.plan.size - 1),
-    0 <= source < a.sources.size
-  claim source < b.sources.size and a.runs_out_at(source) == b.runs_out_at(source)
-
-  spec last = a.plan.size - 1
-  phase_is_shared(a, b, last)
-  phase_is_from_list(a, last, source)
-  phase_is_from_list(b, last, source)
-  spec turns = a.timeline.turns(source)
-  prove b.timeline.turns(source) == turns
-  if turns > 0 { turn_is_shared(a, b, last, source, turns - 1) }
-}
-
-proof fn size_is_shared(a: Mixture, b: Mixture, position: Int) {
-  require a.latest(position) == b.latest(position), begin_alike(a, b, a.latest(position))
-  claim if position <= a.size() { position <= b.size() }
-
-  spec at = a.latest(position)
-  phase_is_shared(a, b, at)
-  timeline.phase_stops(a.timeline, at, 0)
+  spec sources = plan[0].sources
+  spec stage = version_1_changes.stage(plan, seed)
+  spec time = version_1.time_of(version_1.pace_key(seed, source), sources[source].weight, turn)
+  prove every other in 0..sources.size {
+    stage.turns_before(other, time) == version_1.turns_before(sources, seed, other, time)
+      and stage.turns_before(other, time + 1)
+        == version_1.turns_before(sources, seed, other, time + 1)
+  }
 }

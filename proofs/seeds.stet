@@ -1,3 +1,4 @@
+// Whatever the seeds, a pass has each record once, in the order that version_1_seeds.stet defines.
 part of mixture
 
 // The index in the plan of the last new seed, or 0 if there's none.
@@ -168,25 +169,6 @@ proof fn pass_has_one_seed(mixture: Mixture, at: Int, draw: Draw) {
   seeding_is_from_plan(mixture, last)
   order_is_from_seeding(mixture, last, pass, place)
   timeline.phases_rise(mixture.timeline, mixture.seedings[last].since, at, draw.source)
-}
-
-proof fn orders_ignore_names(a: [Change], b: [Change], seed: Int, pass: Pass, place: Int) {
-  require a.size > 0, are_same_but_for_names(a, b, seed), pass.size <= Int.max_value()
-  claim record_at(a, seed, pass, place) == record_at(b, seed, pass, place)
-
-  spec last = a.size - 1
-  stages_ignore_names(a, b, seed)
-  earlier_plans_agree(a, b, seed)
-  if last > 0 {
-    earlier_plans_agree(a[..last], b[..last], seed)
-    spec key = version_1.pass_key(seed_of(a, seed), pass.source, pass.number)
-    spec dealt = version_1_seeds.stage(a, seed).had(pass.source) - pass.number * pass.size
-    orders_ignore_names(a[..last], b[..last], seed, pass, place)
-    if dealt > 0 {
-      spec moved = shuffled_from(dealt, pass.size, key, place)
-      orders_ignore_names(a[..last], b[..last], seed, pass, moved)
-    }
-  }
 }
 
 proof fn shuffled_places_stay_apart(first: Int, size: Int, key: u64, a: Int, b: Int) {
