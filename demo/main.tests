@@ -22,3 +22,9 @@ test "the second team finishes what the first began" {
   expect code == 0
   expect stdout.out.utf8_lossy() == expected + "\n"
 }
+
+test "a team is stopped if one of its workers is somewhere else" {
+  var team = start_team(Mixture.new(sources, 1), 3, none)
+  _ = team[each(0..3)].next()
+  expect check_team(team) fails TeamDisagrees {}
+}
