@@ -42,7 +42,8 @@
 
 ## Other rules
 - The blend is steady, and isn't made of independent picks. But the slack between each two sources
-  adds up, so a source with half the weight, among 1,000 others, may be some 30 records off its half.
+  adds up, so a source with half the weight, among 1,000 others, may be some 30 records off its
+  half.
 - A record may come twice in a row where passes meet, since each is shuffled on its own, and so a
   batch may hold it twice. That happens at one in n boundaries, for a source of n records.
 - The last step is as short as it has to be. Nothing is dropped or padded.
