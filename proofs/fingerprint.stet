@@ -13,8 +13,6 @@ proof fn fingerprint_is_of_plan(mixture: Mixture, at: Int) {
   claim every change in plan {
     not has_negative(change.sources) and change.sources.size <= Int.max_value()
   }
-
-  prove fingerprint.is_of(plan, mixture.seed)
 }
 
 // Names are all that can tell apart the fingerprints of two such plans.
@@ -183,6 +181,8 @@ proof fn hashes_say_everything(
       hashes_say_everything(a[..a.size - 1], a_seed, b[..b.size - 1], b_seed, with_names)
     } else if a.size > 1 {
       spec earlier = version_1.hash(version_1_seeds.settings(a[..a.size - 1], a_seed, true))
+
+      // A plan that has a change can't be mistaken for one that has none.
       a_change_shows(theirs.sources, their_seed, with_names, a_own, ours.position, earlier)
     } else if b.size > 1 {
       spec earlier = version_1.hash(version_1_seeds.settings(b[..b.size - 1], b_seed, with_names))

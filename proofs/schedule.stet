@@ -246,7 +246,7 @@ proof fn product_is_quartered(step: Int, gap: Int, weight: Int, next_gap: Int, n
 
   if next_gap > 0 {
     spec made_up = step * next_weight
-    prove (gap - 2 * made_up) * (gap - 2 * made_up) >= 0
+    prove (gap - 2 * made_up) * (gap - 2 * made_up) >= 0  // A square is never negative.
 
     // Two parts of the gap have the largest product when each is half of it.
     prove 4 * next_gap * made_up <= gap * gap

@@ -165,6 +165,8 @@ pub proof fn counts_add_up(timeline: Timeline, at: Int, source: Int, position: I
   claim timeline.is_count(source, position, total)
 
   phases_rise(timeline, at, timeline.phases.size - 1, source)
+
+  // The last turn that the phase has counted is one of the whole stream's.
   if count > 0 { phase_deals(timeline, at, source, count - 1) }
   if total > 0 {
     count_divides_turns(timeline, at, source, position, count, total - 1)
