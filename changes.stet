@@ -118,6 +118,8 @@ fn Mixture.phase_for(self, change: Change, seed: Int) -> Phase fails SourceError
   for number, source in change.sources { _ = source.checked_turns(number) }
   dealt = @timeline.last().counts_at(change.position)
   paces = paces_for(change.sources, seed, change.position, dealt)
+
+  // The paces have just the turns that the stage has left, so the two end at the same position.
   prove every source, pace in paces { pace.turns == stage.left(source) }
   prove change.position + paces.sum(pace => pace.turns) == stage.end()
   phase = @timeline.next_phase(change.position, dealt, paces) else fail :too_long

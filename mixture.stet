@@ -62,8 +62,14 @@ pub fn Mixture.new(sources: [Source], seed: Int) -> Mixture fails SourceError {
   claim if succeeds { result.sources == sources and result.seed == seed }
   claim if succeeds { result.plan == [Change { position: 0, sources }] }
 
-  schedule = Schedule.new(paces_for(sources, seed, 0, [])) else fail SourceError.too_long
+  paces = paces_for(sources, seed, 0, [])
+
+  // These keep the proof short enough for a user's project, which doesn't get proofs/found/.
+  prove every i, pace in paces { pace.turns == sources[i].turns() }
+  prove paces.sum(pace => pace.turns) == sources.sum(source => source.turns())
+  schedule = Schedule.new(paces) else fail SourceError.too_long
   check_names(sources)  // This comes last, since any other reason for a refusal is given first.
+  fingerprint = Fingerprint.new(sources, seed)
   Mixture {
     sources,
     seed,
@@ -71,7 +77,7 @@ pub fn Mixture.new(sources: [Source], seed: Int) -> Mixture fails SourceError {
     timeline: Timeline.new(schedule),
     decks: decks_for(sources),
     seedings: [Seeding.new(seed, 0)],
-    fingerprints: [Fingerprint.new(sources, seed)],
+    fingerprints: [fingerprint],
   }
 }
 
